@@ -1,0 +1,40 @@
+// A small network that the library's tests share.
+import time { Date }
+import ./pass { Pass }
+import ./tariff { Months, Offer, Operator, RefundTerms, Section, Stops, Yen }
+
+// Reads a date in 2027, such as "04-01".
+pub fn on(month_and_day: Str) -> Date {
+  Date.read("2027-{month_and_day}") else panic("a test names a real date")
+}
+
+pub const rail = Operator {
+  name: "Rail",
+  refund: RefundTerms { method: :months, fee: 220, grace_days: 7 },
+}
+
+pub const bus = Operator { name: "Bus", refund: RefundTerms { method: :round_trips, fee: 520 } }
+pub const tram = Operator { name: "Tram", refund: RefundTerms { method: :ten_days, fee: 100 } }
+
+// Each letter of the name is a stop. The prices are for one, three and six months.
+pub fn line(operator: Operator, name: Str, fare: Yen, prices: [Yen; 3]) -> Section {
+  stops: Stops = name.char_list().map(stop => "{stop}")
+  offers: List<Offer> = [
+    Offer { months: 1, price: prices[0] },
+    Offer { months: 3, price: prices[1] },
+    Offer { months: 6, price: prices[2] },
+  ]
+
+  Section { name, operator, stops, fare, offers }
+}
+
+pub const rail_abcd = line(rail, "ABCD", 330, [10_000, 28_500, 48_000])
+pub const rail_bc = line(rail, "BC", 200, [6_000, 17_100, 28_800])
+pub const rail_de = line(rail, "DE", 240, [7_000, 20_000, 34_000])
+pub const bus_dx = line(bus, "DX", 220, [9_000, 25_600, 48_600])
+pub const tram_ey = line(tram, "EY", 180, [5_000, 14_200, 27_010])
+
+pub fn pass_for(section: Section, starts: Str, months: Months) -> Pass {
+  offer = section.offers.first_where(offer => offer.months == months) else panic("it's on sale")
+  Pass { section, starts: on(starts), months, price: offer.price }
+}

@@ -1,0 +1,50 @@
+// What operators sell, at what prices, and on what terms they take a pass back.
+
+pub module
+
+// Both upper limits are far above anything on sale. They keep sums and products from overflowing.
+pub type Yen = Int where 0 <= it <= 1_000_000_000
+pub type Months = Int where 1 <= it <= 120
+
+// How an operator charges for the part of a pass that has been used.
+pub type RefundMethod =
+  | months       // the price of passes for each month that has begun
+  | ten_days     // a share of the price for each ten days that have begun
+  | round_trips  // a round trip at the single fare for each calendar day
+
+pub data RefundTerms {
+  method: RefundMethod,
+  fee: Yen,
+  // For this many days from its start, a pass is charged by round trips if that comes to less.
+  grace_days: Size = 0,
+}
+
+pub data Operator { name: Text, refund: RefundTerms }
+
+pub data Offer { months: Months, price: Yen }
+
+pub type Stops = List<Text> where it.size >= 2, "must have at least two stops"
+
+// A stretch of one operator's line, which has its own fare and its own passes.
+pub data Section {
+  name: Text,
+  operator: Operator,
+  stops: Stops,  // every stop, in order from one end to the other
+  fare: Yen,     // one way
+  offers: List<Offer>,
+}
+
+pub fn Section.round_trip_fare(self) -> Int { 2 * @fare }
+
+// Says whether a pass for this section can be used for the whole of `other`, in either direction.
+// The stops between have to match too, since two lines may join the same two stations.
+pub fn Section.includes(self, other: Section) -> Bool {
+  @operator.name == other.operator.name and has_run(@stops, other.stops)
+}
+
+fn has_run(stops: [Text], run: [Text]) -> Bool {
+  any first in 0..stops.size - run.size + 1 {
+    (every i in 0..run.size { stops[first + i] == run[i] })
+      or (every i in 0..run.size { stops[first + i] == run[run.size - 1 - i] })
+  }
+}
