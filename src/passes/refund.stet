@@ -1,0 +1,61 @@
+// What an operator pays back for a pass.
+
+pub module
+
+import time { Date }
+import ./pass { Pass }
+import ./tariff { Yen }
+
+// Returns the refund for a pass that's handed in at the end of `day`, which counts as used.
+pub fn refund_on(pass: Pass, day: Date) -> Yen {
+  // No refund is more than was paid, and the fee is never forgotten.
+  claim result == 0 or result + pass.section.operator.refund.fee <= pass.price
+  claim if pass.has_expired_by(day) { result == 0 }
+
+  if pass.has_expired_by(day) { return 0 }
+  used = if day < pass.starts { 0 } else { charge_for_use(pass, day) }
+  max(pass.price - used - pass.section.operator.refund.fee, 0)
+}
+
+fn charge_for_use(pass: Pass, day: Date) -> Size {
+  require pass.is_valid_on(day)
+
+  terms = pass.section.operator.refund
+  days_used = time.days_between(pass.starts, day) + 1
+  by_round_trips = days_used * pass.section.round_trip_fare()
+  charge = match terms.method {
+    :months => charge_by_months(pass, day)
+    :ten_days => charge_by_ten_days(pass, day)
+    :round_trips => by_round_trips
+  }
+
+  if days_used <= terms.grace_days { min(charge, by_round_trips) } else { charge }
+}
+
+// Returns the price of the cheapest passes that would have lasted for the months that have begun.
+fn charge_by_months(pass: Pass, day: Date) -> Int {
+  months_begun = pass.starts.months_until(day) + 1
+
+  // No whole month is left to refund, even if prices have fallen since the pass was bought.
+  if months_begun == pass.months { return pass.price }
+
+  var cheapest_for: List<Int> = [0]
+  for months in 1..=months_begun {
+    var cheapest: Int = pass.price
+    for offer in pass.section.offers {
+      cheapest = min(cheapest, offer.price + cheapest_for[max(months - offer.months, 0)])
+    }
+
+    cheapest_for.push(cheapest)
+  }
+
+  cheapest_for[months_begun]
+}
+
+// Every month counts as three periods of ten days, and the daily rate is rounded up to a whole yen.
+fn charge_by_ten_days(pass: Pass, day: Date) -> Int {
+  whole_months = pass.starts.months_until(day)
+  days_over = pass.starts.through(day).count(used => pass.starts.months_until(used) == whole_months)
+  days_charged = 30 * whole_months + min(days_over.round_up(10), 30)
+  days_charged * pass.price.ceil_div(30 * pass.months)
+}
