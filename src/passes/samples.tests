@@ -1,5 +1,6 @@
 // A small network that the library's tests share.
 import time { Date }
+import ./commute { Period, Route, Transfer }
 import ./pass { Pass }
 import ./tariff { Months, Offer, Operator, RefundTerms, Section, Stops, Yen }
 
@@ -37,4 +38,20 @@ pub const tram_ey = line(tram, "EY", 180, [5_000, 14_200, 27_010])
 pub fn pass_for(section: Section, starts: Str, months: Months) -> Pass {
   offer = section.offers.first_where(offer => offer.months == months) else panic("it's on sale")
   Pass { section, starts: on(starts), months, price: offer.price }
+}
+
+// The half year from April, settled on this day.
+pub fn settled_on(day: Str) -> Period {
+  Period { starts: on("04-01"), settles: on(day), renews: on("10-01") }
+}
+
+// The employee was advanced six months for each leg of the old route.
+pub fn transfer_on(moves: Str, old_legs: [Section], new_legs: [Section]) -> Transfer {
+  Transfer {
+    employee: "E1",
+    moves: on(moves),
+    old_route: Route { legs: old_legs },
+    new_route: Route { legs: new_legs },
+    passes: old_legs.map(leg => pass_for(leg, "04-01", 6)),
+  }
 }

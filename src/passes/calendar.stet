@@ -1,0 +1,26 @@
+// The days on which a workplace is open.
+
+pub module
+
+import time { Date }
+
+pub type Weekday = mon | tue | wed | thu | fri | sat | sun
+
+pub data Calendar {
+  weekdays: List<Weekday> = [:mon, :tue, :wed, :thu, :fri],
+  holidays: List<Date> = [],
+  extra_days: List<Date> = [],  // worked whatever the other two say
+}
+
+pub fn Calendar.is_working_day(self, day: Date) -> Bool {
+  @extra_days.has(day) or @weekdays.has(Weekday.all[day.weekday() - 1]) and not @holidays.has(day)
+}
+
+// Lists the working days in order, from `first` up to the day before `end`.
+pub fn Calendar.working_days(self, first: Date, end: Date) -> List<Date> {
+  claim every day: Date {
+    result.has(day) == (first <= day < end and @is_working_day(day))
+  }
+
+  first.through(end).filter(day => day < end and @is_working_day(day))
+}
