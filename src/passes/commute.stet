@@ -28,6 +28,8 @@ pub data Transfer {
 // A round trip over one leg on each of these days.
 pub data Rides { section: Section, days: List<Date> }
 
+pub fn Rides.single_fares(self) -> Int { @section.round_trip_fare() * @days.size }
+
 // Says whether a day is this settlement's to cover. The advance has already paid for the days on
 // the old route that are past, but nothing has paid for those on the new one.
 pub spec fn is_to_cover(period: Period, transfer: Transfer, day: Date) -> Bool {

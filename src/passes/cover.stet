@@ -1,0 +1,29 @@
+// Completes a plan, so that no ride goes uncovered whatever is done with the passes that are held.
+
+import time { Date }
+import ./commute { Rides }
+import ./plan { Decision, Plan }
+import ./purchases { passes_to_buy }
+
+// The fares are worked out last, from the passes, so a poor purchase can't leave a gap.
+internal fn cover(legs: [Rides], take decisions: List<Decision>, first_sale: Date) -> Plan {
+  claim result.decisions == old decisions
+  claim result.fares.size == legs.size
+  claim every at, leg in legs { result.fares[at].section == leg.section }
+  claim every at, leg in legs {
+    every day: Date {
+      result.fares[at].days.has(day)
+        == (leg.days.has(day) and not result.has_pass_for(leg.section, day))
+    }
+  }
+
+  var plan = Plan { decisions, purchases: [], fares: [] }
+  plan.purchases = passes_to_buy(legs.map(leg => without_pass(plan, leg)), first_sale)
+  plan.fares = legs.map(leg => without_pass(plan, leg))
+  plan
+}
+
+fn without_pass(plan: Plan, leg: Rides) -> Rides {
+  days = leg.days.filter(day => not plan.has_pass_for(leg.section, day))
+  Rides { section: leg.section, days }
+}

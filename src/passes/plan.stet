@@ -1,0 +1,55 @@
+// What one employee is to do, and what it comes to.
+
+pub module
+
+import time { Date }
+import ./commute { Rides }
+import ./pass { Pass }
+import ./tariff { Section, Yen }
+
+pub type Action =
+  | keep                               // it covers a leg of the new route
+  | surrender(day: Date, refund: Yen)  // hand it in after the last ride of that day
+  | let_expire                         // surrendering it would save nothing
+
+pub data Decision { pass: Pass, action: Action }
+
+pub data Plan {
+  decisions: List<Decision>,  // one for each pass that's held, in the same order
+  purchases: List<Pass>,
+  fares: List<Rides>,  // for each leg, old and then new, the rides that no pass covers
+}
+
+pub fn Decision.covers(self, section: Section, day: Date) -> Bool {
+  if @action is :surrender(last_day, _) and day > last_day { return false }
+  @pass.covers(section, day)
+}
+
+pub fn Decision.refund(self) -> Yen {
+  match @action {
+    :surrender(_, refund) => refund
+    :keep | :let_expire => 0
+  }
+}
+
+// Says whether the employee has a pass in hand for a ride.
+pub fn Plan.has_pass_for(self, section: Section, day: Date) -> Bool {
+  @decisions.any(decision => decision.covers(section, day))
+    or @purchases.any(pass => pass.covers(section, day))
+}
+
+pub fn Plan.new_costs(self) -> Int {
+  @purchases.sum(pass => pass.price) + @fares.sum(rides => rides.single_fares())
+}
+
+pub fn Plan.refunds(self) -> Int { @decisions.sum(decision => decision.refund()) }
+
+// Payroll pays this to the employee, or deducts it if it's negative.
+pub fn Plan.adjustment(self) -> Int {
+  claim result
+    == @purchases.sum(pass => pass.price)
+      + @fares.sum(rides => 2 * rides.section.fare * rides.days.size)
+      - @decisions.sum(decision => if decision.action is :surrender(_, yen) { yen } else { 0 })
+
+  @new_costs() - @refunds()
+}
