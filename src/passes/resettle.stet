@@ -1,0 +1,145 @@
+// Decides what one employee keeps, surrenders and buys.
+
+pub module
+
+import time { Date }
+import ./commute { Period, Rides, Transfer, is_to_cover, rides_to_cover }
+import ./cover { cover }
+import ./pass { Pass }
+import ./plan { Action, Decision, Plan }
+import ./refund { refund_on }
+
+pub data MoveOutsidePeriod { employee: Text, moves: Date }
+
+pub MoveOutsidePeriod is Shown {
+  fn text(self) -> Text {
+    "employee {@employee} moves on {@moves}, which is outside the period"
+  }
+}
+
+pub fn resettle(period: Period, transfer: Transfer) -> Plan fails MoveOutsidePeriod {
+  claim succeeds == (period.starts <= transfer.moves <= period.renews)
+
+  // Every ride has a pass or else a single fare, and no other fare is paid.
+  claim if succeeds {
+    result.fares.size == transfer.legs().size and every leg, section in transfer.legs() {
+      result.fares[leg].section == section and every day: Date {
+        result.fares[leg].days.has(day)
+          == (is_to_cover(period, transfer, day)
+            and transfer.rides_on(leg, day)
+            and not result.has_pass_for(section, day))
+      }
+    }
+  }
+
+  // Each pass is dealt with once, in a way that its operator will honor.
+  claim if succeeds {
+    result.decisions.size == transfer.passes.size and every at, decision in result.decisions {
+      decision.pass == transfer.passes[at] and is_honored(period, decision.pass, decision.action)
+    }
+  }
+
+  // No pass is given up that the new route could use, even after the renewal.
+  claim if succeeds {
+    every decision in result.decisions {
+      every leg in transfer.new_route.legs {
+        every day: Date {
+          if day >= transfer.moves and decision.pass.covers(leg, day) { decision.action is :keep }
+        }
+      }
+    }
+  }
+
+  // An earlier move belongs to the last advance. After a later one, the old passes might still be
+  // needed on days that this plan doesn't look at.
+  if not (period.starts <= transfer.moves <= period.renews) {
+    fail MoveOutsidePeriod { employee: transfer.employee, moves: transfer.moves }
+  }
+
+  legs = rides_to_cover(period, transfer)
+  cover(legs, decide(period, transfer, legs), period.settles)
+}
+
+// A surrender is neither in the past nor too late, and brings just the refund that's due that day.
+pub spec fn is_honored(period: Period, pass: Pass, action: Action) -> Bool {
+  :surrender(day, refund) = action else return true
+  day >= period.settles
+    and not pass.has_expired_by(day)
+    and 0 < refund <= pass.price - pass.section.operator.refund.fee
+    and refund == refund_on(pass, day)
+}
+
+fn still_serves(pass: Pass, transfer: Transfer) -> Bool {
+  not pass.has_expired_by(transfer.moves)
+    and transfer.new_route.legs.any(leg => pass.section.includes(leg))
+}
+
+// Takes the passes one at a time, so each choice allows for the ones before it.
+fn decide(period: Period, transfer: Transfer, legs: [Rides]) -> List<Decision> {
+  claim result.size == transfer.passes.size
+  claim every at, decision in result {
+    decision.pass == transfer.passes[at]
+      and is_honored(period, decision.pass, decision.action)
+      and (decision.action is :keep) == still_serves(decision.pass, transfer)
+  }
+
+  var decisions = transfer.passes.map(pass => Decision { pass, action: :keep })
+  for at, pass in transfer.passes {
+    if not still_serves(pass, transfer) {
+      decisions[at].action = cheapest_way_out(period, legs, decisions, at)
+    }
+  }
+
+  decisions
+}
+
+// Chooses when to surrender the pass at `at`, by pricing the whole plan for each day. An early
+// surrender wins only if the larger refund more than pays for what replaces the pass.
+fn cheapest_way_out(period: Period, legs: [Rides], decisions: [Decision], at: Size) -> Action {
+  require at < decisions.size
+  claim result is not :keep and is_honored(period, decisions[at].pass, result)
+
+  pass = decisions[at].pass
+  var best = Action.let_expire
+  var lowest = adjustment_with(period, legs, decisions, at, best), later_refund = 0
+  for day in reverse days_to_surrender(pass, legs, period.settles) {
+    invariant later_refund >= 0 and best is not :keep and is_honored(period, pass, best)
+
+    refund = refund_on(pass, day)
+    if refund <= later_refund { continue }  // The pass can be held for longer at no cost.
+    later_refund = refund
+
+    action = Action.surrender(day, refund)
+    adjustment = adjustment_with(period, legs, decisions, at, action)
+    if adjustment < lowest {
+      best = action
+      lowest = adjustment
+    }
+  }
+
+  best
+}
+
+// Refunds only shrink, so the best day is either the first or one on which the pass is used.
+fn days_to_surrender(pass: Pass, legs: [Rides], first: Date) -> List<Date> {
+  claim every day in result { day >= first }
+
+  var days: List<Date> = [first]
+  for leg in legs {
+    days.append(leg.days.filter(day => day > first and pass.covers(leg.section, day)))
+  }
+
+  days.sorted()
+}
+
+fn adjustment_with(
+  period: Period,
+  legs: [Rides],
+  decisions: [Decision],
+  at: Size,
+  action: Action,
+) -> Int {
+  var changed = copy decisions
+  changed[at].action = action
+  cover(legs, changed, period.settles).adjustment()
+}

@@ -1,0 +1,65 @@
+import ./samples { bus_dx, on, pass_for, rail_abcd, rail_bc, rail_de, settled_on, transfer_on }
+
+fn actions(plan: Plan) -> List<Action> { plan.decisions.map(decision => decision.action) }
+
+test "a pass that still serves is kept, and the other is cashed in after its last ride" {
+  transfer = transfer_on("07-01", [rail_abcd, bus_dx], [rail_abcd, rail_de])
+  plan = resettle(settled_on("06-28"), transfer)
+  expect actions(plan) == [:keep, :surrender(on("06-30"), 48_600 - 91 * 440 - 520)]
+  expect plan.purchases == [pass_for(rail_de, "07-01", 3)]
+  expect plan.adjustment() == 20_000 - 8_040
+}
+
+test "a pass is kept for a shorter ride inside its section" {
+  plan = resettle(settled_on("05-20"), transfer_on("06-01", [rail_abcd], [rail_bc]))
+  expect actions(plan) == [:keep] and plan.adjustment() == 0
+}
+
+test "a pass for part of a longer ride is replaced" {
+  plan = resettle(settled_on("06-20"), transfer_on("07-01", [rail_bc], [rail_abcd]))
+  expect actions(plan) == [:surrender(on("06-30"), 28_800 - 17_100 - 220)]
+  expect plan.purchases == [pass_for(rail_abcd, "07-01", 3)]
+}
+
+test "a pass is surrendered before a new month begins, and fares replace it" {
+  plan = resettle(settled_on("05-20"), transfer_on("06-03", [rail_abcd], []))
+  expect actions(plan) == [:surrender(on("05-31"), 27_780)]
+  expect plan.fares[0].days == [on("06-01"), on("06-02")]
+  expect plan.adjustment() == 1_320 - 27_780
+}
+
+test "a pass is held into a new month when replacing it would cost more" {
+  plan = resettle(settled_on("05-20"), transfer_on("06-21", [rail_abcd], []))
+  expect actions(plan) == [:surrender(on("06-18"), 19_280)] and plan.new_costs() == 0
+}
+
+test "a pass that would refund nothing is left to expire" {
+  plan = resettle(settled_on("09-01"), transfer_on("09-06", [rail_abcd], []))
+  expect actions(plan) == [:let_expire] and plan.adjustment() == 0
+}
+
+test "a kept pass that runs out is followed by a new one" {
+  var transfer = transfer_on("06-01", [rail_abcd], [rail_bc])
+  transfer.passes = [pass_for(rail_abcd, "04-01", 3)]
+  plan = resettle(settled_on("05-20"), transfer)
+  expect actions(plan) == [:keep] and plan.purchases == [pass_for(rail_bc, "07-01", 3)]
+}
+
+test "a pass that was bought ahead goes back at once" {
+  var transfer = transfer_on("06-01", [rail_abcd], [])
+  transfer.passes = [pass_for(rail_abcd, "07-01", 3), pass_for(rail_abcd, "04-01", 3)]
+  expect actions(resettle(settled_on("05-20"), transfer))
+    == [:surrender(on("05-20"), 28_280), :surrender(on("05-31"), 8_280)]
+}
+
+test "a late settlement backdates nothing, and pays the fares since the move" {
+  plan = resettle(settled_on("07-01"), transfer_on("06-29", [rail_abcd], [rail_de]))
+  expect actions(plan) == [:surrender(on("07-01"), 9_280)]
+  expect plan.purchases == [pass_for(rail_de, "07-01", 3)]
+  expect plan.fares[1].days == [on("06-29"), on("06-30")]
+}
+
+test "a move outside the period is refused" {
+  transfer = transfer_on(each("03-31", "10-02"), [rail_abcd], [rail_de])
+  expect resettle(settled_on("05-20"), transfer) fails MoveOutsidePeriod { employee: "E1", .. }
+}
