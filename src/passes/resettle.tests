@@ -63,3 +63,39 @@ test "a move outside the period is refused" {
   transfer = transfer_on(each("03-31", "10-02"), [rail_abcd], [rail_de])
   expect resettle(settled_on("05-20"), transfer) fails MoveOutsidePeriod { employee: "E1", .. }
 }
+
+type DayOfPeriod = Int where 0 <= it < 183
+type SectionNumber = Int where 0 <= it < 3
+const sections = [rail_abcd, rail_bc, bus_dx]
+
+fn date_of(day: DayOfPeriod) -> Date { on("04-01").plus_days(day) else panic("it's in 2027") }
+
+// The model leaves out passes that overlap and sections that nest, so they're tried here.
+test "a plan never costs more than holding every pass, and buys only what's on sale in time" (
+  settles: DayOfPeriod,
+  moves: DayOfPeriod,
+  old_legs: [SectionNumber; 2],
+  new_leg: SectionNumber,
+  held: [(SectionNumber, DayOfPeriod); 3],
+) {
+  period = Period { ..settled_on("04-01"), settles: date_of(settles) }
+  transfer = Transfer {
+    ..transfer_on("04-01", old_legs.map(leg => sections[leg]), [sections[new_leg]]),
+    moves: date_of(moves),
+    passes: held.map(((leg, day)) => Pass {
+      ..pass_for(sections[leg], "04-01", 3),
+      starts: date_of(day),
+    }),
+  }
+
+  plan = resettle(period, transfer)
+  all_kept = transfer.passes.map(pass => Decision { pass, action: :keep })
+  expect plan.adjustment()
+    <= cover(rides_to_cover(period, transfer), all_kept, period.settles).adjustment()
+  for pass in plan.purchases {
+    expect period.settles <= pass.starts < period.renews
+    expect pass.section.offers.any(
+      offer => offer.months == pass.months and offer.price == pass.price
+    )
+  }
+}
