@@ -2,11 +2,12 @@
 
 pub module
 
+import json { Json }
 import time { Date }
 
 pub type Weekday = mon | tue | wed | thu | fri | sat | sun
 
-pub data Calendar {
+pub data Calendar is Json {
   weekdays: List<Weekday> = [:mon, :tue, :wed, :thu, :fri],
   holidays: List<Date> = [],
   extra_days: List<Date> = [],  // worked whatever the other two say

@@ -2,13 +2,14 @@
 
 pub module
 
+import json { Json }
 import time { Date }
 import ./calendar { Calendar }
 import ./pass { Pass }
 import ./tariff { Section }
 
 // The dates that all employees share.
-pub data Period {
+pub data Period is Json {
   starts: Date,   // the first day that the advance paid for
   settles: Date,  // the first day on which a pass can be surrendered or bought
   renews: Date,   // the first day of the next advance

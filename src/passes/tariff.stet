@@ -2,6 +2,8 @@
 
 pub module
 
+import json { Json }
+
 // Both upper limits are far above anything on sale. They keep sums and products from overflowing.
 pub type Yen = Int where 0 <= it <= 1_000_000_000
 pub type Months = Int where 1 <= it <= 120
@@ -12,7 +14,7 @@ pub type RefundMethod =
   | ten_days     // a share of the price for each ten days that have begun
   | round_trips  // a round trip at the single fare for each calendar day
 
-pub data RefundTerms {
+pub data RefundTerms is Json {
   method: RefundMethod,
   fee: Yen,
   // For this many days from its start, a pass is charged by round trips if that comes to less.
@@ -21,7 +23,7 @@ pub data RefundTerms {
 
 pub data Operator { name: Text, refund: RefundTerms }
 
-pub data Offer { months: Months, price: Yen }
+pub data Offer is Json { months: Months, price: Yen }
 
 pub type Stops = List<Text> where it.size >= 2, "must have at least two stops"
 

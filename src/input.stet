@@ -1,0 +1,102 @@
+// Reads the command's JSON file, and replaces the names in it with what they stand for.
+
+import json { Json }
+import time { Date }
+import unicode
+import ./passes/calendar { Calendar }
+import ./passes/commute { Period, Route, Transfer }
+import ./passes/pass { Pass }
+import ./passes/tariff { Months, Offer, Operator, RefundTerms, Section, Stops, Yen }
+
+pub data Input { period: Period, transfers: List<Transfer> }
+
+pub data UnknownName { used_by: Text, kind: Text, name: Text }
+
+pub UnknownName is Shown {
+  fn text(self) -> Text { "{@used_by}: there's no {@kind} named {json.quote(@name)}" }
+}
+
+data Document is Json {
+  period: Period,
+  calendars: Map<Text, Calendar>,
+  operators: Map<Text, OperatorEntry>,
+  sections: Map<Text, SectionEntry>,
+  employees: List<EmployeeEntry>,
+}
+
+data OperatorEntry { refund: RefundTerms }
+data SectionEntry { operator: Text, stops: Stops, fare: Yen, offers: List<Offer> }
+data RouteEntry { calendar: Text, legs: List<Text> }
+data PassEntry { section: Text, starts: Date, months: Months, price: Yen }
+
+data EmployeeEntry {
+  id: EmployeeId,
+  moves: Date,
+  old_route: RouteEntry,
+  new_route: RouteEntry,
+  passes: List<PassEntry>,
+}
+
+// A stray space would hide that someone is listed twice.
+type EmployeeId = Text
+  where not it.is_empty() and unicode.trim(it) == it, "can't be empty, or start or end with a space"
+
+pub fn parse(source: [u8]) -> Input {
+  document = json.decode_strict<Document>(source)
+  sections = document.resolve_sections()
+  transfers = document.employees.map(employee => employee.resolve(sections, document.calendars))
+  Input { period: document.period, transfers }
+}
+
+fn Document.resolve_sections(self) -> Map<Text, Section> {
+  var sections = Map<Text, Section>()
+  for name, entry in @sections {
+    refund = look_up(@operators, entry.operator, "operator", "section {name}").refund
+    operator = Operator { name: entry.operator, refund }
+    sections[name] = Section {
+      name,
+      operator,
+      stops: entry.stops,
+      fare: entry.fare,
+      offers: entry.offers,
+    }
+  }
+
+  sections
+}
+
+fn EmployeeEntry.resolve(
+  self,
+  sections: Map<Text, Section>,
+  calendars: Map<Text, Calendar>,
+) -> Transfer {
+  used_by = "employee {@id}"
+  Transfer {
+    employee: @id,
+    moves: @moves,
+    old_route: @old_route.resolve(sections, calendars, used_by),
+    new_route: @new_route.resolve(sections, calendars, used_by),
+    passes: @passes.map(pass => pass.resolve(sections, used_by)),
+  }
+}
+
+fn RouteEntry.resolve(
+  self,
+  sections: Map<Text, Section>,
+  calendars: Map<Text, Calendar>,
+  used_by: Str,
+) -> Route {
+  Route {
+    legs: @legs.map(leg => look_up(sections, leg, "section", used_by)),
+    calendar: look_up(calendars, @calendar, "calendar", used_by),
+  }
+}
+
+fn PassEntry.resolve(self, sections: Map<Text, Section>, used_by: Str) -> Pass {
+  section = look_up(sections, @section, "section", used_by)
+  Pass { section, starts: @starts, months: @months, price: @price }
+}
+
+fn look_up<T: Copy + Owned>(named: Map<Text, T>, name: Str, kind: Str, used_by: Str) -> T {
+  named.get(name) else fail UnknownName { used_by, kind, name }
+}

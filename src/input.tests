@@ -1,0 +1,43 @@
+const sample: [u8] = embed "../sample/spring.json"
+
+// Returns the message for the sample with one mistake in it.
+fn refusal(right: Str, wrong: Str) -> Text {
+  _ = parse(sample.replace(right, wrong)) catch e { return "{e}" }
+  "accepted"
+}
+
+test "names are replaced by what they stand for" {
+  transfer = parse(sample).transfers[0]
+  expect transfer.new_route.legs.map(leg => leg.fare) == [240, 250]
+  expect transfer.old_route.calendar.holidays.size == 4
+  expect transfer.new_route.calendar.holidays.size == 5
+  expect transfer.passes.map(pass => pass.section.operator.refund.fee) == [220, 520]
+}
+
+test "an unknown name is reported with what used it" {
+  expect refusal(`"City Bus": `, `"Town Bus": `)
+    == `section Minato-Institute: there's no operator named "City Bus"`
+  expect refusal(`"legs": []`, `"legs": ["Ferry"]`)
+    == `employee G002: there's no section named "Ferry"`
+  expect refusal(`"plant": `, `"works": `) == `employee G001: there's no calendar named "plant"`
+}
+
+test "a value that makes no sense is refused" {
+  expect refusal(`"fare": 330`, `"fare": -1`)
+    == `"sections.*.fare, line 16": must be 0 to 1000000000`
+  expect refusal(`"fare": 330`, `"fare": 330.5`)
+    == `"sections.*.fare, line 16": must be a whole number`
+  expect refusal(`["Kawabe", "Plant"]`, `["Plant"]`)
+    == `"sections.*.stops, line 28": must have at least two stops`
+  expect refusal("2027-10-01", "2027-05-24") == `"period": must start and settle before it renews`
+  expect refusal("2027-06-03", "2027-06-31")
+    == `"employees[1].moves": must be a date, such as 2026-01-02`
+  expect refusal("G002", "G001 ")
+    == `"employees[1].id": can't be empty, or start or end with a space`
+}
+
+test "a misspelled field or a repeated name isn't passed over" {
+  expect refusal("extra_days", "extra_day")
+    == `"calendars.*": line 7: extra_day isn't allowed here. Did you mean extra_days?`
+  expect refusal(`"Aoba-Kawabe": `, `"Aoba-Minato": `) == `"sections.*, line 22": appears twice`
+}
