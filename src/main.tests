@@ -1,0 +1,37 @@
+// These tests run the real main on a simulated machine.
+import server/scenarios { CommandResult, run_command }
+
+const sample: Str = embed "../sample/spring.json"
+
+fn with_tool(scene: fn()) {
+  scenarios.run(main, autostart: false, files: [("spring.json", sample)], scene)
+}
+
+test "payroll gets a row for each employee, from a file or standard input" with scenarios {
+  stdout = "employee,new_costs,refunds,adjustment\nG001,38540,22560,15980\nG002,1320,27780,-26460\n"
+  with_tool(() => {
+    expect run_command("payroll spring.json") == CommandResult { stdout }
+    expect run_command("payroll -", input: sample) == CommandResult { stdout }
+  })
+}
+
+test "a mistake in the input prints nothing for payroll" with scenarios {
+  (right, wrong, message) = each(
+    ("G002", "G001", "employee G001 is listed more than once"),
+    ("2027-06-03", "2017-06-03", "employee G002 moves on 2017-06-03, which is outside the period"),
+    ("2027-10-01", "2027-05-01", `"period": must start and settle before it renews`),
+  )
+
+  with_tool(() => {
+    expect run_command("payroll -", input: sample.replace(right, wrong))
+      == CommandResult { exit_code: 1, stderr: "passes: {message}\n" }
+  })
+}
+
+test "a missing file or a wrong command exits with 2" with scenarios {
+  with_tool(() => {
+    expect run_command("payroll x")
+      == CommandResult { exit_code: 2, stderr: "passes: \"x\": no such file or folder\n" }
+    expect run_command("pay spring.json").exit_code == 2
+  })
+}
