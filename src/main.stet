@@ -9,6 +9,7 @@ import ./report
 
 // Resettles commuter passes after transfers. FILE is JSON, and - is standard input.
 type Command =
+  | plan(file: cli.FileOrDash)     // print what each employee keeps, surrenders and buys
   | payroll(file: cli.FileOrDash)  // print one adjustment per employee, as CSV
 
 Command is cli.Cli
@@ -20,6 +21,7 @@ fn settle(file: cli.FileOrDash) -> List<Settlement> {
 
 fn run(command: Command) -> Text {
   match command {
+    :plan(file) => report.instructions(settle(file))
     :payroll(file) => report.payroll_csv(settle(file))
   }
 }

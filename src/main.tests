@@ -2,6 +2,7 @@
 import server/scenarios { CommandResult, run_command }
 
 const sample: Str = embed "../sample/spring.json"
+const sample_plan: Str = embed "../sample/spring-plan.txt"
 
 fn with_tool(scene: fn()) {
   scenarios.run(main, autostart: false, files: [("spring.json", sample)], scene)
@@ -33,5 +34,18 @@ test "a missing file or a wrong command exits with 2" with scenarios {
     expect run_command("payroll x")
       == CommandResult { exit_code: 2, stderr: "passes: \"x\": no such file or folder\n" }
     expect run_command("pay spring.json").exit_code == 2
+  })
+}
+
+test "each employee is told what to keep, surrender, buy and pay" with scenarios {
+  with_tool(() => {
+    expect run_command("plan spring.json") == CommandResult { stdout: sample_plan }
+  })
+}
+
+test "a pass with no refund left is shown as left to expire" with scenarios {
+  with_tool(() => {
+    output = run_command("plan -", input: sample.replace("2027-06-03", "2027-10-01")).stdout
+    expect output.contains("G002\n  let expire  Bay Rail Aoba-Minato")
   })
 }

@@ -1,7 +1,15 @@
-// Writes settlements out.
+// Writes settlements out, for payroll and for the employees.
 
 import csv
+import printf
+import unicode
+import ./passes/commute { Rides }
+import ./passes/pass { Pass }
 import ./passes/payroll { Settlement }
+import ./passes/plan { Decision }
+import ./passes/tariff { Section }
+
+const dates_per_line = 4
 
 pub fn payroll_csv(settlements: [Settlement]) -> Text {
   var writer = csv.Writer.for_programs(',', line_ending: :lf)
@@ -13,3 +21,48 @@ pub fn payroll_csv(settlements: [Settlement]) -> Text {
 
   writer.take_text()
 }
+
+pub fn instructions(settlements: [Settlement]) -> Text {
+  settlements.map(instructions_for).join("\n")
+}
+
+// The amounts in the last column add up to the adjustment.
+fn instructions_for(settlement: Settlement) -> Text {
+  plan = settlement.plan
+  var rows = plan.decisions.map(decision_row)
+  for pass in plan.purchases { rows.push(row("buy", pass.section, term(pass), pass.price)) }
+  for rides in plan.fares {
+    if not rides.days.is_empty() { rows.append(fare_rows(rides)) }
+  }
+
+  rows.push(["  adjustment", "", "", plan.adjustment().with_commas()])
+  heading = printf.replace_control_chars(settlement.employee)
+  "{heading}\n{unicode.format_table(rows, [:left, :left, :left, :right])}"
+}
+
+fn decision_row(decision: Decision) -> List<Text> {
+  pass = decision.pass
+  match decision.action {
+    :keep => row("keep", pass.section, term(pass), 0)
+    :let_expire => row("let expire", pass.section, term(pass), 0)
+    :surrender(day, refund) => row("surrender", pass.section, "{term(pass)}, on {day}", -refund)
+  }
+}
+
+fn fare_rows(rides: Rides) -> List<List<Text>> {
+  trips = rides.days.size.with_noun("round trip", "round trips")
+  var rows: List<List<Text>> = [
+    row("pay fares", rides.section, "{trips}, on", rides.single_fares()),
+  ]
+  for days in rides.days.chunks(dates_per_line) {
+    rows.push(["", "", days.map(day => "{day}").join(" ")])
+  }
+
+  rows
+}
+
+fn row(verb: Str, section: Section, detail: Str, yen: Int) -> List<Text> {
+  ["  {verb}", "{section.operator.name} {section.name}", detail, yen.with_commas()]
+}
+
+fn term(pass: Pass) -> Text { "{pass.months}-month pass from {pass.starts}" }
