@@ -41,3 +41,9 @@ test "a misspelled field or a repeated name isn't passed over" {
     == `"calendars.*": line 7: extra_day isn't allowed here. Did you mean extra_days?`
   expect refusal(`"Aoba-Kawabe": `, `"Aoba-Minato": `) == `"sections.*, line 22": appears twice`
 }
+
+test "a year's advance is accepted, and a far-off renewal isn't" {
+  expect refusal("2027-10-01", "2028-04-01") == "accepted"
+  expect refusal("2027-10-01", each("2028-05-01", "9999-12-31"))
+    == `"period": must be shorter than 13 months`
+}

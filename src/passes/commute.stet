@@ -8,12 +8,15 @@ import ./calendar { Calendar }
 import ./pass { Pass }
 import ./tariff { Section }
 
-// The dates that all employees share.
+// The dates that all employees share. An advance is for months, so a far-off renewal is a mistake,
+// such as a placeholder of 9999-12-31, and would have payroll pay for years of travel.
 pub data Period is Json {
   starts: Date,   // the first day that the advance paid for
   settles: Date,  // the first day on which a pass can be surrendered or bought
   renews: Date,   // the first day of the next advance
-} where starts < renews and settles < renews, "must start and settle before it renews"
+}
+  where starts < renews and settles < renews, "must start and settle before it renews",
+    starts.months_until(renews) < 13, "must be shorter than 13 months"
 
 // Each leg is ridden out and back on every working day. Someone who walks has no legs.
 pub data Route { legs: List<Section>, calendar: Calendar = Calendar {} }
