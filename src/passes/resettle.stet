@@ -86,14 +86,16 @@ fn decide(period: Period, transfer: Transfer, legs: [Rides]) -> List<Decision> {
   var decisions = transfer.passes.map(pass => Decision { pass, action: :keep })
   for at, pass in transfer.passes {
     if not still_serves(pass, transfer) {
-      decisions[at].action = cheapest_way_out(period, legs, decisions, at)
+      // Other operators' legs cost the same whatever becomes of this pass.
+      affected = legs.filter(leg => leg.section.operator.name == pass.section.operator.name)
+      decisions[at].action = cheapest_way_out(period, affected, decisions, at)
     }
   }
 
   decisions
 }
 
-// Chooses when to surrender the pass at `at`, by pricing the whole plan for each day. An early
+// Chooses when to surrender the pass at `at`, by pricing these legs for each day. An early
 // surrender wins only if the larger refund more than pays for what replaces the pass.
 fn cheapest_way_out(period: Period, legs: [Rides], decisions: [Decision], at: Size) -> Action {
   require at < decisions.size
