@@ -4,7 +4,7 @@ pub module
 
 import time { Date }
 import ./commute { Rides }
-import ./pass { Pass }
+import ./pass { Pass, is_in_term }
 import ./tariff { Section, Yen }
 
 pub type Action =
@@ -34,8 +34,19 @@ pub fn Decision.refund(self) -> Yen {
 
 // Says whether the employee has a pass in hand for a ride.
 pub fn Plan.has_pass_for(self, section: Section, day: Date) -> Bool {
+  // A pass counts only inside its term and its section, and never once it has been handed in.
+  claim result
+    == ((any pass in @purchases { is_good_for(pass, section, day) }) or any decision in @decisions {
+      is_good_for(decision.pass, section, day)
+        and if decision.action is :surrender(handed_in, _) { day <= handed_in }
+    })
+
   @decisions.any(decision => decision.covers(section, day))
     or @purchases.any(pass => pass.covers(section, day))
+}
+
+pub spec fn is_good_for(pass: Pass, section: Section, day: Date) -> Bool {
+  is_in_term(pass.starts, pass.months, day) and pass.section.includes(section)
 }
 
 pub fn Plan.new_costs(self) -> Int {
