@@ -7,6 +7,11 @@
   date. The days that are left on it aren't credited to anyone.
 - **Who pays for the days between a move and a later settlement?** The employer does, as single
   fares, since every working day has to be covered.
+- **Should a refund be better when another pass is bought from the same operator?** Some railways
+  offer that for a change of route. Here an operator has one set of terms, whatever is bought.
+- **What about someone who moves twice?** A run has one move for each employee, and remembers no
+  earlier run. A second run has to list the passes then held, and doesn't take back fares that the
+  first one paid.
 
 ## Rules that must always hold
 1. I can always get to work and back: every leg of my commute has a pass or a single fare on every
@@ -17,3 +22,22 @@
 5. I'm never docked for a refund that I can't get: none is more than the pass cost, and none is
    dated in the past or after the pass has run out.
 6. The company never pays a single fare for a ride that a pass covers.
+
+## Other rules
+- Each leg is ridden out and back once on each working day. A section that's listed twice in a
+  route, such as a flat-fare bus, is ridden twice and needs only one pass.
+- A pass covers a leg of the same operator whose stops are an unbroken run of its own, in either
+  direction. Covering part of a leg counts for nothing, so to extend a pass, split the leg in two.
+- Two held passes that cover the same leg of the new route are both kept.
+- A term ends the day before the same day of the month, or with its last month if there's no such
+  day. A new pass can start on any day from the settlement.
+- A pass is surrendered after that day's rides. It may go before the move, if the larger refund more
+  than pays for its replacement. If no surrender saves anything, it's left to expire.
+- At the same cost, a later surrender is chosen over one that gives up rides, a fare over a pass,
+  and a shorter pass over a longer one.
+- Days on the old route before the settlement count as paid for by the advance.
+- One price list serves for new passes and for the charge in a refund.
+- A move can be on any day from the start of the period to the renewal date itself.
+- A period is shorter than 13 months, an amount at most a billion yen, and a term at most 120 months.
+- Names and ids are compared exactly, and an id can't be empty or have a space at either end.
+- Any mistake in the file, including an unknown field, refuses the whole run and prints no rows.

@@ -1,4 +1,108 @@
 # Commuter passes after transfers
 
 A library, with a small command, that resettles prepaid commuter passes when employees move house
-or workplace.
+or workplace. It keeps the passes that cover a leg of the new route, picks the day to surrender each
+of the others, and chooses passes and single fares up to the common renewal date. Payroll gets one
+adjustment per employee.
+
+## The command
+
+    stet build
+    tmp/main plan sample/spring.json
+    tmp/main payroll sample/spring.json
+
+`plan` prints [what each employee is to do](sample/spring-plan.txt). `payroll` prints CSV, in which
+a positive adjustment is paid to the employee, and a negative one is deducted:
+
+    employee,new_costs,refunds,adjustment
+    G001,38540,22560,15980
+    G002,1320,27780,-26460
+
+The file may be `-`, for standard input. The exit code is 1 for a mistake in the file, 2 for a wrong
+command line or a file that can't be read, and 3 if the output couldn't be written.
+
+## The input
+
+Start from [sample/spring.json](sample/spring.json).
+
+| Part | What it holds |
+|-|-|
+| `period` | The day that the advance `starts`, the first day on which passes can be surrendered or bought (`settles`), and the first day of the next advance (`renews`). |
+| `calendars` | Each workplace's `weekdays` (`"mon"` to `"fri"` unless listed), `holidays`, and `extra_days` that are worked regardless. |
+| `operators` | Each one's `refund` terms: a `method`, a `fee`, and any `grace_days`. |
+| `sections` | A stretch of one `operator`'s line: all of its `stops` in order, the one-way `fare`, and the passes on sale (`offers`). |
+| `employees` | An `id`, the first day of the new route (`moves`), both routes, and the `passes` held, with the price paid for each. A route's `legs` are sections. |
+
+A refund is the price paid, less the fee and a charge for use, and is never below zero. The day of
+the surrender counts as used.
+
+| `method` | The charge for use |
+|-|-|
+| `months` | The cheapest passes that would have lasted for each month begun. The last month refunds nothing. |
+| `ten_days` | Ten days at the daily rate for each third of a month begun. The rate is the price over 30 days a month, rounded up. |
+| `round_trips` | A round trip at the single fare for each calendar day. |
+
+In its first `grace_days`, a pass is charged by round trips if that comes to less.
+
+## The library
+
+The library is src/passes/, and reads no files and no clock. `resettle.resettle` plans for one
+employee, and `payroll.resettle_all` for a list. Saved in src/, this program prints -26460:
+
+```stet
+import time { Date }
+import ./passes/commute { Period, Route, Transfer }
+import ./passes/pass { Pass }
+import ./passes/resettle { resettle }
+import ./passes/tariff { Offer, Operator, RefundTerms, Section }
+
+fn main() {
+  april = Date { year: 2027, month: 4, day: 1 }
+  period = Period { starts: april, settles: Date { ..april, month: 5 }, renews: Date { ..april, month: 10 } }
+  section = Section {
+    name: "Aoba-Minato",
+    operator: Operator { name: "Bay Rail", refund: RefundTerms { method: :months, fee: 220 } },
+    stops: ["Aoba", "Minato"],
+    fare: 330,
+    offers: [Offer { months: 1, price: 10_000 }],
+  }
+
+  transfer = Transfer {
+    employee: "G002",
+    moves: Date { year: 2027, month: 6, day: 3 },
+    old_route: Route { legs: [section] },
+    new_route: Route { legs: [] },
+    passes: [Pass { section, starts: april, months: 6, price: 48_000 }],
+  }
+
+  Console.print("{resettle(period, transfer).adjustment()}")
+}
+```
+
+## What's proved
+
+For every plan that the library returns:
+
+- Each leg has a pass or a single fare on every working day, from the settlement (or the move, if
+  that's earlier) to the renewal, within the period. No fare is paid on any other day, or on a day
+  when a pass covers that leg.
+- A pass counts only during its term and up to its surrender, so one that's surrendered while it's
+  still needed has a replacement. One that the new route could use is always kept.
+- No surrender is dated before the settlement or after the pass expires, and its refund is more
+  than zero and at most the price less the fee.
+- The adjustment is the new passes plus the fares minus the refunds, in whole yen.
+- Each employee gets exactly one plan. A list is refused just when it names someone twice, or has a
+  move outside the period.
+
+## What's only tested
+
+- Which sections lie inside others, and which days a calendar works. The proofs take both as given.
+- The amount of each refund, that a leg's fares list no day twice, and that new passes are bought at
+  the listed price and not before the settlement.
+- That the plan is the cheapest, given the passes that are kept. It matches a model that tries every
+  date, where no section lies inside another and each has at most one pass held. Otherwise a cheaper
+  plan may exist, and the test is that it costs no more than surrendering nothing.
+- Reading the JSON, and writing both outputs. A script runs 5,000 employees, which takes about five
+  seconds for each command.
+
+Ranges are checked as the input is read, and overflow is checked at run time.
