@@ -87,7 +87,7 @@ For every plan that the library returns:
   that's earlier) to the renewal, within the period. No fare is paid on any other day, or on a day
   when a pass covers that leg.
 - A pass counts only during its term and up to its surrender, so one that's surrendered while it's
-  still needed has a replacement. One that the new route could use is always kept.
+  still needed has a replacement. One that covers a leg of the new route is always kept.
 - No surrender is dated before the settlement or after the pass expires, and its refund is more
   than zero and at most the price less the fee.
 - The adjustment is the new passes plus the fares minus the refunds, in whole yen.
