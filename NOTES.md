@@ -1,6 +1,9 @@
 # Notes
 
 ## Open questions
+- **Is a settlement ever needed before the advance starts?** It's refused, since the spec has the
+  postings follow the advance, and an earlier date is likelier a slip that docks whole refunds. So
+  someone who moves on the first day is charged for that day's use of the old pass.
 - **Should a pass that still covers a leg be cashed in when a shorter one would be cheaper?** The
   spec says to keep the passes that still serve, so it's kept, whatever a change would save.
 - **May a new pass run past the renewal date?** It may, when that's the cheapest way to reach the
@@ -20,7 +23,7 @@
 3. My adjustment is my new costs minus my refunds, in whole yen.
 4. Payroll gets exactly one adjustment for me.
 5. I'm never docked for a refund that I can't get: none is more than the pass cost, and none is
-   dated in the past or after the pass has run out.
+   dated in the past, before the advance, or after the pass has run out.
 6. The company never pays a single fare for a ride that a pass covers.
 
 ## Other rules
@@ -37,6 +40,8 @@
   and a shorter pass over a longer one.
 - Days on the old route before the settlement count as paid for by the advance.
 - One price list serves for new passes and for the charge in a refund.
+- A settlement can be on any day from the start of the period to the day before the renewal. No
+  clock is read, so "the past" means before the settlement.
 - A move can be on any day from the start of the period to the renewal date itself.
 - A period is shorter than 13 months, an amount at most a billion yen, and a term at most 120 months.
 - Names and ids are compared exactly, and an id can't be empty or have a space at either end.

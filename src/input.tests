@@ -47,3 +47,9 @@ test "a year's advance is accepted, and a far-off renewal isn't" {
   expect refusal("2027-10-01", each("2028-05-01", "9999-12-31"))
     == `"period": must be shorter than 13 months`
 }
+
+test "a settlement can be on the first day of the advance, and no earlier" {
+  expect refusal("2027-05-24", "2027-04-01") == "accepted"
+  expect refusal("2027-05-24", each("2027-03-31", "2026-05-24"))
+    == `"period": can't settle before it starts`
+}

@@ -49,3 +49,11 @@ test "a pass with no refund left is shown as left to expire" with scenarios {
     expect output.contains("G002\n  let expire  Bay Rail Aoba-Minato")
   })
 }
+
+test "nobody is docked for a surrender in a mistyped year" with scenarios {
+  mistyped = sample.replace("2027-05-24", "2026-05-24").replace("2027-06-03", "2027-04-01")
+  stderr = "passes: \"period\": can't settle before it starts\n"
+  with_tool(() => {
+    expect run_command("payroll -", input: mistyped) == CommandResult { exit_code: 1, stderr }
+  })
+}

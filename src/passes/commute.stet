@@ -9,13 +9,15 @@ import ./pass { Pass }
 import ./tariff { Section }
 
 // The dates that all employees share. An advance is for months, so a far-off renewal is a mistake,
-// such as a placeholder of 9999-12-31, and would have payroll pay for years of travel.
+// such as a placeholder of 9999-12-31, and would have payroll pay for years of travel. So is a
+// settlement before the advance, which would dock whole refunds for passes that have been used.
 pub data Period is Json {
   starts: Date,   // the first day that the advance paid for
   settles: Date,  // the first day on which a pass can be surrendered or bought
   renews: Date,   // the first day of the next advance
 }
   where starts < renews and settles < renews, "must start and settle before it renews",
+    starts <= settles, "can't settle before it starts",
     starts.months_until(renews) < 13, "must be shorter than 13 months"
 
 // Each leg is ridden out and back on every working day. Someone who walks has no legs.
@@ -61,8 +63,7 @@ pub fn rides_to_cover(period: Period, transfer: Transfer) -> List<Rides> {
     }
   }
 
-  old_rides =
-    transfer.old_route.rides(max(period.starts, period.settles), min(transfer.moves, period.renews))
+  old_rides = transfer.old_route.rides(period.settles, min(transfer.moves, period.renews))
   new_rides = transfer.new_route.rides(max(period.starts, transfer.moves), period.renews)
   old_rides + new_rides
 }

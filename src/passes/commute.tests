@@ -16,7 +16,7 @@ test "a move that's settled late is covered from the move" {
 }
 
 test "nothing is ridden before the period starts" {
-  expect days_by_leg("03-25", transfer_on("04-02", [rail_abcd], [])) == [[on("04-01")]]
+  expect days_by_leg("04-01", transfer_on("04-02", [rail_abcd], [])) == [[on("04-01")]]
 }
 
 test "each route follows its own workplace's calendar" {

@@ -39,6 +39,13 @@ pub fn resettle(period: Period, transfer: Transfer) -> Plan fails MoveOutsidePer
     }
   }
 
+  // Nobody is told to hand in a pass before the advance has begun.
+  claim if succeeds {
+    every decision in result.decisions {
+      if decision.action is :surrender(day, _) { day >= period.starts }
+    }
+  }
+
   // No pass is given up that the new route could use, even after the renewal.
   claim if succeeds {
     every decision in result.decisions {
