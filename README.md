@@ -92,7 +92,7 @@ For every plan that the library returns:
   than zero and at most the price less the fee.
 - The adjustment is the new passes plus the fares minus the refunds, in whole yen.
 - Each employee gets exactly one plan. A list is refused just when it names someone twice, or has a
-  move outside the period.
+  move outside the period or a held pass that starts after it.
 
 ## What's only tested
 

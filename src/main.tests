@@ -20,6 +20,11 @@ test "a mistake in the input prints nothing for payroll" with scenarios {
   (right, wrong, message) = each(
     ("G002", "G001", "employee G001 is listed more than once"),
     ("2027-06-03", "2017-06-03", "employee G002 moves on 2017-06-03, which is outside the period"),
+    (
+      `"2027-04-01", "months"`,
+      `"2028-04-01", "months"`,
+      "employee G001 holds a pass from 2028-04-01, which is after the period",
+    ),
     ("2027-10-01", "2027-05-01", `"period": must start and settle before it renews`),
   )
 

@@ -4,7 +4,7 @@ pub module
 
 import ./commute { Period, Transfer }
 import ./plan { Plan }
-import ./resettle { MoveOutsidePeriod, resettle }
+import ./resettle { MoveOutsidePeriod, PassAfterPeriod, belongs_to, resettle }
 
 pub data Settlement { employee: Text, plan: Plan }
 
@@ -19,10 +19,9 @@ pub RepeatedEmployee is Shown {
 
 // One bad transfer fails them all, so that payroll never gets a list with someone missing.
 pub fn resettle_all(period: Period, transfers: [Transfer]) -> List<Settlement>
-    fails MoveOutsidePeriod | RepeatedEmployee {
+    fails MoveOutsidePeriod | PassAfterPeriod | RepeatedEmployee {
   claim succeeds
-    == (has_no_repeats(transfers)
-      and every transfer in transfers { period.starts <= transfer.moves <= period.renews })
+    == (has_no_repeats(transfers) and every transfer in transfers { belongs_to(period, transfer) })
   claim if succeeds {
     result.size == transfers.size and every at, settlement in result {
       settlement.employee == transfers[at].employee
@@ -31,7 +30,13 @@ pub fn resettle_all(period: Period, transfers: [Transfer]) -> List<Settlement>
   }
 
   var seen = Set<Text>()
-  for transfer in transfers {
+  for at, transfer in transfers {
+    // Without these, the search for a proof is long, and is easily lost.
+    invariant has_no_repeats(transfers[..at])
+    invariant every id: Text {
+      seen.has(id) == any earlier in 0..at { transfers[earlier].employee == id }
+    }
+
     if not seen.add(transfer.employee) { fail RepeatedEmployee { employee: transfer.employee } }
   }
 

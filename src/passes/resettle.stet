@@ -17,8 +17,17 @@ pub MoveOutsidePeriod is Shown {
   }
 }
 
-pub fn resettle(period: Period, transfer: Transfer) -> Plan fails MoveOutsidePeriod {
-  claim succeeds == (period.starts <= transfer.moves <= period.renews)
+pub data PassAfterPeriod { employee: Text, starts: Date }
+
+pub PassAfterPeriod is Shown {
+  fn text(self) -> Text {
+    "employee {@employee} holds a pass from {@starts}, which is after the period"
+  }
+}
+
+pub fn resettle(period: Period, transfer: Transfer) -> Plan
+    fails MoveOutsidePeriod | PassAfterPeriod {
+  claim succeeds == belongs_to(period, transfer)
 
   // Every ride has a pass or else a single fare, and no other fare is paid.
   claim if succeeds {
@@ -63,8 +72,19 @@ pub fn resettle(period: Period, transfer: Transfer) -> Plan fails MoveOutsidePer
     fail MoveOutsidePeriod { employee: transfer.employee, moves: transfer.moves }
   }
 
+  // This advance didn't pay for such a pass. If its year is mistyped, it would count as unused, and
+  // the employee would be docked nearly all of its price.
+  if transfer.passes.first_where(pass => pass.starts >= period.renews) is some(pass) {
+    fail PassAfterPeriod { employee: transfer.employee, starts: pass.starts }
+  }
+
   legs = rides_to_cover(period, transfer)
   cover(legs, decide(period, transfer, legs), period.settles)
+}
+
+pub spec fn belongs_to(period: Period, transfer: Transfer) -> Bool {
+  period.starts <= transfer.moves <= period.renews
+    and every pass in transfer.passes { pass.starts < period.renews }
 }
 
 // A surrender is neither in the past nor too late, and brings just the refund that's due that day.

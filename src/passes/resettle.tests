@@ -64,6 +64,15 @@ test "a move outside the period is refused" {
   expect resettle(settled_on("05-20"), transfer) fails MoveOutsidePeriod { employee: "E1", .. }
 }
 
+test "a held pass can start on the period's last day, and no later" {
+  var transfer = transfer_on("06-01", [rail_abcd], [])
+  transfer.passes.push(pass_for(rail_abcd, "09-30", 1))
+  expect actions(resettle(settled_on("05-20"), transfer))[1] == :surrender(on("05-20"), 9_780)
+
+  transfer.passes[1].starts = on("10-01")
+  expect resettle(settled_on("05-20"), transfer) fails PassAfterPeriod { employee: "E1", .. }
+}
+
 type DayOfPeriod = Int where 0 <= it < 183
 type SectionNumber = Int where 0 <= it < 3
 const sections = [rail_abcd, rail_bc, bus_dx]
