@@ -86,6 +86,9 @@ For every plan that the library returns:
 - Each leg has a pass or a single fare on every working day, from the settlement (or the move, if
   that's earlier) to the renewal, within the period. No fare is paid on any other day, or on a day
   when a pass covers that leg.
+- A working day is an extra day, or else one of the calendar's weekdays that isn't a holiday.
+- A pass covers a leg just when it has the same operator, and the leg's stops are an unbroken run of
+  its own, in either direction.
 - A pass counts only during its term and up to its surrender, so one that's surrendered while it's
   still needed has a replacement. One that covers a leg of the new route is always kept.
 - No surrender is dated before the settlement or after the pass expires, and its refund is more
@@ -96,7 +99,6 @@ For every plan that the library returns:
 
 ## What's only tested
 
-- Which sections lie inside others, and which days a calendar works. The proofs take both as given.
 - The amount of each refund, that a leg's fares list no day twice, and that new passes are bought at
   the listed price and not before the settlement.
 - That the plan is the cheapest, given the passes that are kept. It matches a model that tries every

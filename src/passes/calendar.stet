@@ -14,7 +14,28 @@ pub data Calendar is Json {
 }
 
 pub fn Calendar.is_working_day(self, day: Date) -> Bool {
+  claim if @extra_days.has(day) {
+    result
+  } else if @holidays.has(day) {
+    not result
+  } else {
+    result == @weekdays.has(weekday_of(day))
+  }
+
   @extra_days.has(day) or @weekdays.has(Weekday.all[day.weekday() - 1]) and not @holidays.has(day)
+}
+
+// Counts from a known Monday, so that it doesn't depend on the order of Weekday's cases.
+pub spec fn weekday_of(day: Date) -> Weekday {
+  match time.days_between(Date { year: 2027, month: 1, day: 4 }, day).floor_mod(7) {
+    0 => :mon
+    1 => :tue
+    2 => :wed
+    3 => :thu
+    4 => :fri
+    5 => :sat
+    else => :sun
+  }
 }
 
 // Lists the working days in order, from `first` up to the day before `end`.

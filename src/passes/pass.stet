@@ -19,8 +19,15 @@ pub fn is_in_term(starts: Date, months: Months, day: Date) -> Bool {
 
 pub fn Pass.is_valid_on(self, day: Date) -> Bool { is_in_term(@starts, @months, day) }
 
-pub fn Pass.has_expired_by(self, day: Date) -> Bool { @starts <= day and not @is_valid_on(day) }
+pub fn Pass.has_expired_by(self, day: Date) -> Bool {
+  // It has expired just when no day of its term is left.
+  claim result == every later: Date { later < day or not is_in_term(@starts, @months, later) }
+
+  @starts <= day and not @is_valid_on(day)
+}
 
 pub fn Pass.covers(self, section: Section, day: Date) -> Bool {
+  claim result == (is_in_term(@starts, @months, day) and @section.includes(section))
+
   @is_valid_on(day) and @section.includes(section)
 }

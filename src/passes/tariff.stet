@@ -41,10 +41,37 @@ pub fn Section.round_trip_fare(self) -> Int { 2 * @fare }
 // Says whether a pass for this section can be used for the whole of `other`, in either direction.
 // The stops between have to match too, since two lines may join the same two stations.
 pub fn Section.includes(self, other: Section) -> Bool {
+  claim result
+    == (@operator.name == other.operator.name
+      and (is_stretch_of(other.stops, @stops) or is_stretch_of(other.stops.reversed(), @stops)))
+
+  // A pass is good for its own section, and never takes anyone to a stop that isn't on it.
+  claim if self == other { result }
+  claim if result {
+    every stop in other.stops { @stops.has(stop) }
+  }
+
   @operator.name == other.operator.name and has_run(@stops, other.stops)
 }
 
+// Says whether `part` is what's left of `stops` once some are cut from each end.
+pub spec fn is_stretch_of(part: [Text], stops: [Text]) -> Bool {
+  any first in 0..=stops.size - part.size { stops[first..first + part.size] == part }
+}
+
 fn has_run(stops: [Text], run: [Text]) -> Bool {
+  claim result == (is_stretch_of(run, stops) or is_stretch_of(run.reversed(), stops))
+
+  prove every first in 0..stops.size - run.size + 1 {
+    (stops[first..first + run.size] == run)
+      == (every i in 0..run.size { stops[first + i] == run[i] })
+  }
+
+  prove every first in 0..stops.size - run.size + 1 {
+    (stops[first..first + run.size] == run.reversed())
+      == (every i in 0..run.size { stops[first + i] == run[run.size - 1 - i] })
+  }
+
   any first in 0..stops.size - run.size + 1 {
     (every i in 0..run.size { stops[first + i] == run[i] })
       or (every i in 0..run.size { stops[first + i] == run[run.size - 1 - i] })

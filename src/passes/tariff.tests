@@ -12,3 +12,9 @@ test "a section doesn't include one that goes further, or by another way" {
 test "a section doesn't include another operator's, between the same stops" {
   expect not rail_abcd.includes(line(bus, "ABCD", 1, [1, 1, 1]))
 }
+
+test "a line that passes a stop twice includes a run from either visit, but no short cut" {
+  lasso = line(rail, "ABCDBE", 1, [1, 1, 1])
+  expect lasso.includes(line(rail, each("ABC", "DBE", "EBD"), 1, [1, 1, 1]))
+  expect not lasso.includes(line(rail, "ABE", 1, [1, 1, 1]))
+}
