@@ -84,8 +84,8 @@ fn main() {
 For every plan that the library returns:
 
 - Each leg has a pass or a single fare on every working day, from the settlement (or the move, if
-  that's earlier) to the renewal, within the period. No fare is paid on any other day, or on a day
-  when a pass covers that leg.
+  that's earlier) to the renewal, within the period. No fare is paid on any other day, on a day
+  when a pass covers that leg, or twice for one leg on one day.
 - A working day is an extra day, or else one of the calendar's weekdays that isn't a holiday.
 - A pass covers a leg just when it has the same operator, and the leg's stops are an unbroken run of
   its own, in either direction.
@@ -99,7 +99,7 @@ For every plan that the library returns:
 
 ## What's only tested
 
-- The amount of each refund, that a leg's fares list no day twice, and that new passes are bought at
+- The amount of each refund, and that new passes are bought at
   the listed price and not before the settlement.
 - That the plan is the cheapest, given the passes that are kept. It matches a model that tries every
   date, where no section lies inside another and each has at most one pass held. Otherwise a cheaper

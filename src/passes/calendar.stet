@@ -44,5 +44,14 @@ pub fn Calendar.working_days(self, first: Date, end: Date) -> List<Date> {
     result.has(day) == (first <= day < end and @is_working_day(day))
   }
 
+  claim is_ascending(result)
+
   first.through(end).filter(day => day < end and @is_working_day(day))
+}
+
+// Says whether the days are in order, with none listed twice.
+pub spec fn is_ascending(days: [Date]) -> Bool {
+  every at, day in days {
+    every earlier in 0..at { days[earlier] < day }
+  }
 }

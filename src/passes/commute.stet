@@ -4,7 +4,7 @@ pub module
 
 import json { Json }
 import time { Date }
-import ./calendar { Calendar }
+import ./calendar { Calendar, is_ascending }
 import ./pass { Pass }
 import ./tariff { Section }
 
@@ -57,6 +57,7 @@ pub spec fn Transfer.rides_on(self, leg: Int, day: Date) -> Bool {
 pub fn rides_to_cover(period: Period, transfer: Transfer) -> List<Rides> {
   claim result.size == transfer.legs().size
   claim every leg, rides in result { rides.section == transfer.legs()[leg] }
+  claim every rides in result { is_ascending(rides.days) }
   claim every leg, rides in result {
     every day: Date {
       rides.days.has(day) == (is_to_cover(period, transfer, day) and transfer.rides_on(leg, day))

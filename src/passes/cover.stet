@@ -1,6 +1,7 @@
 // Completes a plan, so that no ride goes uncovered whatever is done with the passes that are held.
 
 import time { Date }
+import ./calendar { is_ascending }
 import ./commute { Rides }
 import ./plan { Decision, Plan }
 import ./purchases { passes_to_buy }
@@ -10,6 +11,10 @@ internal fn cover(legs: [Rides], take decisions: List<Decision>, first_sale: Dat
   claim result.decisions == old decisions
   claim result.fares.size == legs.size
   claim every at, leg in legs { result.fares[at].section == leg.section }
+  claim every at, leg in legs {
+    if is_ascending(leg.days) { is_ascending(result.fares[at].days) }
+  }
+
   claim every at, leg in legs {
     every day: Date {
       result.fares[at].days.has(day)
@@ -24,6 +29,8 @@ internal fn cover(legs: [Rides], take decisions: List<Decision>, first_sale: Dat
 }
 
 fn without_pass(plan: Plan, leg: Rides) -> Rides {
+  claim if is_ascending(leg.days) { is_ascending(result.days) }
+
   days = leg.days.filter(day => not plan.has_pass_for(leg.section, day))
   Rides { section: leg.section, days }
 }

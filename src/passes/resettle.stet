@@ -3,6 +3,7 @@
 pub module
 
 import time { Date }
+import ./calendar { is_ascending }
 import ./commute { Period, Rides, Transfer, is_to_cover, rides_to_cover }
 import ./cover { cover }
 import ./pass { Pass }
@@ -39,6 +40,11 @@ pub fn resettle(period: Period, transfer: Transfer) -> Plan
             and not result.has_pass_for(section, day))
       }
     }
+  }
+
+  // No ride's fare is paid twice.
+  claim if succeeds {
+    every rides in result.fares { is_ascending(rides.days) }
   }
 
   // Each pass is dealt with once, in a way that its operator will honor.
