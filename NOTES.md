@@ -24,7 +24,9 @@
 4. Payroll gets exactly one adjustment for me.
 5. I'm never docked for a refund that I can't get: none is more than the pass cost, and none is
    dated in the past, before the advance, or after the pass has run out.
-6. The company never pays a single fare for a ride that a pass covers.
+6. The company never pays a single fare for a ride that a pass covers, or twice for one ride.
+7. Every pass that I'm told to buy is on sale at that price, doesn't start in the past, and is for
+   a ride that I'll make.
 
 ## Other rules
 - Each leg is ridden out and back once on each working day. A section that's listed twice in a

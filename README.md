@@ -93,14 +93,15 @@ For every plan that the library returns:
   still needed has a replacement. One that covers a leg of the new route is always kept.
 - No surrender is dated before the settlement or after the pass expires, and its refund is more
   than zero and at most the price less the fee.
+- Each new pass has a listed term and price, and starts from the settlement and before the renewal.
+  Its first day has a ride over its section that no held pass covers, and no purchase listed above it.
 - The adjustment is the new passes plus the fares minus the refunds, in whole yen.
 - Each employee gets exactly one plan. A list is refused just when it names someone twice, or has a
   move outside the period or a held pass that starts after it.
 
 ## What's only tested
 
-- The amount of each refund, and that new passes are bought at
-  the listed price and not before the settlement.
+- The amount of each refund.
 - That the plan is the cheapest, given the passes that are kept. It matches a model that tries every
   date, where no section lies inside another and each has at most one pass held. Otherwise a cheaper
   plan may exist, and the test is that it costs no more than surrendering nothing.

@@ -3,8 +3,9 @@
 import time { Date }
 import ./calendar { is_ascending }
 import ./commute { Rides }
+import ./pass { has_no_doubles }
 import ./plan { Decision, Plan }
-import ./purchases { passes_to_buy }
+import ./purchases { is_bought_for, passes_to_buy }
 
 // The fares are worked out last, from the passes, so a poor purchase can't leave a gap.
 internal fn cover(legs: [Rides], take decisions: List<Decision>, first_sale: Date) -> Plan {
@@ -21,6 +22,13 @@ internal fn cover(legs: [Rides], take decisions: List<Decision>, first_sale: Dat
         == (leg.days.has(day) and not result.has_pass_for(leg.section, day))
     }
   }
+
+  claim every pass in result.purchases {
+    is_bought_for(legs, first_sale, pass)
+      and every decision in result.decisions { not decision.covers(pass.section, pass.starts) }
+  }
+
+  claim has_no_doubles(result.purchases)
 
   var plan = Plan { decisions, purchases: [], fares: [] }
   plan.purchases = passes_to_buy(legs.map(leg => without_pass(plan, leg)), first_sale)

@@ -31,3 +31,15 @@ pub fn Pass.covers(self, section: Section, day: Date) -> Bool {
 
   @is_valid_on(day) and @section.includes(section)
 }
+
+// Says whether the price list has a pass of this term at this price.
+pub spec fn Pass.is_on_sale(self) -> Bool {
+  any offer in @section.offers { offer.months == @months and offer.price == @price }
+}
+
+// Says whether each pass starts on a day when no pass before it in the list covers its section.
+pub spec fn has_no_doubles(passes: [Pass]) -> Bool {
+  every at, pass in passes {
+    every earlier in 0..at { not passes[earlier].covers(pass.section, pass.starts) }
+  }
+}

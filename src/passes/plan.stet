@@ -21,6 +21,10 @@ pub data Plan {
 }
 
 pub fn Decision.covers(self, section: Section, day: Date) -> Bool {
+  claim result
+    == (is_good_for(@pass, section, day)
+      and if @action is :surrender(handed_in, _) { day <= handed_in })
+
   if @action is :surrender(last_day, _) and day > last_day { return false }
   @pass.covers(section, day)
 }

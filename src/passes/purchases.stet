@@ -2,7 +2,7 @@
 
 import time { Date }
 import ./commute { Rides }
-import ./pass { Pass, is_in_term }
+import ./pass { Pass, has_no_doubles, is_in_term }
 import ./tariff { Offer, Section }
 
 // A pass to buy for a ride, and the position of the first ride that it doesn't last for.
@@ -11,11 +11,19 @@ data Choice { offer: Offer, next_ride: Size }
 // Returns the passes that make these rides cheapest, if the rest are paid by single fares. Each
 // section is priced on its own, and legs over the same one share their passes.
 internal fn passes_to_buy(legs: [Rides], first_sale: Date) -> List<Pass> {
+  claim every pass in result { is_bought_for(legs, first_sale, pass) }
+  claim has_no_doubles(result)
+
   var passes = List<Pass>()
   for at, leg in legs {
+    invariant every pass in passes { is_bought_for(legs, first_sale, pass) }
+    invariant has_no_doubles(passes)
+
     if legs[..at].any(earlier => earlier.section == leg.section) { continue }
     var days = List<Date>()
     for other in legs[at..] {
+      invariant every day in days { has_ride(legs, leg.section, day) }
+
       if other.section == leg.section { days.extend(other.days) }
     }
 
@@ -27,11 +35,44 @@ internal fn passes_to_buy(legs: [Rides], first_sale: Date) -> List<Pass> {
   passes
 }
 
-// `days` is in order, and has a day once for each round trip on it.
+// The pass is on sale, and starts on the day of one of these rides over its own section.
+internal spec fn is_bought_for(legs: [Rides], first_sale: Date, pass: Pass) -> Bool {
+  pass.is_on_sale() and pass.starts >= first_sale and has_ride(legs, pass.section, pass.starts)
+}
+
+spec fn has_ride(legs: [Rides], section: Section, day: Date) -> Bool {
+  any leg in legs { leg.section == section and leg.days.has(day) }
+}
+
+spec fn is_in_order(days: [Date]) -> Bool {
+  every at, day in days {
+    every earlier in 0..at { days[earlier] <= day }
+  }
+}
+
+// `days` has a day once for each round trip on it.
 fn cheapest_passes(section: Section, days: [Date]) -> List<Pass> {
+  proved require is_in_order(days)
+  claim every pass in result {
+    pass.section == section and pass.is_on_sale() and days.has(pass.starts)
+  }
+
+  claim has_no_doubles(result)
+
   choices = choose_for_each_ride(section, days)
   var passes = List<Pass>(), ride = 0
   while ride < days.size {
+    invariant 0 <= ride
+    invariant every pass in passes {
+      pass.section == section and pass.is_on_sale() and days.has(pass.starts)
+    }
+
+    invariant every pass in passes {
+      every later in ride..days.size { not pass.is_valid_on(days[later]) }
+    }
+
+    invariant has_no_doubles(passes)
+
     if choices[ride] is some(Choice { offer, next_ride }) {
       passes.push(Pass { section, starts: days[ride], months: offer.months, price: offer.price })
       ride = next_ride
@@ -47,12 +88,22 @@ fn cheapest_passes(section: Section, days: [Date]) -> List<Pass> {
 // buy. None means a single fare. A tie goes to the fare, and then to the shorter pass, since they
 // lose less if the employee moves again.
 fn choose_for_each_ride(section: Section, days: [Date]) -> List<Choice?> {
+  proved require is_in_order(days)
+  claim result.size == days.size
+  claim every ride, choice in result { is_sound(section, days, ride, choice) }
+
   offers = section.offers.sorted_by(offer => offer.months)
   var cost_from = List.filled(days.size + 1, 0)
   var choices: List<Choice?> = List.filled(days.size, none)
   for ride, day in reverse days {
+    invariant choices.size == days.size
+    invariant every at, choice in choices { is_sound(section, days, at, choice) }
+
     cost_from[ride] = section.round_trip_fare() + cost_from[ride + 1]
     for offer in offers {
+      invariant choices.size == days.size
+      invariant every at, choice in choices { is_sound(section, days, at, choice) }
+
       next_ride = ride + days[ride..].partition_point(later => is_in_term(day, offer.months, later))
       cost = offer.price + cost_from[next_ride]
       if cost < cost_from[ride] {
@@ -63,4 +114,14 @@ fn choose_for_each_ride(section: Section, days: [Date]) -> List<Choice?> {
   }
 
   choices
+}
+
+// The pass is on sale, and has run out by the ride that the choice goes on from.
+spec fn is_sound(section: Section, days: [Date], ride: Int, choice: Choice?) -> Bool {
+  Choice { offer, next_ride } = choice else return true
+  section.offers.has(offer)
+    and 0 <= ride < next_ride <= days.size
+    and every later in next_ride..days.size {
+      not is_in_term(days[ride], offer.months, days[later])
+    }
 }

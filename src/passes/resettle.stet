@@ -6,7 +6,7 @@ import time { Date }
 import ./calendar { is_ascending }
 import ./commute { Period, Rides, Transfer, is_to_cover, rides_to_cover }
 import ./cover { cover }
-import ./pass { Pass }
+import ./pass { Pass, has_no_doubles }
 import ./plan { Action, Decision, Plan }
 import ./refund { refund_on }
 
@@ -47,7 +47,25 @@ pub fn resettle(period: Period, transfer: Transfer) -> Plan
     every rides in result.fares { is_ascending(rides.days) }
   }
 
-  // Each pass is dealt with once, in a way that its operator will honor.
+  // Each new pass can be bought at that price, and not in the past.
+  claim if succeeds {
+    every pass in result.purchases {
+      pass.is_on_sale() and period.settles <= pass.starts < period.renews
+    }
+  }
+
+  // Each is used on its first day, for a ride that no held pass or earlier purchase covers.
+  claim if succeeds {
+    has_no_doubles(result.purchases) and every pass in result.purchases {
+      pass.covers(pass.section, pass.starts)
+        and (any leg, section in transfer.legs() {
+          section == pass.section and transfer.rides_on(leg, pass.starts)
+        })
+        and every decision in result.decisions { not decision.covers(pass.section, pass.starts) }
+    }
+  }
+
+  // Each held pass is dealt with once, in a way that its operator will honor.
   claim if succeeds {
     result.decisions.size == transfer.passes.size and every at, decision in result.decisions {
       decision.pass == transfer.passes[at] and is_honored(period, decision.pass, decision.action)
