@@ -22,8 +22,9 @@
 2. A pass that I still need is never surrendered without a replacement.
 3. My adjustment is my new costs minus my refunds, in whole yen.
 4. Payroll gets exactly one adjustment for me.
-5. I'm never docked for a refund that I can't get: none is more than the pass cost, and none is
-   dated in the past, before the advance, or after the pass has run out.
+5. I'm never docked for a refund that I can't get: each is what the operator's terms give on its
+   day, none is more than the pass cost, and none is dated in the past, before the advance, or after
+   the pass has run out.
 6. The company never pays a single fare for a ride that a pass covers, or twice for one ride.
 7. Every pass that I'm told to buy is on sale at that price, doesn't start in the past, and is for
    a ride that I'll make.

@@ -91,8 +91,9 @@ For every plan that the library returns:
   its own, in either direction.
 - A pass counts only during its term and up to its surrender, so one that's surrendered while it's
   still needed has a replacement. One that covers a leg of the new route is always kept.
-- No surrender is dated before the settlement or after the pass expires, and its refund is more
-  than zero and at most the price less the fee.
+- No surrender is dated before the settlement or after the pass expires. Its refund is more than
+  zero, and is exactly what the table of methods above gives for that day. By `months`, that's the
+  charge for the cheapest of all the combinations of passes on sale.
 - Each new pass has a listed term and price, and starts from the settlement and before the renewal.
   Its first day has a ride over its section that no held pass covers, and no purchase listed above it.
 - The adjustment is the new passes plus the fares minus the refunds, in whole yen.
@@ -101,7 +102,6 @@ For every plan that the library returns:
 
 ## What's only tested
 
-- The amount of each refund.
 - That the plan is the cheapest, given the passes that are kept. It matches a model that tries every
   date, where no section lies inside another and each has at most one pass held. Otherwise a cheaper
   plan may exist, and the test is that it costs no more than surrendering nothing.

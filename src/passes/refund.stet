@@ -2,12 +2,20 @@
 
 pub module
 
+part proofs/refund
+
 import time { Date }
 import ./pass { Pass }
+import ./refund_rules {
+  cheapest_price, charge_due, day_of_term_month, due_by_months, due_by_ten_days, month_of_term,
+  term_month_began, refund_due,
+}
 import ./tariff { Yen }
 
 // Returns the refund for a pass that's handed in at the end of `day`, which counts as used.
 pub fn refund_on(pass: Pass, day: Date) -> Yen {
+  claim result == refund_due(pass, day)
+
   // No refund is more than was paid, and the fee is never forgotten.
   claim result == 0 or result + pass.section.operator.refund.fee <= pass.price
   claim if pass.has_expired_by(day) { result == 0 }
@@ -19,6 +27,7 @@ pub fn refund_on(pass: Pass, day: Date) -> Yen {
 
 fn charge_for_use(pass: Pass, day: Date) -> Size {
   require pass.is_valid_on(day)
+  claim result == charge_due(pass, day)
 
   terms = pass.section.operator.refund
   days_used = time.days_between(pass.starts, day) + 1
@@ -34,6 +43,9 @@ fn charge_for_use(pass: Pass, day: Date) -> Size {
 
 // Returns the price of the cheapest passes that would have lasted for the months that have begun.
 fn charge_by_months(pass: Pass, day: Date) -> Int {
+  proved require pass.is_valid_on(day)
+  claim result == due_by_months(pass, day)
+
   months_begun = pass.starts.months_until(day) + 1
 
   // No whole month is left to refund, even if prices have fallen since the pass was bought.
@@ -41,8 +53,15 @@ fn charge_by_months(pass: Pass, day: Date) -> Int {
 
   var cheapest_for: List<Int> = [0]
   for months in 1..=months_begun {
+    invariant cheapest_for.size == months
+    invariant every fewer, price in cheapest_for {
+      price == cheapest_price(pass, fewer, pass.section.offers.size)
+    }
+
     var cheapest: Int = pass.price
-    for offer in pass.section.offers {
+    for at, offer in pass.section.offers {
+      invariant cheapest == cheapest_price(pass, months, at)
+
       cheapest = min(cheapest, offer.price + cheapest_for[max(months - offer.months, 0)])
     }
 
@@ -54,8 +73,16 @@ fn charge_by_months(pass: Pass, day: Date) -> Int {
 
 // Every month counts as three periods of ten days, and the daily rate is rounded up to a whole yen.
 fn charge_by_ten_days(pass: Pass, day: Date) -> Int {
+  proved require pass.is_valid_on(day)
+  claim result == due_by_ten_days(pass, day)
+
   whole_months = pass.starts.months_until(day)
   days_over = pass.starts.through(day).count(used => pass.starts.months_until(used) == whole_months)
+  prove whole_months == month_of_term(pass.starts, day) - 1
+  prove days_over == day_of_term_month(pass.starts, day) by {
+    days_of_month_are_counted(pass.starts, day)
+  }
+
   days_charged = 30 * whole_months + min(days_over.round_up(10), 30)
   days_charged * pass.price.ceil_div(30 * pass.months)
 }

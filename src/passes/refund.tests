@@ -34,6 +34,12 @@ test "by ten days, every month has three periods" {
   expect refund_on(pass_for(tram_ey, "04-01", 6), on(day)) == 27_010 - days_charged * 151 - 100
 }
 
+test "by ten days, a month that February cuts short is followed by one from March 1" {
+  (day, days_charged) =
+    each(("02-09", 10), ("02-10", 20), ("02-28", 30), ("03-10", 40), ("03-11", 50), ("03-31", 70))
+  expect refund_on(pass_for(tram_ey, "01-31", 6), on(day)) == 27_010 - days_charged * 151 - 100
+}
+
 test "a pass that hasn't started loses only the fee" {
   expect refund_on(pass_for(rail_abcd, "04-01", 6), on("03-31")) == 48_000 - 220
 }

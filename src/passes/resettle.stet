@@ -9,6 +9,7 @@ import ./cover { cover }
 import ./pass { Pass, has_no_doubles }
 import ./plan { Action, Decision, Plan }
 import ./refund { refund_on }
+import ./refund_rules { refund_due }
 
 pub data MoveOutsidePeriod { employee: Text, moves: Date }
 
@@ -117,7 +118,7 @@ pub spec fn is_honored(period: Period, pass: Pass, action: Action) -> Bool {
   day >= period.settles
     and not pass.has_expired_by(day)
     and 0 < refund <= pass.price - pass.section.operator.refund.fee
-    and refund == refund_on(pass, day)
+    and refund == refund_due(pass, day)
 }
 
 fn still_serves(pass: Pass, transfer: Transfer) -> Bool {
