@@ -90,13 +90,15 @@ For every plan that the library returns:
 - A pass covers a leg just when it has the same operator, and the leg's stops are an unbroken run of
   its own, in either direction.
 - A pass counts only during its term and up to its surrender, so one that's surrendered while it's
-  still needed has a replacement. One that covers a leg of the new route is always kept.
+  still needed has a replacement. A held pass is kept just when it covers a leg of the new route on
+  some day from the move.
 - No surrender is dated before the settlement or after the pass expires. Its refund is more than
   zero, and is exactly what the table of methods above gives for that day. By `months`, that's the
   charge for the cheapest of all the combinations of passes on sale.
 - Each new pass has a listed term and price, and starts from the settlement and before the renewal.
   Its first day has a ride over its section that no held pass covers, and no purchase listed above it.
-- The adjustment is the new passes plus the fares minus the refunds, in whole yen.
+- The adjustment is the new passes plus the fares minus the refunds, in whole yen. Payroll's row has
+  those costs and refunds apart too.
 - Each employee gets exactly one plan. A list is refused just when it names someone twice, or has a
   move outside the period or a held pass that starts after it.
 

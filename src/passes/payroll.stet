@@ -54,6 +54,7 @@ pub spec fn has_no_repeats(transfers: [Transfer]) -> Bool {
 
 pub fn Settlement.adjustment(self) -> Adjustment {
   claim result.employee == @employee and result.amount == @plan.adjustment()
+  claim result.new_costs == @plan.new_costs()
   claim result.amount == result.new_costs - result.refunds
 
   Adjustment {

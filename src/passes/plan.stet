@@ -54,6 +54,10 @@ pub spec fn is_good_for(pass: Pass, section: Section, day: Date) -> Bool {
 }
 
 pub fn Plan.new_costs(self) -> Int {
+  claim result
+    == @purchases.sum(pass => pass.price)
+      + @fares.sum(rides => 2 * rides.section.fare * rides.days.size)
+
   @purchases.sum(pass => pass.price) + @fares.sum(rides => rides.single_fares())
 }
 

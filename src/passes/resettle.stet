@@ -91,6 +91,16 @@ pub fn resettle(period: Period, transfer: Transfer) -> Plan
     }
   }
 
+  // And none is kept unless it's good for a leg of the new route, on some day from the move.
+  claim if succeeds {
+    every decision in result.decisions {
+      if decision.action is :keep {
+        not decision.pass.has_expired_by(transfer.moves)
+          and any leg in transfer.new_route.legs { decision.pass.section.includes(leg) }
+      }
+    }
+  }
+
   // An earlier move belongs to the last advance. After a later one, the old passes might still be
   // needed on days that this plan doesn't look at.
   if not (period.starts <= transfer.moves <= period.renews) {
