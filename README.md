@@ -105,8 +105,10 @@ For every plan that the library returns:
 ## What's only tested
 
 - That the plan is the cheapest, given the passes that are kept. It matches a model that tries every
-  date, where no section lies inside another and each has at most one pass held. Otherwise a cheaper
-  plan may exist, and the test is that it costs no more than surrendering nothing.
+  date, on generated periods, calendars and tariffs, where no leg lies inside a different one and at
+  most one pass is held for each line. That pass may be for a longer or shorter section than the leg.
+  Otherwise a cheaper plan may exist. With legs inside each other, the test is that the plan costs no
+  more than they would apart, and with several passes, no more than surrendering nothing.
 - Reading the JSON, and writing both outputs. A script runs 5,000 employees, which takes about five
   seconds for each command.
 

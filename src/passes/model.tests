@@ -1,124 +1,285 @@
 // Compares adjustments with a slow model, which tries every calendar day for each surrender and
-// each purchase. It has its own terms, calendar and refunds, and counts days from April 1.
-import random
+// each purchase. It has its own terms, calendars, sections and refunds, and counts days from
+// Thursday, January 1, 2026.
+import random { Rng }
 import time { Date }
-import ./calendar { Calendar }
+import ./calendar { Calendar, Weekday }
 import ./commute { Period, Route, Transfer }
 import ./pass { Pass }
 import ./resettle { resettle }
-import ./samples { bus_dx, on, rail_abcd, rail_de, tram_ey }
-import ./tariff { Section }
+import ./samples { bus, line, rail, tram }
+import ./tariff { Offer, Operator, RefundMethod, RefundTerms, Section }
 
-const renewal = 183
-const month_starts = [0, 30, 61, 91, 122, 153, 183, 214, 244, 275, 306, 335, 366]
+const month_starts = first_of_each_month()
+const month_of = List.filled_by(5 * 365, day => month_starts.count(first => first <= day) - 1)
+const from_thursday: List<Weekday> = [:thu, :fri, :sat, :sun, :mon, :tue, :wed]
 
-fn date_of(day: Int) -> Date { on("04-01").plus_days(day) else panic("it's within a year") }
+fn first_of_each_month() -> List<Int> {
+  var firsts: List<Int> = [0]
+  for year in 2026..=2031 {
+    for days in [31, if year == 2028 { 29 } else { 28 }, 31, 30, 31, 30, 31, 31, 30, 31, 30, 31] {
+      firsts.push(firsts[firsts.size - 1] + days)
+    }
+  }
+
+  firsts
+}
+
+fn date_of(day: Int) -> Date {
+  month = month_of[day]
+  Date { year: 2026 + month / 12, month: month % 12 + 1, day: day - month_starts[month] + 1 }
+}
 
 fn day_after_term(starts: Int, months: Int) -> Int {
-  month = month_starts.count(first => first <= starts) - 1
+  month = month_of[starts]
   min(month_starts[month + months] + starts - month_starts[month], month_starts[month + months + 1])
 }
 
-data Held { starts: Int, months: Int, price: Int }
+data Dates { starts: Int, settles: Int, moves: Int, renews: Int }
+data Workplace { weekdays: List<Weekday>, holidays: List<Int>, extra_days: List<Int> }
+data Held { section: Section, starts: Int, months: Int, price: Int }
 
-fn model_refund(section: Section, held: Held, day: Int) -> Int {
-  terms = section.operator.refund
-  if day < held.starts { return held.price - terms.fee }
-  if day >= day_after_term(held.starts, held.months) { return 0 }
+// The sections of one line may lie inside each other, but not inside another line's.
+data Line { old_legs: List<Section>, new_legs: List<Section>, held: Held? }
+data World { dates: Dates, old_work: Workplace, new_work: Workplace, lines: List<Line> }
+
+fn Workplace.works(self, day: Int) -> Bool {
+  if @extra_days.has(day) { return true }
+  if @holidays.has(day) { return false }
+  @weekdays.has(from_thursday[day % 7])
+}
+
+// A section's name spells its stops.
+fn Held.reaches(self, leg: Section) -> Bool {
+  backward = leg.name.char_list().reversed().map(stop => "{stop}").join("")
+  @section.name.contains(leg.name) or @section.name.contains(backward)
+}
+
+fn Held.ends(self) -> Int { day_after_term(@starts, @months) }
+
+fn Held.refund(self, day: Int) -> Int {
+  terms = @section.operator.refund
+  if day < @starts { return max(@price - terms.fee, 0) }
 
   var months = 1
-  while day >= day_after_term(held.starts, months) { months += 1 }
-  periods = 3 * (months - 1) + min((day - day_after_term(held.starts, months - 1)) / 10 + 1, 3)
-  round_trips = (day - held.starts + 1) * 2 * section.fare
-  used = match terms.method {
-    :months if day - held.starts < terms.grace_days => round_trips
-    :months => months / 3 * section.offers[1].price + months % 3 * section.offers[0].price
-    :ten_days => periods * 10 * ((held.price - 1) / (30 * held.months) + 1)
+  while day >= day_after_term(@starts, months) { months += 1 }
+  periods = 3 * (months - 1) + min((day - day_after_term(@starts, months - 1)) / 10 + 1, 3)
+  round_trips = (day - @starts + 1) * 2 * @section.fare
+  var used = match terms.method {
+    :months if months == @months => @price
+    :months => cheapest_passes(@section.offers, months) else @price
+    :ten_days => periods * 10 * ((@price - 1) / (30 * @months) + 1)
     :round_trips => round_trips
   }
 
-  max(held.price - used - terms.fee, 0)
+  if day - @starts < terms.grace_days { used = min(used, round_trips) }
+  max(@price - used - terms.fee, 0)
 }
 
-// `trips` has the number of round trips to pay for on each day.
-fn cheapest_travel(section: Section, trips: [Int], settles: Int) -> Int {
-  var from = List.filled(366, 0)
-  for day in reverse 0..renewal {
-    from[day] = trips[day] * 2 * section.fare + from[day + 1]
-    if day < settles or from[day] == 0 { continue }
-    for offer in section.offers {
-      from[day] = min(from[day], offer.price + from[day_after_term(day, offer.months)])
+// Tries every number of the first offer, with every number of the next, and so on.
+fn cheapest_passes(offers: [Offer], months: Int) -> Int? {
+  if months <= 0 { return 0 }
+  offer = try offers.first()
+  with_one = cheapest_passes(offers, months - offer.months).map(rest => offer.price + rest)
+  [with_one, cheapest_passes(offers[1..], months)].filter_map(price => price).min()
+}
+
+// The number of round trips to pay for over a section, on each day of the period.
+data Travel { section: Section, trips: List<Int> }
+
+fn World.travel(self, on_line: Line, section: Section) -> Travel {
+  old_legs = on_line.old_legs.count(leg => leg == section)
+  new_legs = on_line.new_legs.count(leg => leg == section)
+  var trips = List.filled(@dates.renews - @dates.starts, 0)
+  for day in @dates.starts..@dates.renews {
+    if day >= @dates.moves {
+      if @new_work.works(day) { trips[day - @dates.starts] = new_legs }
+    } else if day >= @dates.settles and @old_work.works(day) {
+      trips[day - @dates.starts] = old_legs
+    }
+  }
+
+  Travel { section, trips }
+}
+
+fn Travel.cheapest(self, dates: Dates) -> Int {
+  var from = List.filled(@trips.size + 1, 0)
+  for at, trips in reverse @trips {
+    from[at] = trips * 2 * @section.fare + from[at + 1]
+    if dates.starts + at < dates.settles or from[at] == 0 { continue }
+    for offer in @section.offers {
+      after = min(day_after_term(dates.starts + at, offer.months), dates.renews) - dates.starts
+      from[at] = min(from[at], offer.price + from[after])
     }
   }
 
   from[0]
 }
 
-fn lowest_adjustment(
-  section: Section,
-  trips: [Int],
-  settles: Int,
-  held: Held,
-  is_kept: Bool,
-) -> Int {
-  var unpaid = copy trips, outcomes = List<Int>()
-  for day in 0..min(day_after_term(held.starts, held.months), renewal) {
-    if day >= held.starts { unpaid[day] = 0 }
-    if day >= settles and not is_kept {
-      outcomes.push(cheapest_travel(section, unpaid, settles) - model_refund(section, held, day))
+// A held pass serves every leg that it reaches, but a new one only serves its own section.
+fn World.lowest_adjustment(self, on_line: Line) -> Int {
+  var ridden = List<Section>()
+  for leg in on_line.old_legs + on_line.new_legs { ridden.push_unique(leg) }
+  var unpaid = ridden.map(section => @travel(on_line, section))
+
+  held = on_line.held else return unpaid.sum(travel => travel.cheapest(@dates))
+
+  is_kept = on_line.new_legs.any(leg => held.reaches(leg)) and held.ends() > @dates.moves
+  is_reached = ridden.map(section => held.reaches(section))
+  var outcomes = List<Int>()
+  for day in @dates.starts..min(held.ends(), @dates.renews) {
+    for at, reached in is_reached {
+      if reached and day >= held.starts { unpaid[at].trips[day - @dates.starts] = 0 }
+    }
+
+    if day >= @dates.settles and not is_kept and held.refund(day) > 0 {
+      outcomes.push(unpaid.sum(travel => travel.cheapest(@dates)) - held.refund(day))
     }
   }
 
-  outcomes.push(cheapest_travel(section, unpaid, settles))
+  outcomes.push(unpaid.sum(travel => travel.cheapest(@dates)))
   outcomes.min() else panic("one was just added")
 }
 
-// No section here includes another, and each has at most one pass, so they can be priced apart.
-test "the adjustment is the lowest that any dates would give" (seed: u32) {
-  var rng = random.new(seed)
-  settles = rng.below(renewal)
-  moves = rng.below(renewal + 1)
-  days_off = List.filled_by(rng.below(80), _ => rng.below(renewal))
-  route = Route { legs: [], calendar: Calendar { holidays: days_off.map(date_of) } }
-  var transfer = Transfer {
+fn World.model_adjustment(self) -> Int { @lines.sum(on_line => @lowest_adjustment(on_line)) }
+
+fn Workplace.route(self, legs: [Section]) -> Route {
+  calendar = Calendar {
+    weekdays: @weekdays,
+    holidays: @holidays.map(date_of),
+    extra_days: @extra_days.map(date_of),
+  }
+
+  Route { legs, calendar }
+}
+
+fn World.real_adjustment(self) -> Int {
+  period = Period {
+    starts: date_of(@dates.starts),
+    settles: date_of(@dates.settles),
+    renews: date_of(@dates.renews),
+  }
+
+  transfer = Transfer {
     employee: "E1",
-    moves: date_of(moves),
-    old_route: route,
-    new_route: route,
-    passes: [],
+    moves: date_of(@dates.moves),
+    old_route: @old_work.route(@lines.flat_map(on_line => on_line.old_legs)),
+    new_route: @new_work.route(@lines.flat_map(on_line => on_line.new_legs)),
+    passes: @lines.filter_map(on_line => on_line.held).map(held => Pass {
+      section: held.section,
+      starts: date_of(held.starts),
+      months: held.months,
+      price: held.price,
+    }),
   }
 
-  var expected = 0
-  for section in [rail_abcd, rail_de, bus_dx, tram_ey] {
-    old_legs = [0, 1, 1, 2][rng.below(4)]
-    new_legs = [0, 0, 1, 2][rng.below(4)]
-    transfer.old_route.legs.grow_by(old_legs, section)
-    transfer.new_route.legs.grow_by(new_legs, section)
-    trips = List.filled_by(renewal, day => {
-      is_off = day % 7 is 2 | 3 or days_off.has(day)  // April 1 is a Thursday.
-      is_already_paid = day < settles and day < moves
-      if is_off or is_already_paid { 0 } else if day < moves { old_legs } else { new_legs }
-    })
+  resettle(period, transfer).adjustment()
+}
 
-    if rng.chance(0.2) {
-      expected += cheapest_travel(section, trips, settles)
-      continue
+fn pick<T: Copy + Owned>(edit rng: Rng, items: [T]) -> T { items[rng.below(items.size)] }
+
+// Draws a day from `first` to `last`. Half are near the turn of a month, where terms are irregular.
+fn draw_day(edit rng: Rng, first: Int, last: Int) -> Int {
+  day = rng.between(first, last)
+  if rng.chance(0.5) { return day }
+  (month_starts[month_of[day] + 1] - rng.below(4)).clamp(first, last)
+}
+
+// A period starts in 2027 or 2028, so it may meet a February of either length.
+fn draw_dates(edit rng: Rng) -> Dates {
+  starts = draw_day(edit rng, 360, 3 * 365)
+  renews = day_after_term(starts, pick(edit rng, [1, 3, 6, 6, 6, 12])) + pick(edit rng, [0, 0, 9])
+  last_to_settle = if rng.chance(0.5) { renews - 1 } else { starts + (renews - starts) / 3 }
+  settles = draw_day(edit rng, starts, last_to_settle)
+  Dates { starts, settles, moves: draw_day(edit rng, starts, renews), renews }
+}
+
+fn draw_workplace(edit rng: Rng, dates: Dates) -> Workplace {
+  weekdays: List<Weekday> = if rng.chance(0.4) {
+    [:mon, :tue, :wed, :thu, :fri]
+  } else {
+    rng.sample(from_thursday, rng.between(2, 7))
+  }
+
+  holidays = List.filled_by(rng.below(80), _ => rng.between(dates.starts, dates.renews))
+  extra_days = List.filled_by(rng.below(20), _ => rng.between(dates.starts, dates.renews))
+  Workplace { weekdays, holidays, extra_days }
+}
+
+// The offers come in any order, and a longer pass isn't always better value.
+fn draw_section(edit rng: Rng, operator: Operator, name: Str) -> Section {
+  fare = rng.between(100, 400)
+  var section = line(operator, name, fare, [0, 0, 0])
+  section.offers = rng.sample([1, 2, 3, 6, 12], rng.below(5))
+    .map(months => Offer { months, price: months * fare * rng.between(18, 34) })
+
+  section
+}
+
+fn draw_held(edit rng: Rng, dates: Dates, section: Section) -> Held {
+  months = pick(edit rng, [1, 3, 6, 6, 12])
+  starts = if rng.chance(0.5) {
+    dates.starts
+  } else {
+    draw_day(edit rng, dates.starts - 90, dates.renews - 1)
+  }
+
+  Held { section, starts, months, price: months * section.fare * rng.between(18, 34) }
+}
+
+// Each line has a whole section, the same one backward, and two inside it. Its legs are drawn from
+// `ridden` of those four, and any pass that's held from all of them.
+fn draw_world(seed: u32, ridden: Size) -> World {
+  var rng = random.new(seed)
+  dates = draw_dates(edit rng)
+  other = Operator {
+    name: "Other",
+    refund: RefundTerms {
+      method: pick(edit rng, RefundMethod.all),
+      fee: rng.below(3_000),
+      grace_days: rng.below(40),
+    },
+  }
+
+  var lines = List<Line>()
+  for operator in [rail, bus, tram, other] {
+    for names in [["ABCD", "DCBA", "BC", "DCB"], ["DEFG", "GFED", "DE", "FE"]] {
+      if rng.chance(0.5) { continue }
+      sections = names.map(name => draw_section(edit rng, operator, name))
+      legs = rng.sample(sections, ridden)
+      old_legs = List.filled_by(pick(edit rng, [0, 1, 1, 2]), _ => pick(edit rng, legs))
+      new_legs = List.filled_by(pick(edit rng, [0, 0, 1, 2]), _ => pick(edit rng, legs))
+      held_for = if rng.chance(0.5) { legs[0] } else { pick(edit rng, sections) }
+      held: Held? = if rng.chance(0.8) { draw_held(edit rng, dates, held_for) } else { none }
+      lines.push(Line { old_legs, new_legs, held })
     }
-
-    offer = section.offers[rng.below(3)]
-    starts = if rng.chance(0.5) { 0 } else { rng.below(renewal) }
-    transfer.passes.push(Pass {
-      section,
-      starts: date_of(starts),
-      months: offer.months,
-      price: offer.price,
-    })
-
-    held = Held { starts, months: offer.months, price: offer.price }
-    is_kept = new_legs > 0 and day_after_term(starts, offer.months) > moves
-    expected += lowest_adjustment(section, trips, settles, held, is_kept)
   }
 
-  period = Period { starts: date_of(0), settles: date_of(settles), renews: date_of(renewal) }
-  expect resettle(period, transfer).adjustment() == expected
+  old_work = draw_workplace(edit rng, dates)
+  World { dates, old_work, new_work: draw_workplace(edit rng, dates), lines }
+}
+
+test "the adjustment is the lowest that any dates would give" (seed: u32) {
+  world = draw_world(seed, 1)
+  expect world.real_adjustment() == world.model_adjustment()
+}
+
+// Here a new pass for one leg may cover another, which the model doesn't make use of.
+test "legs that lie inside each other never cost more than they would apart" (seed: u32) {
+  world = draw_world(seed, 3)
+  expect world.real_adjustment() <= world.model_adjustment()
+}
+
+test "the worlds reach the dates and routes that they're meant to" {
+  worlds = List.filled_by(100, seed => draw_world(u32(seed), 1))
+  for day in [Date { year: 2028, month: 2, day: 29 }, Date { year: 2028, month: 1, day: 1 }] {
+    expect worlds.any(world => date_of(world.dates.settles) < day < date_of(world.dates.renews))
+  }
+
+  expect worlds.any(world => date_of(world.dates.starts).day == 31)
+  expect worlds.any(world => world.old_work.weekdays.size != world.new_work.weekdays.size)
+  expect worlds.flat_map(world => world.lines).any(on_line => {
+    held = on_line.held else return false
+    on_line.old_legs.any(leg => leg != held.section and held.reaches(leg))
+  })
 }
