@@ -110,6 +110,7 @@ For every plan that the library returns:
   Otherwise a cheaper plan may exist. With legs inside each other, the test is that the plan costs no
   more than they would apart, and with several passes, no more than surrendering nothing.
 - Reading the JSON, and writing both outputs. A script runs 5,000 employees, which takes about five
-  seconds for each command.
+  seconds for each command, and 1,000 more over a winter. It checks every printed section, date and
+  amount against the input file, and that each new pass costs less than the fares that it replaces.
 
 Ranges are checked as the input is read, and overflow is checked at run time.

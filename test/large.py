@@ -1,10 +1,14 @@
 #!/usr/bin/env python3
-# Runs the built program on an intake several times that of the largest manufacturers.
+# Runs the built program on an intake several times that of the largest manufacturers, and on
+# a smaller, odder one, and checks every line that it prints.
 import csv
 import json
 import os
 import random
 import subprocess
+from datetime import date, timedelta
+
+from audit import Audit
 
 EMPLOYEES = 5_000
 rng = random.Random(1)
@@ -56,14 +60,73 @@ document = {
     "employees": [employee(number) for number in range(EMPLOYEES)],
 }
 
-# What each employee is told has to add up to what payroll is told.
-rows = list(csv.DictReader(run("payroll", document).splitlines()))
-plans = run("plan", document).split("\n\n")
-assert len(rows) == len(plans) == EMPLOYEES
-for number, (row, plan) in enumerate(zip(rows, plans)):
-    heading, *lines = plan.splitlines()
-    *amounts, total = [int(line.split()[-1].replace(",", "")) for line in lines if line[2] != " "]
-    assert heading == row["employee"] == f"G{number}"
-    assert sum(yen for yen in amounts if yen > 0) == int(row["new_costs"]), plan
-    assert sum(-yen for yen in amounts if yen < 0) == int(row["refunds"]), plan
-    assert sum(amounts) == total == int(row["adjustment"]), plan
+
+# This one crosses a year's end and a leap day. Its sections are few and run both ways, so that they
+# often overlap, and a pass may be held twice, have run out or not have started.
+def winter_intake():
+    def day(first, last):
+        return str(date(2027, 10, 31) + timedelta(rng.randint(first, last)))
+
+    lines = {}
+    for operator in methods:
+        for first, last in [(0, 4), (0, 2), (1, 2), (3, 6)]:
+            entry = section(operator, first, last)
+            lines[f"{operator} {first}-{last}"] = entry
+            lines[f"{operator} {last}-{first}"] = {**entry, "stops": entry["stops"][::-1]}
+
+    def route():
+        legs = rng.choices(list(lines), k=rng.randint(0, 4))
+        return {"calendar": rng.choice(["office", "shifts"]), "legs": legs}
+
+    def held(leg):
+        starts = rng.choice([day(0, 0), day(-40, 182)])
+        return {"section": leg, "starts": starts, **rng.choice(lines[leg]["offers"])}
+
+    def member(number):
+        old_route = route()
+        return {
+            "id": f"W{number}",
+            "moves": day(0, 183),
+            "old_route": old_route,
+            "new_route": route(),
+            "passes": [held(leg) for leg in old_route["legs"] for _ in range(rng.randint(0, 2))],
+        }
+
+    return {
+        "period": {"starts": day(0, 0), "settles": day(20, 20), "renews": day(183, 183)},
+        "calendars": {
+            "office": {"holidays": [day(n, n) for n in range(59, 65)], "extra_days": [day(60, 60)]},
+            "shifts": {"weekdays": ["sun", "tue", "thu", "sat"], "extra_days": ["2028-02-28"]},
+        },
+        "operators": {
+            method: {"refund": {"method": method, "fee": 100 * n, "grace_days": 7}}
+            for n, method in enumerate(methods)
+        },
+        "sections": lines,
+        "employees": [member(number) for number in range(1_000)],
+    }
+
+
+def check(intake):
+    audit = Audit(intake)
+    rows = list(csv.DictReader(run("payroll", intake).splitlines()))
+    plans = run("plan", intake).split("\n\n")
+    assert len(rows) == len(plans) == len(intake["employees"])
+    for person, row, plan in zip(intake["employees"], rows, plans):
+        # What each employee is told has to add up to what payroll is told.
+        heading, *lines = plan.splitlines()
+        *amounts, total = [int(line.split()[-1].replace(",", "")) for line in lines if line[2] != " "]
+        assert heading == row["employee"] == person["id"]
+        assert sum(yen for yen in amounts if yen > 0) == int(row["new_costs"]), plan
+        assert sum(-yen for yen in amounts if yen < 0) == int(row["refunds"]), plan
+        assert sum(amounts) == total == int(row["adjustment"]), plan
+        try:
+            audit.check(person, lines[:-1])
+        except Exception as error:
+            raise AssertionError(f"{person}\n{plan}") from error
+
+    return {line[2:].split("  ")[0] for plan in plans for line in plan.splitlines()[1:]}
+
+
+for intake in [document, winter_intake()]:
+    assert check(intake) >= {"keep", "surrender", "let expire", "buy", "pay fares"}

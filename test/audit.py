@@ -1,0 +1,145 @@
+# Checks the printed plans against the input file, as an employee who followed them would find out.
+# It's written from README.md and NOTES.md, and knows nothing of how a plan is chosen.
+import re
+from collections import namedtuple
+from datetime import date, timedelta
+from functools import cache
+
+WEEKDAYS = ["mon", "tue", "wed", "thu", "fri", "sat", "sun"]
+Row = namedtuple("Row", "verb label detail yen days")
+Cover = namedtuple("Cover", "section first last")
+day_of = date.fromisoformat
+
+
+def read_rows(lines):
+    rows = []
+    for line in lines:
+        cells = re.split(" {2,}", line.strip())
+        if line.startswith("   "):
+            rows[-1].days.extend(map(day_of, line.split()))
+        else:
+            verb, label, detail, yen = cells
+            rows.append(Row(verb, label, detail, int(yen.replace(",", "")), []))
+    return rows
+
+
+@cache
+def days_from(first, end):
+    return [first + timedelta(days) for days in range((end - first).days)]
+
+
+def day_after_term(starts, months):
+    year, month = divmod(starts.year * 12 + starts.month - 1 + months, 12)
+    try:
+        return date(year, month + 1, starts.day)
+    except ValueError:  # That month is too short, so it isn't December.
+        return date(year, month + 2, 1)
+
+
+def cheapest_passes(offers, months):
+    if months <= 0:
+        return 0
+    return min(offer["price"] + cheapest_passes(offers, months - offer["months"]) for offer in offers)
+
+
+def refund(held, section, terms, day):
+    starts, price = day_of(held["starts"]), held["price"]
+    if day < starts:
+        return price - terms["fee"]
+
+    month = next(n for n in range(1, held["months"] + 1) if day < day_after_term(starts, n))
+    thirds = 3 * (month - 1) + min((day - day_after_term(starts, month - 1)).days // 10 + 1, 3)
+    days_used = (day - starts).days + 1
+    charges = {
+        "months": price if month == held["months"] else cheapest_passes(section["offers"], month),
+        "ten_days": thirds * 10 * -(-price // (30 * held["months"])),
+        "round_trips": days_used * 2 * section["fare"],
+    }
+    charge = charges[terms["method"]]
+    if days_used <= terms.get("grace_days", 0):
+        charge = min(charge, charges["round_trips"])
+    return price - charge - terms["fee"]
+
+
+class Audit:
+    def __init__(self, document):
+        self.document = document
+        self.sections = document["sections"]
+        self.settles = day_of(document["period"]["settles"])
+        self.renews = day_of(document["period"]["renews"])
+        self.labels = {name: f"{entry['operator']} {name}" for name, entry in self.sections.items()}
+        self.names = {label: name for name, label in self.labels.items()}
+
+    def includes(self, name, leg):
+        outer, inner = self.sections[name], self.sections[leg]
+        stops, run = outer["stops"], inner["stops"]
+        stretches = [stops[first : first + len(run)] for first in range(len(stops))]
+        return outer["operator"] == inner["operator"] and (run in stretches or run[::-1] in stretches)
+
+    @cache
+    def works(self, name, day):
+        calendar = self.document["calendars"][name]
+        if str(day) in calendar.get("extra_days", []):
+            return True
+        is_usual = WEEKDAYS[day.weekday()] in calendar.get("weekdays", WEEKDAYS[:5])
+        return is_usual and str(day) not in calendar.get("holidays", [])
+
+    # Lists each leg of both routes, with the days on which it's ridden.
+    def rides(self, employee):
+        moves = day_of(employee["moves"])
+        spans = [("old_route", self.settles, moves), ("new_route", moves, self.renews)]
+        return [
+            (leg, [day for day in days_from(first, end) if self.works(employee[route]["calendar"], day)])
+            for route, first, end in spans
+            for leg in employee[route]["legs"]
+        ]
+
+    def unpaid(self, leg, days, covers):
+        for cover in covers:
+            if self.includes(cover.section, leg):
+                days = [day for day in days if not cover.first <= day <= cover.last]
+        return days
+
+    def check_held(self, employee, held, row):
+        name, starts = held["section"], day_of(held["starts"])
+        last = day_after_term(starts, held["months"]) - timedelta(1)
+        term = f"{held['months']}-month pass from {starts}"
+        reaches = any(self.includes(name, leg) for leg in employee["new_route"]["legs"])
+        serves = reaches and last >= day_of(employee["moves"])
+        if serves or row.verb != "surrender":
+            assert row == Row("keep" if serves else "let expire", self.labels[name], term, 0, [])
+            return Cover(name, starts, last)
+
+        day, section = day_of(row.detail[-10:]), self.sections[name]
+        assert self.settles <= day <= last
+        yen = refund(held, section, self.document["operators"][section["operator"]]["refund"], day)
+        assert yen > 0 and row == Row("surrender", self.labels[name], f"{term}, on {day}", -yen, [])
+        return Cover(name, starts, day)
+
+    def check_purchase(self, row, rides, covers):
+        name = self.names[row.label]
+        months, starts = re.fullmatch(r"(\d+)-month pass from (\S+)", row.detail).groups()
+        months, starts = int(months), day_of(starts)
+        last = day_after_term(starts, months) - timedelta(1)
+        assert {"months": months, "price": row.yen} in self.sections[name]["offers"]
+        assert starts >= self.settles and not row.days
+
+        # It's used on its first day, and costs less than the fares that it saves.
+        days = [day for leg, days in rides if leg == name for day in days if starts <= day <= last]
+        saved = self.unpaid(name, days, covers)
+        assert starts in saved and row.yen < len(saved) * 2 * self.sections[name]["fare"]
+        return Cover(name, starts, last)
+
+    def fare_row(self, leg, days):
+        trips = f"{len(days)} round trip{'' if len(days) == 1 else 's'}, on"
+        return Row("pay fares", self.labels[leg], trips, len(days) * 2 * self.sections[leg]["fare"], days)
+
+    # `lines` is an employee's plan, without its heading and its total.
+    def check(self, employee, lines):
+        rows, rides = read_rows(lines), self.rides(employee)
+        covers = [self.check_held(employee, held, rows.pop(0)) for held in employee["passes"]]
+        while rows and rows[0].verb == "buy":
+            covers.append(self.check_purchase(rows.pop(0), rides, covers))
+
+        fares = [(leg, self.unpaid(leg, days, covers)) for leg, days in rides]
+        assert rows == [self.fare_row(leg, days) for leg, days in fares if days]
