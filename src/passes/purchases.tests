@@ -27,6 +27,12 @@ test "a tie goes to single fares" {
   expect buy([weekdays(section, "09-10", "10-01")]).is_empty()
 }
 
+test "a tie goes to the shorter pass, in whatever order the offers are listed" {
+  var section = line(rail, "AB", 330, [10_000, 10_000, 10_000])
+  if each(false, true) { section.offers.reverse() }
+  expect buy([weekdays(section, "09-01", "10-01")]) == [pass_for(section, "09-01", 1)]
+}
+
 test "two legs over one section share a pass that neither is worth alone" {
   leg = weekdays(bus_dx, "09-10", "10-01")
   expect buy([leg]).is_empty()
