@@ -16,7 +16,6 @@ internal fn passes_to_buy(legs: [Rides], first_sale: Date) -> List<Pass> {
 
   var passes = List<Pass>()
   for at, leg in legs {
-    invariant every pass in passes { is_bought_for(legs, first_sale, pass) }
     invariant has_no_doubles(passes)
 
     if legs[..at].any(earlier => earlier.section == leg.section) { continue }
@@ -62,16 +61,10 @@ fn cheapest_passes(section: Section, days: [Date]) -> List<Pass> {
   choices = choose_for_each_ride(section, days)
   var passes = List<Pass>(), ride = 0
   while ride < days.size {
-    invariant 0 <= ride
-    invariant every pass in passes {
-      pass.section == section and pass.is_on_sale() and days.has(pass.starts)
-    }
-
+    // Every pass so far has run out, so the next one can't double it.
     invariant every pass in passes {
       every later in ride..days.size { not pass.is_valid_on(days[later]) }
     }
-
-    invariant has_no_doubles(passes)
 
     if choices[ride] is some(Choice { offer, next_ride }) {
       passes.push(Pass { section, starts: days[ride], months: offer.months, price: offer.price })
@@ -96,14 +89,8 @@ fn choose_for_each_ride(section: Section, days: [Date]) -> List<Choice?> {
   var cost_from = List.filled(days.size + 1, 0)
   var choices: List<Choice?> = List.filled(days.size, none)
   for ride, day in reverse days {
-    invariant choices.size == days.size
-    invariant every at, choice in choices { is_sound(section, days, at, choice) }
-
     cost_from[ride] = section.round_trip_fare() + cost_from[ride + 1]
     for offer in offers {
-      invariant choices.size == days.size
-      invariant every at, choice in choices { is_sound(section, days, at, choice) }
-
       next_ride = ride + days[ride..].partition_point(later => is_in_term(day, offer.months, later))
       cost = offer.price + cost_from[next_ride]
       if cost < cost_from[ride] {

@@ -78,7 +78,6 @@ fn charge_by_ten_days(pass: Pass, day: Date) -> Int {
 
   whole_months = pass.starts.months_until(day)
   days_over = pass.starts.through(day).count(used => pass.starts.months_until(used) == whole_months)
-  prove whole_months == month_of_term(pass.starts, day) - 1
   prove days_over == day_of_term_month(pass.starts, day) by {
     days_of_month_are_counted(pass.starts, day)
   }

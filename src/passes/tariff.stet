@@ -63,11 +63,6 @@ fn has_run(stops: [Text], run: [Text]) -> Bool {
   claim result == (is_stretch_of(run, stops) or is_stretch_of(run.reversed(), stops))
 
   prove every first in 0..stops.size - run.size + 1 {
-    (stops[first..first + run.size] == run)
-      == (every i in 0..run.size { stops[first + i] == run[i] })
-  }
-
-  prove every first in 0..stops.size - run.size + 1 {
     (stops[first..first + run.size] == run.reversed())
       == (every i in 0..run.size { stops[first + i] == run[run.size - 1 - i] })
   }

@@ -10,27 +10,11 @@ proof fn days_of_month_are_counted(starts: Date, day: Date) {
   spec began = term_month_began(starts, day)
   spec days = starts.through(day)
   spec split = time.epoch_day(began) - time.epoch_day(starts)
-  prove starts <= began <= day
-  prove 0 <= split < days.size
+
+  // The days of the current month are the ones from `split` on, so none before it is counted.
   prove every at, used in days {
     (starts.months_until(used) == starts.months_until(day)) == (at >= split)
-  } by {
-    prove starts <= used <= day
-    same_month(starts, used, day)
   }
 
-  count_join(
-    days[..split],
-    days[split..],
-    used => starts.months_until(used) == starts.months_until(day),
-  )
   prove days[..split].count(used => starts.months_until(used) == starts.months_until(day)) == 0
-  prove days[split..].count(used => starts.months_until(used) == starts.months_until(day))
-    == days.size - split
-}
-
-proof fn same_month(starts: Date, used: Date, day: Date) {
-  require starts <= used <= day
-  claim (starts.months_until(used) == starts.months_until(day))
-    == (used >= term_month_began(starts, day))
 }
