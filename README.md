@@ -83,34 +83,44 @@ fn main() {
 
 For every plan that the library returns:
 
-- Each leg has a pass or a single fare on every working day, from the settlement (or the move, if
-  that's earlier) to the renewal, within the period. No fare is paid on any other day, on a day
-  when a pass covers that leg, or twice for one leg on one day.
-- A working day is an extra day, or else one of the calendar's weekdays that isn't a holiday.
-- A pass covers a leg just when it has the same operator, and the leg's stops are an unbroken run of
-  its own, in either direction.
-- A pass counts only during its term and up to its surrender, so one that's surrendered while it's
-  still needed has a replacement. A held pass is kept just when it covers a leg of the new route on
-  some day from the move.
-- No surrender is dated before the settlement or after the pass expires. Its refund is more than
-  zero, and is exactly what the table of methods above gives for that day. By `months`, that's the
-  charge for the cheapest of all the combinations of passes on sale.
-- Each new pass has a listed term and price, and starts from the settlement and before the renewal.
-  Its first day has a ride over its section that no held pass covers, and no purchase listed above it.
-- The adjustment is the new passes plus the fares minus the refunds, in whole yen. Payroll's row has
-  those costs and refunds apart too.
-- Each employee gets exactly one plan. A list is refused just when it names someone twice, or has a
-  move outside the period or a held pass that starts after it.
+- **Cover.** Each leg has a pass or a single fare on every working day, from the settlement (or the
+  move, if that's earlier) to the renewal. No fare is paid on any other day, on a day when a pass
+  covers that leg, or twice for one leg on one day.
+- **Working days.** One is an extra day, or else one of the calendar's weekdays that isn't a holiday.
+- **Passes.** A pass covers a leg just when it has the same operator, and the leg's stops are an
+  unbroken run of its own, in either direction. It counts only during its term and up to its
+  surrender, so one that's surrendered while it's still needed has a replacement.
+- **Keeping.** A held pass is kept just when it covers a leg of the new route on some day from the
+  move, even a day off or one after the renewal.
+- **Refunds.** No surrender is dated before the advance or the settlement, or after the pass expires.
+  Its refund is more than zero, and is exactly what the methods above give for that day. By `months`,
+  no combination of passes on sale would make the charge lower, and some combination costs that much.
+- **Purchases.** Each new pass has a listed term and price, and starts on or after the settlement
+  and before the renewal. Its first day has a ride over its section that isn't covered by a held
+  pass, or by a purchase that's listed before it.
+- **The adjustment** is the new passes plus the fares minus the refunds, in whole yen. The
+  `Adjustment` for payroll has the right costs and refunds too.
+- **One plan each.** Each employee gets exactly one. A list is refused just when it names someone
+  twice, or has a move outside the period or a held pass that starts after it.
+
+The proofs start from the `Period` and `Transfer`s that the library is given, and end at the plans
+that it returns. They say nothing of a call that panics. They can't tell a wrong date inside the
+period from a right one, or whether the three methods match a real operator's terms.
 
 ## What's only tested
 
-- That the plan is the cheapest, given the passes that are kept. It matches a model that tries every
-  date, on generated periods, calendars and tariffs, where no leg lies inside a different one and at
-  most one pass is held for each line. That pass may be for a longer or shorter section than the leg.
-  Otherwise a cheaper plan may exist. With legs inside each other, the test is that the plan costs no
+- That the plan is the cheapest, given the passes that are kept, and how ties are broken. That
+  includes cashing in a pass at all, and not leaving it to expire. The adjustment matches a model
+  that tries every date, on generated periods, calendars and tariffs, where no leg lies inside a
+  different one and at most one pass is held for each line. That pass may be for a longer or shorter
+  section than the leg.
+- Otherwise a cheaper plan may exist. With legs inside each other, the test is that the plan costs no
   more than they would apart, and with several passes, no more than surrendering nothing.
 - Reading the JSON, and writing both outputs. A script runs 5,000 employees, which takes about five
   seconds for each command, and 1,000 more over a winter. It checks every printed section, date and
   amount against the input file, and that each new pass costs less than the fares that it replaces.
 
-Ranges are checked as the input is read, and overflow is checked at run time.
+## What's checked at run time
+
+Ranges, and the order and length of the period, are checked as the input is read. A caller of the
+library that builds a value which breaks them gets a panic. Overflow is checked too.
