@@ -1,4 +1,5 @@
 import ./samples { bus_dx, on, pass_for, rail_abcd, rail_bc, rail_de, settled_on, transfer_on }
+import ./tariff { Section }
 
 fn actions(plan: Plan) -> List<Action> { plan.decisions.map(decision => decision.action) }
 
@@ -43,6 +44,13 @@ test "a kept pass that runs out is followed by a new one" {
   transfer.passes = [pass_for(rail_abcd, "04-01", 3)]
   plan = resettle(settled_on("05-20"), transfer)
   expect actions(plan) == [:keep] and plan.purchases == [pass_for(rail_bc, "07-01", 3)]
+}
+
+test "one new pass serves both routes, if the new one is the old one backward" {
+  backward = Section { ..rail_abcd, name: "DCBA", stops: ["D", "C", "B", "A"] }
+  transfer = Transfer { ..transfer_on("09-16", [rail_abcd], [backward]), passes: [] }
+  plan = resettle(settled_on("09-01"), transfer)
+  expect plan.purchases == [pass_for(rail_abcd, "09-01", 1)] and plan.adjustment() == 10_000
 }
 
 test "a pass that was bought ahead goes back at once" {
