@@ -264,6 +264,29 @@ test "the adjustment is the lowest that any dates would give" (seed: u32) {
   expect world.real_adjustment() == world.model_adjustment()
 }
 
+// Gives some of the legs another name, and lists the stops of some of those from the other end.
+fn respelled(edit rng: Rng, legs: [Section]) -> List<Section> {
+  legs.map(leg => match rng.below(3) {
+    0 => leg
+    1 => Section { ..leg, name: "{leg.name} again" }
+    else => Section { ..leg, name: "{leg.name} backward", stops: leg.stops.reversed() }
+  })
+}
+
+test "it makes no difference what a leg is called, or which way it runs" (
+  seed: u32,
+  spelling: u32,
+) {
+  var world = draw_world(seed, 1), rng = random.new(spelling)
+  lowest = world.model_adjustment()
+  for edit on_line in world.lines {
+    on_line.old_legs = respelled(edit rng, on_line.old_legs)
+    on_line.new_legs = respelled(edit rng, on_line.new_legs)
+  }
+
+  expect world.real_adjustment() == lowest
+}
+
 // Here a new pass for one leg may cover another, which the model doesn't make use of.
 test "legs that lie inside each other never cost more than they would apart" (seed: u32) {
   world = draw_world(seed, 3)
