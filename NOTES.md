@@ -34,6 +34,8 @@
   route, such as a flat-fare bus, is ridden twice and needs only one pass.
 - A pass covers a leg of the same operator whose stops are an unbroken run of its own, in either
   direction. Covering part of a leg counts for nothing, so to extend a pass, split the leg in two.
+- Legs over the same stops of one operator share their new passes, whatever they're called and
+  whichever way they run. A pass is bought for a leg that's ridden on its first day, at that leg's price.
 - Two held passes that cover the same leg of the new route are both kept.
 - A term ends the day before the same day of the month, or with its last month if there's no such
   day. A new pass can start on any day from the settlement.

@@ -124,10 +124,16 @@ class Audit:
         assert {"months": months, "price": row.yen} in self.sections[name]["offers"]
         assert starts >= self.settles and not row.days
 
-        # It's used on its first day, and costs less than the fares that it saves.
-        days = [day for leg, days in rides if leg == name for day in days if starts <= day <= last]
-        saved = self.unpaid(name, days, covers)
-        assert starts in saved and row.yen < len(saved) * 2 * self.sections[name]["fare"]
+        # It's used on its first day, and costs less than the fares that it saves on its own stretch.
+        saved = [
+            (leg, day)
+            for leg, days in rides
+            if self.includes(name, leg) and self.includes(leg, name)
+            for day in self.unpaid(leg, days, covers)
+            if starts <= day <= last
+        ]
+        assert (name, starts) in saved
+        assert row.yen < sum(2 * self.sections[leg]["fare"] for leg, _ in saved)
         return Cover(name, starts, last)
 
     def fare_row(self, leg, days):

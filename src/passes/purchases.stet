@@ -5,11 +5,14 @@ import ./commute { Rides }
 import ./pass { Pass, has_no_doubles, is_in_term }
 import ./tariff { Offer, Section }
 
+// One round trip.
+data Ride { section: read Section, day: Date }
+
 // A pass to buy for a ride, and the position of the first ride that it doesn't last for.
 data Choice { offer: Offer, next_ride: Size }
 
 // Returns the passes that make these rides cheapest, if the rest are paid by single fares. Each
-// section is priced on its own, and legs over the same one share their passes.
+// stretch of line is priced on its own, and legs over the same one share their passes.
 internal fn passes_to_buy(legs: [Rides], first_sale: Date) -> List<Pass> {
   claim every pass in result { is_bought_for(legs, first_sale, pass) }
   claim has_no_doubles(result)
@@ -18,20 +21,30 @@ internal fn passes_to_buy(legs: [Rides], first_sale: Date) -> List<Pass> {
   for at, leg in legs {
     invariant has_no_doubles(passes)
 
-    if legs[..at].any(earlier => earlier.section == leg.section) { continue }
-    var days = List<Date>()
-    for other in legs[at..] {
-      invariant every day in days { has_ride(legs, leg.section, day) }
+    if legs[..at].any(earlier => earlier.section.is_same_stretch(leg.section)) { continue }
+    var rides = rides_over(leg.section, legs[at..])
+    rides.retain(ride => {
+      ride.day >= first_sale and not passes.any(pass => pass.covers(ride.section, ride.day))
+    })
 
-      if other.section == leg.section { days.extend(other.days) }
-    }
-
-    days.retain(day => day >= first_sale and not passes.any(pass => pass.covers(leg.section, day)))
-    days.sort()
-    passes.append(cheapest_passes(leg.section, days))
+    rides.sort_by(ride => ride.day)
+    passes.append(cheapest_passes(rides))
   }
 
   passes
+}
+
+fn rides_over(stretch: Section, legs: [Rides]) -> List<Ride> {
+  claim every ride in result { has_ride(legs, ride.section, ride.day) }
+
+  var rides = List<Ride>()
+  for leg in legs {
+    if leg.section.is_same_stretch(stretch) {
+      rides.append(leg.days.map(day => Ride { section: leg.section, day }))
+    }
+  }
+
+  rides
 }
 
 // The pass is on sale, and starts on the day of one of these rides over its own section.
@@ -43,34 +56,36 @@ spec fn has_ride(legs: [Rides], section: Section, day: Date) -> Bool {
   any leg in legs { leg.section == section and leg.days.has(day) }
 }
 
-spec fn is_in_order(days: [Date]) -> Bool {
-  every at, day in days {
-    every earlier in 0..at { days[earlier] <= day }
+spec fn is_in_order(rides: [Ride]) -> Bool {
+  every at, ride in rides {
+    every earlier in 0..at { rides[earlier].day <= ride.day }
   }
 }
 
-// `days` has a day once for each round trip on it.
-fn cheapest_passes(section: Section, days: [Date]) -> List<Pass> {
-  proved require is_in_order(days)
+// The rides are all over one stretch, so a pass that's bought for one is good for the others.
+fn cheapest_passes(rides: [Ride]) -> List<Pass> {
+  proved require is_in_order(rides)
   claim every pass in result {
-    pass.section == section and pass.is_on_sale() and days.has(pass.starts)
+    pass.is_on_sale()
+      and any ride in rides { ride.section == pass.section and ride.day == pass.starts }
   }
 
   claim has_no_doubles(result)
 
-  choices = choose_for_each_ride(section, days)
-  var passes = List<Pass>(), ride = 0
-  while ride < days.size {
+  choices = choose_for_each_ride(rides)
+  var passes = List<Pass>(), at = 0
+  while at < rides.size {
     // Every pass so far has run out, so the next one can't double it.
     invariant every pass in passes {
-      every later in ride..days.size { not pass.is_valid_on(days[later]) }
+      every later in at..rides.size { not pass.is_valid_on(rides[later].day) }
     }
 
-    if choices[ride] is some(Choice { offer, next_ride }) {
-      passes.push(Pass { section, starts: days[ride], months: offer.months, price: offer.price })
-      ride = next_ride
+    if choices[at] is some(Choice { offer, next_ride }) {
+      Ride { section, day } = rides[at]
+      passes.push(Pass { section, starts: day, months: offer.months, price: offer.price })
+      at = next_ride
     } else {
-      ride += 1
+      at += 1
     }
   }
 
@@ -80,22 +95,22 @@ fn cheapest_passes(section: Section, days: [Date]) -> List<Pass> {
 // Works back from the last ride, to find what someone who reaches each ride with no pass should
 // buy. None means a single fare. A tie goes to the fare, and then to the shorter pass, since they
 // lose less if the employee moves again.
-fn choose_for_each_ride(section: Section, days: [Date]) -> List<Choice?> {
-  proved require is_in_order(days)
-  claim result.size == days.size
-  claim every ride, choice in result { is_sound(section, days, ride, choice) }
+fn choose_for_each_ride(rides: [Ride]) -> List<Choice?> {
+  proved require is_in_order(rides)
+  claim result.size == rides.size
+  claim every at, choice in result { is_sound(rides, at, choice) }
 
-  offers = section.offers.sorted_by(offer => offer.months)
-  var cost_from = List.filled(days.size + 1, 0)
-  var choices: List<Choice?> = List.filled(days.size, none)
-  for ride, day in reverse days {
-    cost_from[ride] = section.round_trip_fare() + cost_from[ride + 1]
-    for offer in offers {
-      next_ride = ride + days[ride..].partition_point(later => is_in_term(day, offer.months, later))
+  var cost_from = List.filled(rides.size + 1, 0)
+  var choices: List<Choice?> = List.filled(rides.size, none)
+  for at, ride in reverse rides {
+    cost_from[at] = ride.section.round_trip_fare() + cost_from[at + 1]
+    for offer in ride.section.offers.sorted_by(offer => offer.months) {
+      next_ride =
+        at + rides[at..].partition_point(later => is_in_term(ride.day, offer.months, later.day))
       cost = offer.price + cost_from[next_ride]
-      if cost < cost_from[ride] {
-        cost_from[ride] = cost
-        choices[ride] = Choice { offer, next_ride }
+      if cost < cost_from[at] {
+        cost_from[at] = cost
+        choices[at] = Choice { offer, next_ride }
       }
     }
   }
@@ -104,11 +119,11 @@ fn choose_for_each_ride(section: Section, days: [Date]) -> List<Choice?> {
 }
 
 // The pass is on sale, and has run out by the ride that the choice goes on from.
-spec fn is_sound(section: Section, days: [Date], ride: Int, choice: Choice?) -> Bool {
+spec fn is_sound(rides: [Ride], at: Int, choice: Choice?) -> Bool {
   Choice { offer, next_ride } = choice else return true
-  section.offers.has(offer)
-    and 0 <= ride < next_ride <= days.size
-    and every later in next_ride..days.size {
-      not is_in_term(days[ride], offer.months, days[later])
+  0 <= at < next_ride <= rides.size
+    and rides[at].section.offers.has(offer)
+    and every later in next_ride..rides.size {
+      not is_in_term(rides[at].day, offer.months, rides[later].day)
     }
 }

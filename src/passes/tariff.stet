@@ -54,6 +54,12 @@ pub fn Section.includes(self, other: Section) -> Bool {
   @operator.name == other.operator.name and has_run(@stops, other.stops)
 }
 
+// Says whether two sections differ only in name, direction or prices, so that a pass for either is
+// good for both.
+pub fn Section.is_same_stretch(self, other: Section) -> Bool {
+  @stops.size == other.stops.size and @includes(other)
+}
+
 // Says whether `part` is what's left of `stops` once some are cut from each end.
 pub spec fn is_stretch_of(part: [Text], stops: [Text]) -> Bool {
   any first in 0..=stops.size - part.size { stops[first..first + part.size] == part }
