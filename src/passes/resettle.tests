@@ -1,4 +1,6 @@
-import ./samples { bus_dx, on, pass_for, rail_abcd, rail_bc, rail_de, settled_on, transfer_on }
+import ./samples {
+  bus_dx, line, on, pass_for, rail, rail_abcd, rail_bc, rail_de, settled_on, transfer_on,
+}
 import ./tariff { Section }
 
 fn actions(plan: Plan) -> List<Action> { plan.decisions.map(decision => decision.action) }
@@ -51,6 +53,15 @@ test "one new pass serves both routes, if the new one is the old one backward" {
   transfer = Transfer { ..transfer_on("09-16", [rail_abcd], [backward]), passes: [] }
   plan = resettle(settled_on("09-01"), transfer)
   expect plan.purchases == [pass_for(rail_abcd, "09-01", 1)] and plan.adjustment() == 10_000
+}
+
+// Someone who lives at C rides back to the terminus, and takes the express from there.
+test "no pass is bought for a leg that lies inside another, whichever comes first" {
+  var legs: List<Section> = [line(rail, "CD", 200, [6_000, 17_100, 28_800]), rail_abcd]
+  if each(false, true) { legs.reverse() }
+  plan = resettle(settled_on("05-20"), transfer_on("06-01", [], legs))
+  expect plan.purchases == [pass_for(rail_abcd, "06-01", 1), pass_for(rail_abcd, "07-01", 3)]
+  expect plan.adjustment() == 38_500
 }
 
 test "a pass that was bought ahead goes back at once" {
