@@ -116,25 +116,28 @@ class Audit:
         assert yen > 0 and row == Row("surrender", self.labels[name], f"{term}, on {day}", -yen, [])
         return Cover(name, starts, day)
 
-    def check_purchase(self, row, rides, covers):
+    def read_purchase(self, row):
         name = self.names[row.label]
         months, starts = re.fullmatch(r"(\d+)-month pass from (\S+)", row.detail).groups()
         months, starts = int(months), day_of(starts)
         last = day_after_term(starts, months) - timedelta(1)
         assert {"months": months, "price": row.yen} in self.sections[name]["offers"]
         assert starts >= self.settles and not row.days
+        return Cover(name, starts, last)
 
-        # It's used on its first day, and costs less than the fares that it saves on its own stretch.
+    # With all the other passes in hand, this one is still needed on its first day, and costs less
+    # than the fares that it saves on its own stretch.
+    def check_worth(self, cover, price, rides, others):
+        name, starts, last = cover
         saved = [
             (leg, day)
             for leg, days in rides
             if self.includes(name, leg) and self.includes(leg, name)
-            for day in self.unpaid(leg, days, covers)
+            for day in self.unpaid(leg, days, others)
             if starts <= day <= last
         ]
         assert (name, starts) in saved
-        assert row.yen < sum(2 * self.sections[leg]["fare"] for leg, _ in saved)
-        return Cover(name, starts, last)
+        assert price < sum(2 * self.sections[leg]["fare"] for leg, _ in saved)
 
     def fare_row(self, leg, days):
         trips = f"{len(days)} round trip{'' if len(days) == 1 else 's'}, on"
@@ -144,8 +147,13 @@ class Audit:
     def check(self, employee, lines):
         rows, rides = read_rows(lines), self.rides(employee)
         covers = [self.check_held(employee, held, rows.pop(0)) for held in employee["passes"]]
+        prices = {}
         while rows and rows[0].verb == "buy":
-            covers.append(self.check_purchase(rows.pop(0), rides, covers))
+            prices[len(covers)] = rows[0].yen
+            covers.append(self.read_purchase(rows.pop(0)))
+
+        for at, price in prices.items():
+            self.check_worth(covers[at], price, rides, covers[:at] + covers[at + 1 :])
 
         fares = [(leg, self.unpaid(leg, days, covers)) for leg, days in rides]
         assert rows == [self.fare_row(leg, days) for leg, days in fares if days]

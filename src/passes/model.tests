@@ -293,6 +293,17 @@ test "legs that lie inside each other never cost more than they would apart" (se
   expect world.real_adjustment() <= world.model_adjustment()
 }
 
+test "it makes no difference which order a route's legs are in" (seed: u32) {
+  world = draw_world(seed, 3)
+  var reordered = copy world
+  for edit on_line in reordered.lines {
+    on_line.old_legs.reverse()
+    on_line.new_legs.reverse()
+  }
+
+  expect reordered.real_adjustment() == world.real_adjustment()
+}
+
 test "the worlds reach the dates and routes that they're meant to" {
   worlds = List.filled_by(100, seed => draw_world(u32(seed), 1))
   for day in [Date { year: 2028, month: 2, day: 29 }, Date { year: 2028, month: 1, day: 1 }] {

@@ -37,9 +37,11 @@ pub spec fn Pass.is_on_sale(self) -> Bool {
   any offer in @section.offers { offer.months == @months and offer.price == @price }
 }
 
-// Says whether each pass starts on a day when no pass before it in the list covers its section.
+// Says whether each pass starts on a day when no other in the list covers its section.
 pub spec fn has_no_doubles(passes: [Pass]) -> Bool {
   every at, pass in passes {
-    every earlier in 0..at { not passes[earlier].covers(pass.section, pass.starts) }
+    every other_at, other in passes {
+      other_at == at or not other.covers(pass.section, pass.starts)
+    }
   }
 }

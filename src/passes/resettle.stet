@@ -55,7 +55,7 @@ pub fn resettle(period: Period, transfer: Transfer) -> Plan
     }
   }
 
-  // Each is used on its first day, for a ride that no held pass or earlier purchase covers.
+  // Each is used on its first day, for a ride that no other pass covers, held or new.
   claim if succeeds {
     has_no_doubles(result.purchases) and every pass in result.purchases {
       pass.covers(pass.section, pass.starts)
