@@ -27,7 +27,7 @@
    the pass has run out.
 6. The company never pays a single fare for a ride that a pass covers, or twice for one ride.
 7. Every pass that I'm told to buy is on sale at that price, doesn't start in the past, and is for
-   a ride that I'll make.
+   a ride that I'll make and that no other pass of mine covers.
 
 ## Other rules
 - Each leg is ridden out and back once on each working day. A section that's listed twice in a
@@ -36,6 +36,7 @@
   direction. Covering part of a leg counts for nothing, so to extend a pass, split the leg in two.
 - Legs over the same stops of one operator share their new passes, whatever they're called and
   whichever way they run. A pass is bought for a leg that's ridden on its first day, at that leg's price.
+- New passes are chosen, and listed, from the section with the most stops to the one with the fewest.
 - Two held passes that cover the same leg of the new route are both kept.
 - A term ends the day before the same day of the month, or with its last month if there's no such
   day. A new pass can start on any day from the settlement.

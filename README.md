@@ -96,8 +96,8 @@ For every plan that the library returns:
   Its refund is more than zero, and is exactly what the methods above give for that day. By `months`,
   no combination of passes on sale would make the charge lower, and some combination costs that much.
 - **Purchases.** Each new pass has a listed term and price, and starts on or after the settlement
-  and before the renewal. Its first day has a ride over its section that isn't covered by a held
-  pass, or by a purchase that's listed before it.
+  and before the renewal. Its first day has a ride over its section that no other pass covers,
+  whether held or new.
 - **The adjustment** is the new passes plus the fares minus the refunds, in whole yen. The
   `Adjustment` for payroll has the right costs and refunds too.
 - **One plan each.** Each employee gets exactly one. A list is refused just when it names someone

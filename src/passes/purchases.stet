@@ -3,7 +3,7 @@
 import time { Date }
 import ./commute { Rides }
 import ./pass { Pass, has_no_doubles, is_in_term }
-import ./tariff { Offer, Section }
+import ./tariff { Offer, Section, no_cover_for_longer, runs_like }
 
 // One round trip.
 data Ride { section: read Section, day: Date }
@@ -17,25 +17,54 @@ internal fn passes_to_buy(legs: [Rides], first_sale: Date) -> List<Pass> {
   claim every pass in result { is_bought_for(legs, first_sale, pass) }
   claim has_no_doubles(result)
 
+  // A pass is good for the legs inside its own, so those wait until it's bought. The names settle
+  // ties, so that the order of a route makes no difference.
+  longest_first = legs.sorted_by(leg => (-leg.section.stops.size, leg.section.name[..]))
   var passes = List<Pass>()
-  for at, leg in legs {
+  for at, leg in longest_first {
     invariant has_no_doubles(passes)
+    invariant every pass in passes {
+      any earlier in longest_first[..at] { runs_like(pass.section, earlier.section) }
+    }
 
-    if legs[..at].any(earlier => earlier.section.is_same_stretch(leg.section)) { continue }
-    var rides = rides_over(leg.section, legs[at..])
+    if longest_first[..at].any(earlier => earlier.section.is_same_stretch(leg.section)) { continue }
+    var rides = rides_over(leg.section, longest_first[at..])
     rides.retain(ride => {
       ride.day >= first_sale and not passes.any(pass => pass.covers(ride.section, ride.day))
     })
 
     rides.sort_by(ride => ride.day)
-    passes.append(cheapest_passes(rides))
+    bought = cheapest_passes(rides)
+    prove every pass in bought { runs_like(pass.section, leg.section) }
+    prove every earlier in longest_first[..at] {
+      leg.section.stops.size <= earlier.section.stops.size
+        and not runs_like(earlier.section, leg.section)
+    }
+
+    prove every pass in bought {
+      every other in passes {
+        every earlier in longest_first[..at] {
+          if runs_like(other.section, earlier.section) { not pass.section.includes(other.section) }
+        }
+      }
+    } by {
+      no_cover_for_longer(leg.section, earlier.section, pass.section, other.section)
+    }
+
+    prove every pass in bought {
+      every other in passes { not pass.section.includes(other.section) }
+    }
+
+    passes.append(bought)
   }
 
   passes
 }
 
 fn rides_over(stretch: Section, legs: [Rides]) -> List<Ride> {
-  claim every ride in result { has_ride(legs, ride.section, ride.day) }
+  claim every ride in result {
+    has_ride(legs, ride.section, ride.day) and runs_like(ride.section, stretch)
+  }
 
   var rides = List<Ride>()
   for leg in legs {

@@ -57,7 +57,23 @@ pub fn Section.includes(self, other: Section) -> Bool {
 // Says whether two sections differ only in name, direction or prices, so that a pass for either is
 // good for both.
 pub fn Section.is_same_stretch(self, other: Section) -> Bool {
+  claim result == runs_like(self, other)
+
   @stops.size == other.stops.size and @includes(other)
+}
+
+pub spec fn runs_like(a: Section, b: Section) -> Bool {
+  a.operator.name == b.operator.name and (a.stops == b.stops or a.stops == b.stops.reversed())
+}
+
+// A pass for one stretch is no good for another that's at least as long.
+pub proof fn no_cover_for_longer(short: Section, long: Section, bought: Section, ridden: Section) {
+  claim if runs_like(bought, short)
+      and runs_like(ridden, long)
+      and short.stops.size <= long.stops.size
+      and not runs_like(long, short) {
+    not bought.includes(ridden)
+  }
 }
 
 // Says whether `part` is what's left of `stops` once some are cut from each end.
