@@ -3,7 +3,7 @@
 import time { Date }
 import ./commute { Rides }
 import ./pass { Pass, has_no_doubles, is_in_term }
-import ./tariff { Offer, Section, no_cover_for_longer, runs_like }
+import ./tariff { Offer, Section, runs_like }
 
 // One round trip.
 data Ride { section: read Section, day: Date }
@@ -35,30 +35,27 @@ internal fn passes_to_buy(legs: [Rides], first_sale: Date) -> List<Pass> {
 
     rides.sort_by(ride => ride.day)
     bought = cheapest_passes(rides)
-    prove every pass in bought { runs_like(pass.section, leg.section) }
-    prove every earlier in longest_first[..at] {
-      leg.section.stops.size <= earlier.section.stops.size
-        and not runs_like(earlier.section, leg.section)
-    }
-
-    prove every pass in bought {
-      every other in passes {
-        every earlier in longest_first[..at] {
-          if runs_like(other.section, earlier.section) { not pass.section.includes(other.section) }
-        }
-      }
-    } by {
-      no_cover_for_longer(leg.section, earlier.section, pass.section, other.section)
-    }
-
-    prove every pass in bought {
-      every other in passes { not pass.section.includes(other.section) }
-    }
-
+    proof no_cover_for_earlier(longest_first[..at], passes, leg.section, bought)
     passes.append(bought)
   }
 
   passes
+}
+
+// No pass that's bought for the next stretch is good for the section of one that was bought before.
+proof fn no_cover_for_earlier(done: [Rides], passes: [Pass], next: Section, bought: [Pass]) {
+  require every leg in done {
+    next.stops.size <= leg.section.stops.size and not runs_like(leg.section, next)
+  }
+
+  require every pass in passes {
+    any leg in done { runs_like(pass.section, leg.section) }
+  }
+
+  require every pass in bought { runs_like(pass.section, next) }
+  claim every pass in bought {
+    every other in passes { not pass.section.includes(other.section) }
+  }
 }
 
 fn rides_over(stretch: Section, legs: [Rides]) -> List<Ride> {

@@ -62,18 +62,9 @@ pub fn Section.is_same_stretch(self, other: Section) -> Bool {
   @stops.size == other.stops.size and @includes(other)
 }
 
+// The same in terms of the stops, which is easier to reason from.
 pub spec fn runs_like(a: Section, b: Section) -> Bool {
   a.operator.name == b.operator.name and (a.stops == b.stops or a.stops == b.stops.reversed())
-}
-
-// A pass for one stretch is no good for another that's at least as long.
-pub proof fn no_cover_for_longer(short: Section, long: Section, bought: Section, ridden: Section) {
-  claim if runs_like(bought, short)
-      and runs_like(ridden, long)
-      and short.stops.size <= long.stops.size
-      and not runs_like(long, short) {
-    not bought.includes(ridden)
-  }
 }
 
 // Says whether `part` is what's left of `stops` once some are cut from each end.
