@@ -104,18 +104,20 @@ For every plan that the library returns:
   twice, or has a move outside the period or a held pass that starts after it.
 
 The proofs start from the `Period` and `Transfer`s that the library is given, and end at the plans
-that it returns. They say nothing of a call that panics. They can't tell a wrong date inside the
-period from a right one, or whether the three methods match a real operator's terms.
+that it returns. They say nothing of a call that panics, or of what an earlier run paid. They can't
+tell whether the held passes and the dates are the true ones, or whether the three methods match a
+real operator's terms.
 
 ## What's only tested
 
 - That the plan is the cheapest, given the passes that are kept, and how ties are broken. That
   includes cashing in a pass at all, and not leaving it to expire. The adjustment matches a model
   that tries every date, on generated periods, calendars and tariffs, where no leg lies inside a
-  different one and at most one pass is held for each line. That pass may be for a longer or shorter
-  section than the leg.
-- Otherwise a cheaper plan may exist. With legs inside each other, the test is that the plan costs no
-  more than they would apart, and with several passes, no more than surrendering nothing.
+  longer one and at most one pass is held for each line. That pass may be for a longer or shorter
+  section than the leg. Legs over the same stops may run either way, if they have the same prices.
+- Otherwise a cheaper plan may exist. With legs inside each other, the tests are that the plan costs
+  no more than they would apart, and the same in either order. With several passes, the test is that
+  it costs no more than surrendering nothing.
 - Reading the JSON, and writing both outputs. A script runs 5,000 employees, which takes about five
   seconds for each command, and 1,000 more over a winter. It checks every printed section, date and
   amount against the input file, and that each new pass costs less than the fares that it replaces.

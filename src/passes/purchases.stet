@@ -11,8 +11,8 @@ data Ride { section: read Section, day: Date }
 // A pass to buy for a ride, and the position of the first ride that it doesn't last for.
 data Choice { offer: Offer, next_ride: Size }
 
-// Returns the passes that make these rides cheapest, if the rest are paid by single fares. Each
-// stretch of line is priced on its own, and legs over the same one share their passes.
+// Returns the passes to buy, if the other rides are paid by single fares. Each stretch of line in
+// turn gets its cheapest passes, which the legs over it share.
 internal fn passes_to_buy(legs: [Rides], first_sale: Date) -> List<Pass> {
   claim every pass in result { is_bought_for(legs, first_sale, pass) }
   claim has_no_doubles(result)
