@@ -21,6 +21,10 @@ a positive adjustment is paid to the employee, and a negative one is deducted:
 The file may be `-`, for standard input. The exit code is 1 for a mistake in the file, 2 for a wrong
 command line or a file that can't be read, and 3 if the output couldn't be written.
 
+**A second run can pay the same fares again.** A run has one move for each employee, and remembers
+no earlier run. If someone moves twice, list only the passes that they still hold, and take off by
+hand any fares that the first run paid for the same days.
+
 ## The input
 
 Start from [sample/spring.json](sample/spring.json).
