@@ -62,3 +62,71 @@ test "nobody is docked for a surrender in a mistyped year" with scenarios {
     expect run_command("payroll -", input: mistyped) == CommandResult { exit_code: 1, stderr }
   })
 }
+
+// The sample, with these employees in place of its own, and Aoba-Minato written backward too.
+fn intake(employees: [Text]) -> Text {
+  backward = `
+    "Minato-Aoba": {
+      "operator": "Bay Rail", "stops": ["Minato", "Kawabe", "Sakura", "Aoba"], "fare": 330,
+      "offers": [{"months": 3, "price": 28500}]
+    },
+    `
+
+  tariffs = sample.cut_text(`"employees"`).0.replace(`"sections": {`, `"sections": {` + backward)
+  "{tariffs}\"employees\": [{employees.join(", ")}]}"
+}
+
+// Someone who rides one leg until the move, and walks from then on.
+fn walker(id: Str, leg: Str, moves: Str, passes: [Text]) -> Text {
+  """
+    \{"id": "{id}", "moves": "{moves}", "passes": [{passes.join(", ")}],
+    "old_route": \{"calendar": "training", "legs": ["{leg}"]},
+    "new_route": \{"calendar": "plant", "legs": []}}
+    """
+}
+
+fn held(section: Str, starts: Str, months: Int, price: Int) -> Text {
+  "\{\"section\": \"{section}\", \"starts\": \"{starts}\", \"months\": {months}, \"price\": {price}}"
+}
+
+fn g002_with(passes: [Text]) -> Text { walker("G002", "Aoba-Minato", "2027-06-03", passes) }
+
+const to_minato = held("Aoba-Minato", "2027-04-01", 6, 48_000)
+const to_kawabe = held("Aoba-Kawabe", "2027-04-01", 6, 34_000)
+
+// The employee is listed after one who has no mistakes, and who gets no row either.
+fn expect_refusal(employee: Str, message: Str) {
+  input = intake([walker("G001", "Aoba-Minato", "2027-06-03", [to_minato]), employee])
+  with_tool(() => {
+    for command in ["payroll -", "plan -"] {
+      expect run_command(command, input: input)
+        == CommandResult { exit_code: 1, stderr: "passes: {message}\n" }
+    }
+  })
+}
+
+fn expect_rows(employees: [Text], rows: [Str]) {
+  stdout = "employee,new_costs,refunds,adjustment\n{rows.join("\n")}\n"
+  with_tool(() => {
+    expect run_command("payroll -", input: intake(employees)) == CommandResult { stdout }
+  })
+}
+
+test "a pass that's listed twice is refused" with scenarios {
+  expect_refusal(
+    g002_with([to_minato, to_minato]),
+    "employee G002 holds two passes from 2027-04-01 over the same stops: Aoba-Minato and Aoba-Minato",
+  )
+}
+
+test "so is one that's listed again backward, with another term and price" with scenarios {
+  expect_refusal(
+    g002_with([to_minato, to_kawabe, held("Minato-Aoba", "2027-04-01", 3, 28_500)]),
+    "employee G002 holds two passes from 2027-04-01 over the same stops: Aoba-Minato and Minato-Aoba",
+  )
+}
+
+test "passes for one section that start on different days are accepted" with scenarios {
+  passes = ["2027-04-01", "2027-07-01"].map(starts => held("Aoba-Minato", starts, 3, 28_500))
+  expect_rows([g002_with(passes)], ["G002,1320,36560,-35240"])
+}
