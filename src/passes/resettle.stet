@@ -73,6 +73,19 @@ pub fn resettle(period: Period, transfer: Transfer) -> Plan
     }
   }
 
+  // Nobody is docked twice for one pass, however it's written each time.
+  claim if succeeds {
+    every at, one in result.decisions {
+      every other_at, other in result.decisions {
+        if other_at != at and one.refund() > 0 and other.refund() > 0 {
+          one.pass.starts != other.pass.starts
+            or not one.pass.section.includes(other.pass.section)
+            or not other.pass.section.includes(one.pass.section)
+        }
+      }
+    }
+  }
+
   // Nobody is told to hand in a pass before the advance has begun.
   claim if succeeds {
     every decision in result.decisions {
