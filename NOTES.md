@@ -2,8 +2,8 @@
 
 ## Open questions
 - **Should a held pass that looks mistyped refuse the run?** It's believed, since it might be real.
-  A 48,000-yen pass that's listed twice is cashed in twice, and docks 55,560. With a price of 480,000,
-  it docks 459,780. Dated a year early, it's left to expire, and 41,800 is paid to replace it.
+  With a price of 480,000, a 48,000-yen pass docks
+  459,780. Dated a year early, it's left to expire, and 41,800 is paid to replace it.
 - **Does the plan have to be the very cheapest?** The spec doesn't say so, and two savings are missed.
   A longer pass isn't bought early to cover a shorter old leg, which would save 3,260 yen on a move
   from Aoba-Kawabe to Aoba-Minato on June 10. And held passes on one line are decided one at a time,
@@ -21,6 +21,7 @@
 6. A run never has the company pay a single fare for a ride that a pass covers, or twice for one ride.
 7. Every pass that I'm told to buy is on sale at that price, doesn't start in the past, and is for
    a ride that I'll make and that no other pass of mine covers.
+8. I'm never docked twice for one pass.
 
 ## Other rules
 - A run has one move for each employee, and remembers no earlier run.

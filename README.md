@@ -48,6 +48,14 @@ the surrender counts as used.
 
 In its first `grace_days`, a pass is charged by round trips if that comes to less.
 
+## Slips in the list of held passes
+
+These refuse the run, with a message that names the employee and the section:
+
+- One employee has two passes that start on the same day, over the same stops of one operator. It
+  doesn't matter what their sections are called, which way they run, or what their terms and prices
+  are. Passes that only overlap are accepted.
+
 ## The library
 
 The library is src/passes/, and reads no files and no clock. `resettle.resettle` plans for one

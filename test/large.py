@@ -62,7 +62,7 @@ document = {
 
 
 # This one crosses a year's end and a leap day. Its sections are few and run both ways, so that they
-# often overlap, and a pass may be held twice, have run out or not have started.
+# often overlap, and a pass may overlap another, have run out or not have started.
 def winter_intake():
     def day(first, last):
         return str(date(2027, 10, 31) + timedelta(rng.randint(first, last)))
@@ -82,14 +82,23 @@ def winter_intake():
         starts = rng.choice([day(0, 0), day(-40, 182)])
         return {"section": leg, "starts": starts, **rng.choice(lines[leg]["offers"])}
 
+    # The program refuses two passes from one day over the same stops.
+    def without_repeats(passes):
+        def key(entry):
+            line = lines[entry["section"]]
+            return entry["starts"], line["operator"], frozenset(line["stops"])
+
+        return list({key(entry): entry for entry in passes}.values())
+
     def member(number):
         old_route = route()
+        passes = [held(leg) for leg in old_route["legs"] for _ in range(rng.randint(0, 2))]
         return {
             "id": f"W{number}",
             "moves": day(0, 183),
             "old_route": old_route,
             "new_route": route(),
-            "passes": [held(leg) for leg in old_route["legs"] for _ in range(rng.randint(0, 2))],
+            "passes": without_repeats(passes),
         }
 
     return {

@@ -4,7 +4,8 @@ pub module
 
 import ./commute { Period, Transfer }
 import ./plan { Plan }
-import ./resettle { MoveOutsidePeriod, PassAfterPeriod, belongs_to, resettle }
+import ./resettle { MoveOutsidePeriod, PassAfterPeriod, is_acceptable, resettle }
+import ./slips { RepeatedPass }
 
 pub data Settlement { employee: Text, plan: Plan }
 
@@ -19,9 +20,10 @@ pub RepeatedEmployee is Shown {
 
 // One bad transfer fails them all, so that payroll never gets a list with someone missing.
 pub fn resettle_all(period: Period, transfers: [Transfer]) -> List<Settlement>
-    fails MoveOutsidePeriod | PassAfterPeriod | RepeatedEmployee {
+    fails MoveOutsidePeriod | PassAfterPeriod | RepeatedPass | RepeatedEmployee {
   claim succeeds
-    == (has_no_repeats(transfers) and every transfer in transfers { belongs_to(period, transfer) })
+    == (has_no_repeats(transfers)
+      and every transfer in transfers { is_acceptable(period, transfer) })
   claim if succeeds {
     result.size == transfers.size and every at, settlement in result {
       settlement.employee == transfers[at].employee

@@ -10,6 +10,7 @@ import ./pass { Pass, has_no_doubles }
 import ./plan { Action, Decision, Plan }
 import ./refund { refund_on }
 import ./refund_rules { refund_due }
+import ./slips { RepeatedPass, has_no_slips, refuse_slips }
 
 pub data MoveOutsidePeriod { employee: Text, moves: Date }
 
@@ -28,8 +29,8 @@ pub PassAfterPeriod is Shown {
 }
 
 pub fn resettle(period: Period, transfer: Transfer) -> Plan
-    fails MoveOutsidePeriod | PassAfterPeriod {
-  claim succeeds == belongs_to(period, transfer)
+    fails MoveOutsidePeriod | PassAfterPeriod | RepeatedPass {
+  claim succeeds == is_acceptable(period, transfer)
 
   // Every ride has a pass or else a single fare, and no other fare is paid.
   claim if succeeds {
@@ -126,8 +127,13 @@ pub fn resettle(period: Period, transfer: Transfer) -> Plan
     fail PassAfterPeriod { employee: transfer.employee, starts: pass.starts }
   }
 
+  refuse_slips(transfer)
   legs = rides_to_cover(period, transfer)
   cover(legs, decide(period, transfer, legs), period.settles)
+}
+
+pub spec fn is_acceptable(period: Period, transfer: Transfer) -> Bool {
+  belongs_to(period, transfer) and has_no_slips(transfer.passes)
 }
 
 pub spec fn belongs_to(period: Period, transfer: Transfer) -> Bool {

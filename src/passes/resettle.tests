@@ -107,13 +107,19 @@ test "a plan never costs more than holding every pass, and buys only what's on s
   held: [(SectionNumber, DayOfPeriod); 3],
 ) {
   period = Period { ..settled_on("04-01"), settles: date_of(settles) }
-  transfer = Transfer {
+  var transfer = Transfer {
     ..transfer_on("04-01", old_legs.map(leg => sections[leg]), [sections[new_leg]]),
     moves: date_of(moves),
     passes: held.map(((leg, day)) => Pass {
       ..pass_for(sections[leg], "04-01", 3),
       starts: date_of(day),
     }),
+  }
+
+  distinct = Set.of(transfer.passes).keys()
+  if distinct.size < held.size {
+    expect resettle(period, transfer) fails RepeatedPass { .. }
+    transfer.passes = distinct
   }
 
   plan = resettle(period, transfer)
