@@ -130,3 +130,24 @@ test "passes for one section that start on different days are accepted" with sce
   passes = ["2027-04-01", "2027-07-01"].map(starts => held("Aoba-Minato", starts, 3, 28_500))
   expect_rows([g002_with(passes)], ["G002,1320,36560,-35240"])
 }
+
+test "a price that's far from the listed one is refused" with scenarios {
+  (price, shown) = each((480_000, "480,000"), (23_999, "23,999"))
+  expect_refusal(
+    g002_with([held("Aoba-Minato", "2027-04-01", 6, price)]),
+    "employee G002 holds a pass for Aoba-Minato at {shown} yen, "
+      + "which isn't between half and double the listed price of 48,000",
+  )
+}
+
+test "double or half the listed price is accepted, and any price for an unlisted term"
+    with scenarios {
+  expect_rows(
+    [
+      walker("G-1", "Aoba-Minato", "2027-06-03", [held("Aoba-Minato", "2027-04-01", 6, 96_000)]),
+      walker("G-2", "Aoba-Minato", "2027-06-03", [held("Aoba-Minato", "2027-04-01", 6, 24_000)]),
+      walker("G-4", "Kawabe-Plant", "2027-05-25", [held("Kawabe-Plant", "2027-04-01", 6, 130_000)]),
+    ],
+    ["G-1,1320,75780,-74460", "G-2,1320,3780,-2460", "G-4,0,102480,-102480"],
+  )
+}
