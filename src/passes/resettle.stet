@@ -87,6 +87,15 @@ pub fn resettle(period: Period, transfer: Transfer) -> Plan
     }
   }
 
+  // Nobody is docked more than twice what a pass of that term is on sale for.
+  claim if succeeds {
+    every decision in result.decisions {
+      every offer in decision.pass.section.offers {
+        if offer.months == decision.pass.months { decision.refund() <= 2 * offer.price }
+      }
+    }
+  }
+
   // Nobody is told to hand in a pass before the advance has begun.
   claim if succeeds {
     every decision in result.decisions {
