@@ -55,6 +55,8 @@ These refuse the run, with a message that names the employee and the section:
 - One employee has two passes that start on the same day, over the same stops of one operator. It
   doesn't matter what their sections are called, which way they run, or what their terms and prices
   are. Passes that only overlap are accepted.
+- A pass's price is more than double, or less than half, the lowest that its section lists for that
+  term. If the section lists no such term, the price is believed.
 
 ## The library
 

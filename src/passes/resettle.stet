@@ -10,7 +10,7 @@ import ./pass { Pass, has_no_doubles }
 import ./plan { Action, Decision, Plan }
 import ./refund { refund_on }
 import ./refund_rules { refund_due }
-import ./slips { RepeatedPass, has_no_slips, refuse_slips }
+import ./slips { RepeatedPass, UnlikelyPrice, has_no_slips, refuse_slips }
 
 pub data MoveOutsidePeriod { employee: Text, moves: Date }
 
@@ -29,7 +29,7 @@ pub PassAfterPeriod is Shown {
 }
 
 pub fn resettle(period: Period, transfer: Transfer) -> Plan
-    fails MoveOutsidePeriod | PassAfterPeriod | RepeatedPass {
+    fails MoveOutsidePeriod | PassAfterPeriod | RepeatedPass | UnlikelyPrice {
   claim succeeds == is_acceptable(period, transfer)
 
   // Every ride has a pass or else a single fare, and no other fare is paid.

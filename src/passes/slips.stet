@@ -5,7 +5,7 @@ pub module
 import time { Date }
 import ./commute { Transfer }
 import ./pass { Pass }
-import ./tariff { runs_like }
+import ./tariff { Yen, runs_like }
 
 // The two sections may have the same name.
 pub data RepeatedPass { employee: Text, starts: Date, section: Text, other_section: Text }
@@ -17,7 +17,17 @@ pub RepeatedPass is Shown {
   }
 }
 
-internal fn refuse_slips(transfer: Transfer) fails RepeatedPass {
+// `listed` is the section's lowest price for the pass's term.
+pub data UnlikelyPrice { employee: Text, section: Text, price: Yen, listed: Yen }
+
+pub UnlikelyPrice is Shown {
+  fn text(self) -> Text {
+    "employee {@employee} holds a pass for {@section} at {@price.with_commas()} yen, "
+      + "which isn't between half and double the listed price of {@listed.with_commas()}"
+  }
+}
+
+internal fn refuse_slips(transfer: Transfer) fails RepeatedPass | UnlikelyPrice {
   claim succeeds == has_no_slips(transfer.passes)
 
   employee = transfer.employee
@@ -30,10 +40,18 @@ internal fn refuse_slips(transfer: Transfer) fails RepeatedPass {
         other_section: pass.section.name,
       }
     }
+
+    // Prices change, so the one that was paid needn't be on the list.
+    if lowest_listed_price(pass) is some(listed)
+        and (pass.price > 2 * listed or 2 * pass.price < listed) {
+      fail UnlikelyPrice { employee, section: pass.section.name, price: pass.price, listed }
+    }
   }
 }
 
-pub spec fn has_no_slips(passes: [Pass]) -> Bool { has_no_repeated_pass(passes) }
+pub spec fn has_no_slips(passes: [Pass]) -> Bool {
+  has_no_repeated_pass(passes) and every pass in passes { has_likely_price(pass) }
+}
 
 pub spec fn has_no_repeated_pass(passes: [Pass]) -> Bool {
   every at, pass in passes {
@@ -41,6 +59,21 @@ pub spec fn has_no_repeated_pass(passes: [Pass]) -> Bool {
       passes[earlier].starts != pass.starts or not runs_like(passes[earlier].section, pass.section)
     }
   }
+}
+
+// If the term is on sale, the price is at most double every offer of it, and at least half of one.
+pub spec fn has_likely_price(pass: Pass) -> Bool {
+  every offer in pass.section.offers {
+    if offer.months == pass.months {
+      pass.price <= 2 * offer.price and any other in pass.section.offers {
+        other.months == pass.months and other.price <= 2 * pass.price
+      }
+    }
+  }
+}
+
+fn lowest_listed_price(pass: Pass) -> Yen? {
+  pass.section.offers.filter(offer => offer.months == pass.months).map(offer => offer.price).min()
 }
 
 // The terms and prices don't count, since either entry may have those wrong too.

@@ -1,5 +1,6 @@
 import ./resettle { resettle }
 import ./samples { bus, line, on, pass_for, rail, rail_abcd, rail_bc, settled_on, transfer_on }
+import ./tariff { Offer }
 
 fn resettle_with(passes: [Pass]) {
   _ = resettle(settled_on("05-20"), Transfer { ..transfer_on("06-01", [rail_abcd], []), passes })
@@ -29,4 +30,23 @@ test "passes that only overlap are accepted" {
 
   expect resettle_with([half_year, other]) succeeds
   expect resettle_with([other, half_year]) succeeds
+}
+
+test "a price is held to the lowest for its term, wherever that's listed" {
+  var pass = half_year
+  pass.section.offers.insert(each(0, 3), Offer { months: 6, price: 40_001 })
+  pass.price = each(20_001, 80_002)
+  expect resettle_with([pass]) succeeds
+
+  pass.price = each(0, 20_000, 80_003)
+  expect resettle_with([pass]) fails UnlikelyPrice {
+    employee: "E1",
+    section: "ABCD",
+    listed: 40_001,
+    ..,
+  }
+}
+
+test "any price is believed for a term that isn't listed" {
+  expect resettle_with([Pass { ..half_year, months: 12, price: each(0, 1_000_000_000) }]) succeeds
 }
