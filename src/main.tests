@@ -151,3 +151,15 @@ test "double or half the listed price is accepted, and any price for an unlisted
     ["G-1,1320,75780,-74460", "G-2,1320,3780,-2460", "G-4,0,102480,-102480"],
   )
 }
+
+test "a pass that ran out before the period is refused" with scenarios {
+  starts = each("2026-04-01", "2026-10-01")
+  expect_refusal(
+    g002_with([held("Aoba-Minato", starts, 6, 48_000)]),
+    "employee G002 holds a pass for Aoba-Minato from {starts}, which ran out before the period",
+  )
+}
+
+test "a pass whose last day is the period's first is accepted" with scenarios {
+  expect_rows([g002_with([held("Aoba-Minato", "2026-10-02", 6, 48_000)])], ["G002,5280,0,5280"])
+}
