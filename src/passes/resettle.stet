@@ -96,6 +96,15 @@ pub fn resettle(period: Period, transfer: Transfer) -> Plan
     }
   }
 
+  // No plan rests on a pass from some other period: each is good on some day of this one.
+  claim if succeeds {
+    every pass in transfer.passes {
+      any day: Date {
+        period.starts <= day < period.renews and pass.is_valid_on(day)
+      }
+    }
+  }
+
   // Nobody is told to hand in a pass before the advance has begun.
   claim if succeeds {
     every decision in result.decisions {
