@@ -1,8 +1,6 @@
 # Notes
 
 ## Open questions
-- **Should a held pass that looks mistyped refuse the run?** It's believed, since it might be real.
-  A pass that's dated a year early is left to expire, and 41,800 is paid to replace it.
 - **Does the plan have to be the very cheapest?** The spec doesn't say so, and two savings are missed.
   A longer pass isn't bought early to cover a shorter old leg, which would save 3,260 yen on a move
   from Aoba-Kawabe to Aoba-Minato on June 10. And held passes on one line are decided one at a time,

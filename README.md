@@ -57,6 +57,13 @@ These refuse the run, with a message that names the employee and the section:
   are. Passes that only overlap are accepted.
 - A pass's price is more than double, or less than half, the lowest that its section lists for that
   term. If the section lists no such term, the price is believed.
+- A pass's last day is before the period starts.
+
+So does a pass that starts on or after the renewal. **Every other slip is believed,** and reaches
+the employee's pay. That includes a pass that's listed again with another start or under another
+employee, a smaller mistake in a price, a wrong term or section, a wrong date that still touches
+the period, and a pass that's left out. Every listed pass is taken to be the company's, so don't
+list an employee's own.
 
 ## The library
 

@@ -8,7 +8,7 @@ import random
 import subprocess
 from datetime import date, timedelta
 
-from audit import Audit
+from audit import Audit, day_after_term, day_of
 
 EMPLOYEES = 5_000
 rng = random.Random(1)
@@ -82,13 +82,17 @@ def winter_intake():
         starts = rng.choice([day(0, 0), day(-40, 182)])
         return {"section": leg, "starts": starts, **rng.choice(lines[leg]["offers"])}
 
-    # The program refuses two passes from one day over the same stops.
-    def without_repeats(passes):
+    # The program refuses two passes from one day over the same stops, and one that ran out before
+    # the period.
+    def without_slips(passes):
         def key(entry):
             line = lines[entry["section"]]
             return entry["starts"], line["operator"], frozenset(line["stops"])
 
-        return list({key(entry): entry for entry in passes}.values())
+        def is_current(entry):
+            return day_after_term(day_of(entry["starts"]), entry["months"]) > day_of(day(0, 0))
+
+        return list({key(entry): entry for entry in passes if is_current(entry)}.values())
 
     def member(number):
         old_route = route()
@@ -98,7 +102,7 @@ def winter_intake():
             "moves": day(0, 183),
             "old_route": old_route,
             "new_route": route(),
-            "passes": without_repeats(passes),
+            "passes": without_slips(passes),
         }
 
     return {

@@ -8,6 +8,7 @@ import ./commute { Period, Route, Transfer }
 import ./pass { Pass }
 import ./resettle { resettle }
 import ./samples { bus, line, rail, tram }
+import ./slips { PassBeforePeriod }
 import ./tariff { Offer, Operator, RefundMethod, RefundTerms, Section }
 
 const month_starts = first_of_each_month()
@@ -153,6 +154,10 @@ fn Workplace.route(self, legs: [Section]) -> Route {
   Route { legs, calendar }
 }
 
+fn Held.pass(self) -> Pass {
+  Pass { section: @section, starts: date_of(@starts), months: @months, price: @price }
+}
+
 fn World.real_adjustment(self) -> Int {
   period = Period {
     starts: date_of(@dates.starts),
@@ -160,17 +165,20 @@ fn World.real_adjustment(self) -> Int {
     renews: date_of(@dates.renews),
   }
 
-  transfer = Transfer {
+  held_passes = @lines.filter_map(on_line => on_line.held)
+  var transfer = Transfer {
     employee: "E1",
     moves: date_of(@dates.moves),
     old_route: @old_work.route(@lines.flat_map(on_line => on_line.old_legs)),
     new_route: @new_work.route(@lines.flat_map(on_line => on_line.new_legs)),
-    passes: @lines.filter_map(on_line => on_line.held).map(held => Pass {
-      section: held.section,
-      starts: date_of(held.starts),
-      months: held.months,
-      price: held.price,
-    }),
+    passes: held_passes.map(held => held.pass()),
+  }
+
+  // A pass that ran out before the period is refused. It covers nothing, so go on without it.
+  current = held_passes.filter(held => held.ends() > @dates.starts)
+  if current.size < held_passes.size {
+    expect resettle(period, transfer) fails PassBeforePeriod { .. }
+    transfer.passes = current.map(held => held.pass())
   }
 
   resettle(period, transfer).adjustment()

@@ -5,7 +5,7 @@ pub module
 import ./commute { Period, Transfer }
 import ./plan { Plan }
 import ./resettle { MoveOutsidePeriod, PassAfterPeriod, is_acceptable, resettle }
-import ./slips { RepeatedPass, UnlikelyPrice }
+import ./slips { PassBeforePeriod, RepeatedPass, UnlikelyPrice }
 
 pub data Settlement { employee: Text, plan: Plan }
 
@@ -20,7 +20,7 @@ pub RepeatedEmployee is Shown {
 
 // One bad transfer fails them all, so that payroll never gets a list with someone missing.
 pub fn resettle_all(period: Period, transfers: [Transfer]) -> List<Settlement>
-    fails MoveOutsidePeriod | PassAfterPeriod | RepeatedPass | UnlikelyPrice | RepeatedEmployee {
+    fails MoveOutsidePeriod | PassAfterPeriod | RepeatedPass | UnlikelyPrice | PassBeforePeriod | RepeatedEmployee {
   claim succeeds
     == (has_no_repeats(transfers)
       and every transfer in transfers { is_acceptable(period, transfer) })

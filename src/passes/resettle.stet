@@ -10,7 +10,7 @@ import ./pass { Pass, has_no_doubles }
 import ./plan { Action, Decision, Plan }
 import ./refund { refund_on }
 import ./refund_rules { refund_due }
-import ./slips { RepeatedPass, UnlikelyPrice, has_no_slips, refuse_slips }
+import ./slips { PassBeforePeriod, RepeatedPass, UnlikelyPrice, has_no_slips, refuse_slips }
 
 pub data MoveOutsidePeriod { employee: Text, moves: Date }
 
@@ -29,7 +29,7 @@ pub PassAfterPeriod is Shown {
 }
 
 pub fn resettle(period: Period, transfer: Transfer) -> Plan
-    fails MoveOutsidePeriod | PassAfterPeriod | RepeatedPass | UnlikelyPrice {
+    fails MoveOutsidePeriod | PassAfterPeriod | RepeatedPass | UnlikelyPrice | PassBeforePeriod {
   claim succeeds == is_acceptable(period, transfer)
 
   // Every ride has a pass or else a single fare, and no other fare is paid.
@@ -145,13 +145,13 @@ pub fn resettle(period: Period, transfer: Transfer) -> Plan
     fail PassAfterPeriod { employee: transfer.employee, starts: pass.starts }
   }
 
-  refuse_slips(transfer)
+  refuse_slips(period, transfer)
   legs = rides_to_cover(period, transfer)
   cover(legs, decide(period, transfer, legs), period.settles)
 }
 
 pub spec fn is_acceptable(period: Period, transfer: Transfer) -> Bool {
-  belongs_to(period, transfer) and has_no_slips(transfer.passes)
+  belongs_to(period, transfer) and has_no_slips(period, transfer.passes)
 }
 
 pub spec fn belongs_to(period: Period, transfer: Transfer) -> Bool {

@@ -3,7 +3,7 @@
 pub module
 
 import time { Date }
-import ./commute { Transfer }
+import ./commute { Period, Transfer }
 import ./pass { Pass }
 import ./tariff { Yen, runs_like }
 
@@ -27,8 +27,17 @@ pub UnlikelyPrice is Shown {
   }
 }
 
-internal fn refuse_slips(transfer: Transfer) fails RepeatedPass | UnlikelyPrice {
-  claim succeeds == has_no_slips(transfer.passes)
+pub data PassBeforePeriod { employee: Text, section: Text, starts: Date }
+
+pub PassBeforePeriod is Shown {
+  fn text(self) -> Text {
+    "employee {@employee} holds a pass for {@section} from {@starts}, which ran out before the period"
+  }
+}
+
+internal fn refuse_slips(period: Period, transfer: Transfer)
+    fails RepeatedPass | UnlikelyPrice | PassBeforePeriod {
+  claim succeeds == has_no_slips(period, transfer.passes)
 
   employee = transfer.employee
   for at, pass in transfer.passes {
@@ -46,11 +55,18 @@ internal fn refuse_slips(transfer: Transfer) fails RepeatedPass | UnlikelyPrice 
         and (pass.price > 2 * listed or 2 * pass.price < listed) {
       fail UnlikelyPrice { employee, section: pass.section.name, price: pass.price, listed }
     }
+
+    // If its year is mistyped, payroll would pay again for the rides that it really covers.
+    if pass.has_expired_by(period.starts) {
+      fail PassBeforePeriod { employee, section: pass.section.name, starts: pass.starts }
+    }
   }
 }
 
-pub spec fn has_no_slips(passes: [Pass]) -> Bool {
-  has_no_repeated_pass(passes) and every pass in passes { has_likely_price(pass) }
+pub spec fn has_no_slips(period: Period, passes: [Pass]) -> Bool {
+  has_no_repeated_pass(passes) and every pass in passes {
+    has_likely_price(pass) and not pass.has_expired_by(period.starts)
+  }
 }
 
 pub spec fn has_no_repeated_pass(passes: [Pass]) -> Bool {

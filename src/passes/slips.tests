@@ -50,3 +50,11 @@ test "a price is held to the lowest for its term, wherever that's listed" {
 test "any price is believed for a term that isn't listed" {
   expect resettle_with([Pass { ..half_year, months: 12, price: each(0, 1_000_000_000) }]) succeeds
 }
+
+test "a pass has to last until the period's first day, but not until the settlement" {
+  expect resettle_with([pass_for(rail_abcd, "03-02", 1)]) succeeds
+  expect resettle_with([
+    half_year,
+    pass_for(rail_bc, each("03-01", "01-31"), 1),
+  ]) fails PassBeforePeriod { employee: "E1", section: "BC", .. }
+}
