@@ -163,3 +163,13 @@ test "a pass that ran out before the period is refused" with scenarios {
 test "a pass whose last day is the period's first is accepted" with scenarios {
   expect_rows([g002_with([held("Aoba-Minato", "2026-10-02", 6, 48_000)])], ["G002,5280,0,5280"])
 }
+
+test "two passes on one line give the same pay in either order" with scenarios {
+  expect_rows(
+    [
+      walker("G003", "Aoba-Kawabe", "2027-09-29", [to_minato, to_kawabe]),
+      walker("G004", "Aoba-Kawabe", "2027-09-29", [to_kawabe, to_minato]),
+    ],
+    ["G003,0,27780,-27780", "G004,0,27780,-27780"],
+  )
+}
