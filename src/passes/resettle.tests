@@ -1,5 +1,6 @@
+import random { Rng }
 import ./samples {
-  bus_dx, line, on, pass_for, rail, rail_abcd, rail_bc, rail_de, settled_on, transfer_on,
+  bus, bus_dx, line, on, pass_for, rail, rail_abcd, rail_bc, rail_de, settled_on, tram, transfer_on,
 }
 import ./tariff { Section }
 
@@ -131,5 +132,63 @@ test "a plan never costs more than holding every pass, and buys only what's on s
     expect pass.section.offers.any(
       offer => offer.months == pass.months and offer.price == pass.price
     )
+  }
+}
+
+// Draws `count` passes for each of two operators, mostly for sections that share a leg. Prices go
+// by the number of stops, so that choices often tie.
+fn draw_transfer(edit rng: Rng, count: Size) -> Transfer {
+  var transfer = Transfer { ..transfer_on("04-01", [], []), moves: date_of(rng.between(50, 182)) }
+  for operator in rng.sample([rail, bus, tram], 2) {
+    on_line = ["BC", "CD", "ABC", "DCB", "ABCD"].map(name => {
+      fare = 80 * name.size
+      line(operator, name, fare, [30 * fare, 86 * fare, 150 * fare])
+    })
+
+    transfer.old_route.legs.append(rng.sample(on_line, rng.between(1, 2)))
+    if rng.chance(0.3) { transfer.new_route.legs.append(rng.sample(on_line, 1)) }
+    choices = ["04-01", "05-10"].flat_map(starts => on_line.map(section => (section, starts)))
+    for (section, starts) in rng.sample(choices, count) {
+      transfer.passes.push(pass_for(section, starts, if rng.chance(0.7) { 6 } else { 3 }))
+    }
+  }
+
+  transfer
+}
+
+test "the order of the held passes changes nothing but the order of the decisions" (seed: u32) {
+  var rng = random.new(seed)
+  period = Period { ..settled_on("04-01"), settles: date_of(rng.below(100)) }
+  var transfer = draw_transfer(edit rng, rng.between(2, 4))
+  plan = resettle(period, transfer)
+
+  rng.shuffle(edit transfer.passes)
+  shuffled = resettle(period, transfer)
+  expect shuffled.new_costs() == plan.new_costs() and shuffled.refunds() == plan.refunds()
+  expect shuffled.decisions.map(decision => decision.pass) == transfer.passes
+  expect Set.of(shuffled.decisions) == Set.of(plan.decisions)
+}
+
+// The adjustment if each pass in turn gets its cheapest way out, while the later ones are held.
+fn decided_in_order(period: Period, transfer: Transfer, order: [Size]) -> Int {
+  legs = rides_to_cover(period, transfer)
+  var decisions = transfer.passes.map(pass => Decision { pass, action: :keep })
+  for at in order {
+    if not still_serves(transfer.passes[at], transfer) {
+      decisions[at].action = cheapest_way_out(period, legs, decisions, at)
+    }
+  }
+
+  cover(legs, decisions, period.settles).adjustment()
+}
+
+test "with two passes for each operator, no order of deciding them is cheaper" (seed: u32) {
+  var rng = random.new(seed)
+  period = Period { ..settled_on("04-01"), settles: date_of(rng.below(100)) }
+  transfer = draw_transfer(edit rng, 2)
+  orders: List<List<Size>> = [[0, 1, 2, 3], [1, 0, 2, 3], [0, 1, 3, 2], [1, 0, 3, 2]]
+  adjustment = resettle(period, transfer).adjustment()
+  for order in orders {
+    expect adjustment <= decided_in_order(period, transfer, order)
   }
 }
