@@ -1,10 +1,7 @@
 # Notes
 
 ## Open questions
-- **Does the plan have to be the very cheapest?** The spec doesn't say so, and two savings are missed.
-  A longer pass isn't bought early to cover a shorter old leg, which would save 3,260 yen on a move
-  from Aoba-Kawabe to Aoba-Minato on June 10. And held passes on one line are decided one at a time,
-  as listed, so their order has changed an adjustment by as much as 5,140 yen in trials.
+None.
 
 ## Rules that must always hold
 1. I can always get to work and back: every leg of my commute has a pass or a single fare on every
@@ -19,6 +16,7 @@
 7. Every pass that I'm told to buy is on sale at that price, doesn't start in the past, and is for
    a ride that I'll make and that no other pass of mine covers.
 8. I'm never docked twice for one pass.
+9. The order in which my passes are listed never changes my pay.
 
 ## Other rules
 - A run has one move for each employee, and remembers no earlier run.
@@ -39,6 +37,11 @@
   that are left on it then aren't credited to anyone.
 - A pass is surrendered after that day's rides. It may go before the move for any saving, however
   small, and single fares count as its replacement. If no surrender saves anything, it's left to expire.
+- The plan needn't be the very cheapest. A longer pass isn't bought early to cover a shorter old leg,
+  for instance.
+- Each operator's held passes are decided one at a time, from the dearest down and from the cheapest
+  up. The lower adjustment wins, and then the lower new costs. With three or more, some other order
+  may be cheaper. The plan shows held passes in the order listed.
 - At the same cost, a later surrender is chosen over one that gives up rides, a fare over a pass,
   and a shorter pass over a longer one.
 - One price list serves for new passes and for the charge in a refund. An operator has one set of

@@ -173,7 +173,7 @@ fn still_serves(pass: Pass, transfer: Transfer) -> Bool {
     and transfer.new_route.legs.any(leg => pass.section.includes(leg))
 }
 
-// Takes the passes one at a time, so each choice allows for the ones before it.
+// Returns the decisions in the order that the passes are listed, which has no other effect.
 fn decide(period: Period, transfer: Transfer, legs: [Rides]) -> List<Decision> {
   claim result.size == transfer.passes.size
   claim every at, decision in result {
@@ -182,16 +182,90 @@ fn decide(period: Period, transfer: Transfer, legs: [Rides]) -> List<Decision> {
       and (decision.action is :keep) == still_serves(decision.pass, transfer)
   }
 
-  var decisions = transfer.passes.map(pass => Decision { pass, action: :keep })
-  for at, pass in transfer.passes {
-    if not still_serves(pass, transfer) {
-      // Other operators' legs cost the same whatever becomes of this pass.
-      affected = legs.filter(leg => leg.section.operator.name == pass.section.operator.name)
-      decisions[at].action = cheapest_way_out(period, affected, decisions, at)
+  undecided = in_deciding_order(transfer.passes).map(pass => Decision {
+    pass,
+    action: if still_serves(pass, transfer) { :keep } else { :let_expire },
+  })
+
+  decided = undecided
+    .chunks_by(decision => decision.pass.section.operator.name[..])
+    .flat_map(held => decide_for_operator(period, legs, held))
+
+  prove every decision in decided {
+    any first in undecided { follows_from(period, first, decision) }
+  }
+
+  prove every decision in decided {
+    is_honored(period, decision.pass, decision.action)
+      and (decision.action is :keep) == still_serves(decision.pass, transfer)
+  }
+
+  transfer.passes.map(pass => {
+    decided.first_where(decision => decision.pass == pass) else panic("every pass was decided")
+  })
+}
+
+// Each operator's passes come together, with the dearest first. Two can't tie unless one is a
+// repeat.
+fn in_deciding_order(passes: [Pass]) -> List<Pass> {
+  passes.sorted_by(
+    pass => (pass.section.operator.name[..], -pass.price, pass.starts, pass.section.stops[..])
+  )
+}
+
+// A pass that's decided first can go early and leave its rides to a later one, so this tries the
+// order both ways. For two passes, that's every order.
+fn decide_for_operator(period: Period, legs: [Rides], held: [Decision]) -> List<Decision> {
+  claim every decision in result {
+    any first in held { follows_from(period, first, decision) }
+  }
+
+  // Other operators' legs cost the same whatever becomes of these passes.
+  affected = legs.filter(leg => leg.section.operator.name == held[0].pass.section.operator.name)
+  forward = decide_in_turn(period, affected, held)
+  if not affected.any(leg => is_contested(leg, held)) { return forward }
+
+  backward = decide_in_turn(period, affected, held.reversed())
+  if rank(period, affected, backward) < rank(period, affected, forward) {
+    backward
+  } else {
+    forward
+  }
+}
+
+// The order can only matter if two passes that may go are good for one leg.
+fn is_contested(leg: Rides, held: [Decision]) -> Bool {
+  held.count(
+    decision => decision.action is not :keep and decision.pass.section.includes(leg.section)
+  ) > 1
+}
+
+// Lower is better. At the same adjustment, it's better to have less to buy in place of the passes.
+fn rank(period: Period, legs: [Rides], decisions: [Decision]) -> (Int, Int) {
+  plan = cover(legs, decisions, period.settles)
+  (plan.adjustment(), plan.new_costs())
+}
+
+// Takes the passes that aren't kept one at a time, so each choice allows for the ones before it.
+fn decide_in_turn(period: Period, legs: [Rides], held: [Decision]) -> List<Decision> {
+  claim result.size == held.size
+  claim every at, decision in result { follows_from(period, held[at], decision) }
+
+  var decisions = copy held
+  for at, decision in held {
+    if decision.action is not :keep {
+      decisions[at].action = cheapest_way_out(period, legs, decisions, at)
     }
   }
 
   decisions
+}
+
+// The pass is still kept or still goes, in a way that its operator will honor.
+spec fn follows_from(period: Period, first: Decision, last: Decision) -> Bool {
+  last.pass == first.pass
+    and (last.action is :keep) == (first.action is :keep)
+    and is_honored(period, last.pass, last.action)
 }
 
 // Chooses when to surrender the pass at `at`, by pricing these legs for each day. An early

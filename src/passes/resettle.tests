@@ -72,6 +72,17 @@ test "a pass that was bought ahead goes back at once" {
     == [:surrender(on("05-20"), 28_280), :surrender(on("05-31"), 8_280)]
 }
 
+// Cashing in the longer pass too would bring 800 yen, and cost 800 in fares.
+test "where both orders give one adjustment, the one that gives up fewer rides is chosen" {
+  var transfer = transfer_on("06-03", [rail_bc], [])
+  transfer.passes = [
+    Pass { ..pass_for(rail_abcd, "04-01", 3), price: 21_020 },
+    pass_for(rail_bc, "04-01", 3),
+  ]
+  plan = resettle(settled_on("05-31"), transfer)
+  expect actions(plan) == [:let_expire, :surrender(on("05-31"), 4_880)] and plan.new_costs() == 0
+}
+
 test "a late settlement backdates nothing, and pays the fares since the move" {
   plan = resettle(settled_on("07-01"), transfer_on("06-29", [rail_abcd], [rail_de]))
   expect actions(plan) == [:surrender(on("07-01"), 9_280)]
