@@ -1,5 +1,7 @@
 // Completes a plan, so that no ride goes uncovered whatever is done with the passes that are held.
 
+part proofs/cover
+
 import time { Date }
 import ./calendar { is_ascending }
 import ./commute { Rides }

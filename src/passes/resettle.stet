@@ -2,15 +2,20 @@
 
 pub module
 
+part proofs/resettle
+
 import time { Date }
 import ./calendar { is_ascending }
 import ./commute { Period, Rides, Transfer, is_to_cover, rides_to_cover }
-import ./cover { cover }
+import ./cover { cover, cover_ignores_order }
 import ./pass { Pass, has_no_doubles }
 import ./plan { Action, Decision, Plan }
 import ./refund { refund_on }
 import ./refund_rules { refund_due }
-import ./slips { PassBeforePeriod, RepeatedPass, UnlikelyPrice, has_no_slips, refuse_slips }
+import ./slips {
+  PassBeforePeriod, RepeatedPass, UnlikelyPrice, has_no_repeated_pass, has_no_slips, refuse_slips,
+}
+import ./tariff { runs_like }
 
 pub data MoveOutsidePeriod { employee: Text, moves: Date }
 
@@ -150,6 +155,35 @@ pub fn resettle(period: Period, transfer: Transfer) -> Plan
   cover(legs, decide(period, transfer, legs), period.settles)
 }
 
+// The order in which the passes are listed never changes the pay, or whether the run is refused.
+pub proof fn order_is_ignored(period: Period, one: Transfer, other: Transfer) {
+  require other == Transfer { ..one, passes: other.passes },
+    is_permutation(one.passes, other.passes)
+  claim is_acceptable(period, one) == is_acceptable(period, other) by {
+    permutation_has_same_items(one.passes, other.passes)
+    permutation_all_pairs(
+      one.passes,
+      other.passes,
+      (a, b) => a.starts != b.starts or not runs_like(a.section, b.section),
+    )
+  }
+
+  claim if resettle(period, one) returns a and resettle(period, other) returns b {
+    a.new_costs() == b.new_costs() and a.refunds() == b.refunds()
+  } by {
+    legs = rides_to_cover(period, one)
+    prove rides_to_cover(period, other) == legs
+    one_deciding_order(one.passes, other.passes)
+    decisions_are_permuted(period, one, other, legs)
+    cover_ignores_order(
+      legs,
+      decide(period, one, legs),
+      decide(period, other, legs),
+      period.settles,
+    )
+  }
+}
+
 pub spec fn is_acceptable(period: Period, transfer: Transfer) -> Bool {
   belongs_to(period, transfer) and has_no_slips(period, transfer.passes)
 }
@@ -182,19 +216,10 @@ fn decide(period: Period, transfer: Transfer, legs: [Rides]) -> List<Decision> {
       and (decision.action is :keep) == still_serves(decision.pass, transfer)
   }
 
-  undecided = in_deciding_order(transfer.passes).map(pass => Decision {
-    pass,
-    action: if still_serves(pass, transfer) { :keep } else { :let_expire },
-  })
+  spec all = decide_by_operator(period, legs, undecided(transfer))
+  claim result == transfer.passes.map(pass => decision_in(all, pass))
 
-  decided = undecided
-    .chunks_by(decision => decision.pass.section.operator.name[..])
-    .flat_map(held => decide_for_operator(period, legs, held))
-
-  prove every decision in decided {
-    any first in undecided { follows_from(period, first, decision) }
-  }
-
+  decided = decide_by_operator(period, legs, undecided(transfer))
   prove every decision in decided {
     is_honored(period, decision.pass, decision.action)
       and (decision.action is :keep) == still_serves(decision.pass, transfer)
@@ -205,12 +230,35 @@ fn decide(period: Period, transfer: Transfer, legs: [Rides]) -> List<Decision> {
   })
 }
 
+// No pass is surrendered yet.
+fn undecided(transfer: Transfer) -> List<Decision> {
+  in_deciding_order(transfer.passes).map(pass => Decision {
+    pass,
+    action: if still_serves(pass, transfer) { :keep } else { :let_expire },
+  })
+}
+
+fn decide_by_operator(period: Period, legs: [Rides], held: [Decision]) -> List<Decision> {
+  claim every decision in result {
+    any first in held { follows_from(period, first, decision) }
+  }
+
+  held
+    .chunks_by(decision => decision.pass.section.operator.name[..])
+    .flat_map(group => decide_for_operator(period, legs, group))
+}
+
+fn in_deciding_order(passes: [Pass]) -> List<Pass> {
+  claim is_permutation(result, passes)
+  claim result.sorted((a, b) => turn_of(a) < turn_of(b))
+
+  passes.sorted_by(pass => turn_of(pass))
+}
+
 // Each operator's passes come together, with the dearest first. Two can't tie unless one is a
 // repeat.
-fn in_deciding_order(passes: [Pass]) -> List<Pass> {
-  passes.sorted_by(
-    pass => (pass.section.operator.name[..], -pass.price, pass.starts, pass.section.stops[..])
-  )
+fn turn_of(pass: Pass) -> (Text, Int, Date, List<Text>) {
+  (pass.section.operator.name, -pass.price, pass.starts, pass.section.stops)
 }
 
 // A pass that's decided first can go early and leave its rides to a later one, so this tries the
