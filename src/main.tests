@@ -173,3 +173,18 @@ test "two passes on one line give the same pay in either order" with scenarios {
     ["G003,0,27780,-27780", "G004,0,27780,-27780"],
   )
 }
+
+test "an id that a spreadsheet would run is refused" with scenarios {
+  id = each("=1+1", "+1", "-G002", "@SUM(A1)")
+  expect_refusal(
+    walker(id, "Aoba-Minato", "2027-06-03", [to_minato]),
+    "the id \"{id}\" can't start with =, +, - or @, which a spreadsheet takes for a formula",
+  )
+}
+
+test "those characters are accepted later in an id" with scenarios {
+  expect_rows(
+    [walker("G-1=+@", "Aoba-Minato", "2027-06-03", [to_minato])],
+    ["G-1=+@,1320,27780,-26460"],
+  )
+}
