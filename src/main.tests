@@ -1,4 +1,7 @@
 // These tests run the real main on a simulated machine.
+import csv
+import json
+import unicode
 import server/scenarios { CommandResult, run_command }
 
 const sample: Str = embed "../sample/spring.json"
@@ -187,4 +190,22 @@ test "those characters are accepted later in an id" with scenarios {
     [walker("G-1=+@", "Aoba-Minato", "2027-06-03", [to_minato])],
     ["G-1=+@,1320,27780,-26460"],
   )
+}
+
+data PayrollRow is csv.Csv { employee: Text, new_costs: Int, refunds: Int, adjustment: Int }
+
+// Reads the CSV back, since quotes round a cell don't stop a spreadsheet from running it.
+test "whatever an id starts with, it reaches payroll unchanged and harmless, or is refused"
+    with scenarios {
+  id = "{Char(u8(each(0..128)))}1,+1"
+  is_safe = not "=+-@".contains(id[..1]) and unicode.trim(id) == id
+  with_tool(() => {
+    result = run_command("payroll -", input: sample.replace(`"G002"`, json.quote(id)))
+    if is_safe {
+      expect result.exit_code == 0
+      expect csv.decode<PayrollRow>(result.stdout, ',').map(row => row.employee) == ["G001", id]
+    } else {
+      expect result.exit_code == 1 and result.stdout.is_empty()
+    }
+  })
 }
