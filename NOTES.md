@@ -51,5 +51,6 @@ None.
 - A move can be on any day from the start of the period to the renewal date itself.
 - A held pass has to start before the renewal. A later one belongs to the next advance, or is mistyped.
 - A period is shorter than 13 months, an amount at most a billion yen, and a term at most 120 months.
-- Names and ids are compared exactly, and an id can't be empty or have a space at either end.
+- Names and ids are compared exactly, and an id can't be empty or have a space at either end. The
+  command also refuses one that starts with `=`, `+`, `-` or `@`, which a spreadsheet would run.
 - Any mistake in the file, including an unknown field, refuses the whole run and prints no rows.

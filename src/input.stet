@@ -16,6 +16,14 @@ pub UnknownName is Shown {
   fn text(self) -> Text { "{@used_by}: there's no {@kind} named {json.quote(@name)}" }
 }
 
+pub data FormulaId { id: Text }
+
+pub FormulaId is Shown {
+  fn text(self) -> Text {
+    "the id {json.quote(@id)} can't start with =, +, - or @, which a spreadsheet takes for a formula"
+  }
+}
+
 data Document is Json {
   period: Period,
   calendars: Map<Text, Calendar>,
@@ -70,6 +78,9 @@ fn EmployeeEntry.resolve(
   sections: Map<Text, Section>,
   calendars: Map<Text, Calendar>,
 ) -> Transfer {
+  // The id goes into payroll's CSV as it is. A `where` couldn't quote it in the message.
+  if @id[0] is '=' | '+' | '-' | '@' { fail FormulaId { id: @id } }
+
   used_by = "employee {@id}"
   Transfer {
     employee: @id,
