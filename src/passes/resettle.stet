@@ -172,7 +172,6 @@ pub proof fn order_is_ignored(period: Period, one: Transfer, other: Transfer) {
     a.new_costs() == b.new_costs() and a.refunds() == b.refunds()
   } by {
     legs = rides_to_cover(period, one)
-    prove rides_to_cover(period, other) == legs
     one_deciding_order(one.passes, other.passes)
     decisions_are_permuted(period, one, other, legs)
     cover_ignores_order(
@@ -220,10 +219,6 @@ fn decide(period: Period, transfer: Transfer, legs: [Rides]) -> List<Decision> {
   claim result == transfer.passes.map(pass => decision_in(all, pass))
 
   decided = decide_by_operator(period, legs, undecided(transfer))
-  prove every decision in decided {
-    is_honored(period, decision.pass, decision.action)
-      and (decision.action is :keep) == still_serves(decision.pass, transfer)
-  }
 
   transfer.passes.map(pass => {
     decided.first_where(decision => decision.pass == pass) else panic("every pass was decided")

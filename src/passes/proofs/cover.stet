@@ -31,12 +31,7 @@ proof fn same_rides_left(legs: [Rides], a: Plan, b: Plan) {
   require is_permutation(a.decisions, b.decisions), a.purchases == b.purchases
   claim legs.map(leg => without_pass(a, leg)) == legs.map(leg => without_pass(b, leg))
 
-  permutation_has_same_items(a.decisions, b.decisions)
   prove every leg in legs { without_pass(a, leg) == without_pass(b, leg) } by {
-    prove every day in leg.days {
-      a.has_pass_for(leg.section, day) == b.has_pass_for(leg.section, day)
-    }
-
     filter_same(
       leg.days,
       day => not a.has_pass_for(leg.section, day),

@@ -9,26 +9,13 @@ proof fn one_deciding_order(a: [Pass], b: [Pass]) {
 
   x = in_deciding_order(a)
   y = in_deciding_order(b)
-  prove is_permutation(x, a)
-  prove is_permutation(y, b)
-  prove is_permutation(x, y)
   prove every p in b {
     every q in b {
       if turn_of(p) == turn_of(q) { p == q }
     }
   }
 
-  prove every p in y {
-    every q in y {
-      if turn_of(p) == turn_of(q) { p == q }
-    }
-  }
-
-  prove x.sorted((p, q) => turn_of(p) < turn_of(q))
   prove every i in 1..y.size { not (turn_of(y[i]) < turn_of(y[i - 1])) }
-  prove every i in 1..y.size {
-    turn_of(y[i - 1]) < turn_of(y[i]) or turn_of(y[i - 1]) == turn_of(y[i])
-  }
 
   permutation_sorted(x, y, (p, q) => turn_of(p) < turn_of(q))
 }
@@ -46,11 +33,9 @@ proof fn decisions_are_permuted(period: Period, one: Transfer, other: Transfer, 
 
   if decide(period, one, legs) returns a and decide(period, other, legs) returns b {
     all = decide_by_operator(period, legs, undecided(one))
-    prove decide_by_operator(period, legs, undecided(other)) == all
     prove a == one.passes.map(pass => decision_in(all, pass))
     prove b == other.passes.map(pass => decision_in(all, pass))
     permutation_map(one.passes, other.passes, pass => decision_in(all, pass))
-    prove is_permutation(a, b)
   }
 }
 
