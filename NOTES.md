@@ -17,6 +17,8 @@ None.
    a ride that I'll make and that no other pass of mine covers.
 8. I'm never docked twice for one pass.
 9. The order in which my passes are listed never changes my pay.
+10. A run is refused just for the reasons that README.md and this file give, and then payroll gets
+    no rows.
 
 ## Other rules
 - A run has one move for each employee, and remembers no earlier run.
@@ -36,7 +38,8 @@ None.
   day. A new pass can start on any day from the settlement, and may run past the renewal. The days
   that are left on it then aren't credited to anyone.
 - A pass is surrendered after that day's rides. It may go before the move for any saving, however
-  small, and single fares count as its replacement. If no surrender saves anything, it's left to expire.
+  small, and single fares count as its replacement. If no surrender saves anything, it's left to
+  expire.
 - The plan needn't be the very cheapest. A longer pass isn't bought early to cover a shorter old leg,
   for instance.
 - Each operator's held passes are decided one at a time, from the dearest down and from the cheapest
@@ -49,8 +52,8 @@ None.
 - A settlement can be on any day from the start of the period to the day before the renewal. One
   before the advance is refused. No clock is read, so "the past" means before the settlement.
 - A move can be on any day from the start of the period to the renewal date itself.
-- A held pass has to start before the renewal. A later one belongs to the next advance, or is mistyped.
+- A held pass has to start before the renewal. A later one belongs to the next advance, or is
+  mistyped.
 - A period is shorter than 13 months, an amount at most a billion yen, and a term at most 120 months.
-- Names and ids are compared exactly, and an id can't be empty or have a space at either end. The
-  command also refuses one that starts with `=`, `+`, `-` or `@`, which a spreadsheet would run.
-- Any mistake in the file, including an unknown field, refuses the whole run and prints no rows.
+- Names and ids are compared exactly, and an id can't be empty or have a space at either end.
+- Only the first mistake that's found is reported.

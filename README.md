@@ -48,9 +48,25 @@ the surrender counts as used.
 
 In its first `grace_days`, a pass is charged by round trips if that comes to less.
 
+## What's refused
+
+One mistake refuses the whole run, and payroll gets no rows. The mistakes are the slips in the next
+section, and these:
+
+- The file isn't JSON of the shape above. A field is missing, unknown, given twice or of the wrong
+  kind, a date doesn't exist, or a calendar, operator or section is undefined or defined twice.
+- An amount isn't a whole number from 0 to a billion yen, a term isn't 1 to 120 months,
+  `grace_days` is negative, or a section has fewer than two stops.
+- The period is 13 months or longer, or doesn't settle from its first day to the day before the
+  renewal.
+- A move is before the period or after the renewal date, or a held pass starts on or after that date.
+- An id is listed twice, is empty, or has a space at either end.
+- An id starts with `=`, `+`, `-` or `@`, which a spreadsheet would run as a formula. Only the
+  command checks that, so a caller of the library that writes its own CSV has to.
+
 ## Slips in the list of held passes
 
-These refuse the run, with a message that names the employee and the section:
+The command and the library both refuse these, and name the employee and the section:
 
 - One employee has two passes that start on the same day, over the same stops of one operator. It
   doesn't matter what their sections are called, which way they run, or what their terms and prices
@@ -59,11 +75,10 @@ These refuse the run, with a message that names the employee and the section:
   term. If the section lists no such term, the price is believed.
 - A pass's last day is before the period starts.
 
-So does a pass that starts on or after the renewal. **Every other slip is believed,** and reaches
-the employee's pay. That includes a pass that's listed again with another start or under another
-employee, a smaller mistake in a price, a wrong term or section, a wrong date that still touches
-the period, and a pass that's left out. Every listed pass is taken to be the company's, so don't
-list an employee's own.
+**A slip that neither list names is believed,** and reaches the employee's pay. That includes a pass
+that's listed again with another start or under another employee, a smaller mistake in a price, a
+wrong term or section, a wrong date that still touches the period, and a pass that's left out. Every
+listed pass is taken to be the company's, so don't list an employee's own.
 
 ## The library
 
@@ -116,13 +131,19 @@ For every plan that the library returns:
 - **Refunds.** No surrender is dated before the advance or the settlement, or after the pass expires.
   Its refund is more than zero, and is exactly what the methods above give for that day. By `months`,
   no combination of passes on sale would make the charge lower, and some combination costs that much.
+- **Held passes.** No employee gets two refunds for passes that start on one day over the same
+  stops of one operator. No refund is more than twice any price that its section lists for that
+  term. Every held pass is good on some day of the period.
+- **Order.** The plan has the held passes in the order listed. Any other order gives the same new
+  costs, refunds and adjustment, and is refused only if this one is.
 - **Purchases.** Each new pass has a listed term and price, and starts on or after the settlement
   and before the renewal. Its first day has a ride over its section that no other pass covers,
   whether held or new.
 - **The adjustment** is the new passes plus the fares minus the refunds, in whole yen. The
   `Adjustment` for payroll has the right costs and refunds too.
 - **One plan each.** Each employee gets exactly one. A list is refused just when it names someone
-  twice, or has a move outside the period or a held pass that starts after it.
+  twice, or has a move outside the period, a held pass that starts after it, or one of the three
+  slips above.
 
 The proofs start from the `Period` and `Transfer`s that the library is given, and end at the plans
 that it returns. They say nothing of a call that panics, or of what an earlier run paid. They can't
@@ -138,10 +159,12 @@ real operator's terms.
   section than the leg. Legs over the same stops may run either way, if they have the same prices.
 - Otherwise a cheaper plan may exist. With legs inside each other, the tests are that the plan costs
   no more than they would apart, and the same in either order. With several passes, the test is that
-  it costs no more than surrendering nothing.
-- Reading the JSON, and writing both outputs. A script runs 5,000 employees, which takes about five
-  seconds for each command, and 1,000 more over a winter. It checks every printed section, date and
-  amount against the input file, and that each new pass costs less than the fares that it replaces.
+  it costs no more than surrendering nothing. With two for each operator, it also costs no more than
+  deciding them one at a time, in any order.
+- Reading the JSON, refusing ids, and writing both outputs. A script runs 5,000 employees, which
+  takes about six seconds for each command, and 1,000 more over a winter. It checks every printed
+  section, date and amount against the input file, and that each new pass costs less than the fares
+  that it replaces.
 
 ## What's checked at run time
 

@@ -219,7 +219,6 @@ fn decide(period: Period, transfer: Transfer, legs: [Rides]) -> List<Decision> {
   claim result == transfer.passes.map(pass => decision_in(all, pass))
 
   decided = decide_by_operator(period, legs, undecided(transfer))
-
   transfer.passes.map(pass => {
     decided.first_where(decision => decision.pass == pass) else panic("every pass was decided")
   })
