@@ -1,12 +1,14 @@
 # Notes
 
 ## Open questions
-None.
+- With `--exchange`, the remaining rides are "bought as today", but that can mean a pass that covers
+  the first day of an exchange's new pass, which isn't allowed. Should that exchange be dropped? For
+  now it isn't: those rides are bought in the cheapest way that leaves the day uncovered.
 
 ## Rules that must always hold
 1. I can always get to work and back: every leg of my commute has a pass or a single fare on every
    working day.
-2. A pass that I still need is never surrendered without a replacement.
+2. A pass that I still need is never surrendered or exchanged without a replacement.
 3. My adjustment is my new costs minus my refunds, in whole yen.
 4. Payroll gets exactly one adjustment for me.
 5. I'm never docked for a refund that I can't get: each is what the operator's terms give on its
@@ -19,14 +21,17 @@ None.
 9. The order in which my passes are listed never changes my pay.
 10. A run is refused just for the reasons that README.md and this file give, and then payroll gets
     no rows.
+11. I'm docked an exchange's refund only if my plan buys a new pass that qualifies for it, and no new
+    pass counts for two.
+12. My adjustment is never higher with `--exchange` than without it.
 
 ## Other rules
 - A run has one move for each employee, and remembers no earlier run.
 - Old-route days before the settlement count as paid for by the advance, even if no listed pass
   covers them. The employer pays single fares for the days between a move and a later settlement.
 - Every listed pass is the company's to cash in, even one from before the advance.
-- A pass that still covers a leg is kept, even if a shorter one would be cheaper, or another held
-  pass covers that leg too.
+- Without `--exchange`, a pass that still covers a leg is kept, even if a shorter one would be
+  cheaper, or another held pass covers that leg too.
 - Each leg is ridden out and back once on each working day. A section that's listed twice in a
   route, such as a flat-fare bus, is ridden twice and needs only one pass.
 - A pass covers a leg of the same operator whose stops are an unbroken run of its own, in either
@@ -48,7 +53,7 @@ None.
 - At the same cost, a later surrender is chosen over one that gives up rides, a fare over a pass,
   and a shorter pass over a longer one.
 - One price list serves for new passes and for the charge in a refund. An operator has one set of
-  refund terms, whatever is bought.
+  terms for surrenders, whatever is bought, and at most one for exchanges.
 - A settlement can be on any day from the start of the period to the day before the renewal. One
   before the advance is refused. No clock is read, so "the past" means before the settlement.
 - A move can be on any day from the start of the period to the renewal date itself.
@@ -57,3 +62,21 @@ None.
 - A period is shorter than 13 months, an amount at most a billion yen, and a term at most 120 months.
 - Names and ids are compared exactly, and an id can't be empty or have a space at either end.
 - Only the first mistake that's found is reported.
+
+## Other rules with `--exchange`
+- A pass that still serves may be surrendered or exchanged for any saving, however small, unless it's
+  good on the renewal date. If the option saves an employee nothing, their plan is the usual one.
+- A pass is exchanged after that day's rides, on a day when it could be surrendered, and for a
+  refund above zero. One that hasn't started can be exchanged too.
+- The new pass is the same operator's, for a leg of the new route, and not over the old pass's stops.
+  It starts 1 to `within_days` days later, and may cost more than the fares that it replaces.
+- The new pass may start before the move, if the old route has a leg over the same stops. It's then
+  bought under that leg's name and prices.
+- An operator's only held pass gets the action, day and new pass with the lowest adjustment. Several
+  start from the usual plan, and are reconsidered one at a time, from the dearest down, until no
+  change to one of them helps. Changing two at once may be cheaper.
+- At the same cost, keeping beats giving up, and a surrender beats an exchange. Then the pass is held
+  for as many rides as it can be.
+- Between exchanges that still tie, a new pass that would be bought anyway wins, and the earliest of
+  those. Otherwise it's the latest to start, and then the shortest. Sections' names settle the rest.
+- An exchange is made on the first day that gives up no more rides and is in time for its new pass.
