@@ -6,7 +6,7 @@ import unicode
 import ./passes/calendar { Calendar }
 import ./passes/commute { Period, Route, Transfer }
 import ./passes/pass { Pass }
-import ./passes/tariff { Months, Offer, Operator, RefundTerms, Section, Stops, Yen }
+import ./passes/tariff { ExchangeTerms, Months, Offer, Operator, RefundTerms, Section, Stops, Yen }
 
 pub data Input { period: Period, transfers: List<Transfer> }
 
@@ -32,7 +32,9 @@ data Document is Json {
   employees: List<EmployeeEntry>,
 }
 
-data OperatorEntry { refund: RefundTerms }
+data OperatorEntry { refund: RefundTerms, exchange: ExchangeTerms? = none }
+OperatorEntry is Json { null_is_none = false }
+
 data SectionEntry { operator: Text, stops: Stops, fare: Yen, offers: List<Offer> }
 data RouteEntry { calendar: Text, legs: List<Text> }
 data PassEntry { section: Text, starts: Date, months: Months, price: Yen }
@@ -59,8 +61,8 @@ pub fn parse(source: [u8]) -> Input {
 fn Document.resolve_sections(self) -> Map<Text, Section> {
   var sections = Map<Text, Section>()
   for name, entry in @sections {
-    refund = look_up(@operators, entry.operator, "operator", "section {name}").refund
-    operator = Operator { name: entry.operator, refund }
+    terms = look_up(@operators, entry.operator, "operator", "section {name}")
+    operator = Operator { name: entry.operator, refund: terms.refund, exchange: terms.exchange }
     sections[name] = Section {
       name,
       operator,

@@ -53,3 +53,35 @@ test "a settlement can be on the first day of the advance, and no earlier" {
   expect refusal("2027-05-24", each("2027-03-31", "2026-05-24"))
     == `"period": can't settle before it starts`
 }
+
+// An operator that no section uses.
+fn refusal_of_exchange(terms: Str) -> Text {
+  ferry = `"Ferry": {"refund": {"method": "months", "fee": 0}, "exchange": ` + terms + "}, "
+  refusal(`"City Bus": `, ferry + `"City Bus": `)
+}
+
+test "exchange terms are optional, and reach each of the operator's sections" {
+  terms = `"exchange": {"method": "round_trips", "fee": 10, "grace_days": 3, "within_days": 31}, `
+  transfer = parse(sample.replace(`"City Bus": {`, `"City Bus": {` + terms)).transfers[0]
+  expect transfer.new_route.legs[1].operator.exchange
+    == ExchangeTerms { method: :round_trips, fee: 10, grace_days: 3, within_days: 31 }
+  expect parse(sample).transfers[0].new_route.legs[1].operator.exchange is none
+}
+
+test "bad exchange terms are refused, even if nobody could use them" {
+  expect refusal_of_exchange(`{"method": "ten_days", "fee": 0, "within_days": 1}`) == "accepted"
+
+  (terms, reason) = each(
+    (`{"method": "ten_days", "fee": 220}`, "within_days"),
+    (`{"method": "ten_days", "fee": 220, "within_days": 0}`, "within_days"),
+    (`{"method": "ten_days", "fee": 220, "within_days": 32}`, "within_days"),
+    (`{"method": "ten_days", "fee": 220, "within_days": 7.5}`, "within_days"),
+    (`{"method": "weeks", "fee": 220, "within_days": 7}`, "method"),
+    (`{"method": "ten_days", "fee": -1, "within_days": 7}`, "fee"),
+    (`{"method": "ten_days", "fee": 220, "grace_days": -1, "within_days": 7}`, "grace_days"),
+    (`{"method": "ten_days", "fee": 220, "within_days": 7, "limit": 1}`, "isn't allowed"),
+    ("null", "exchange"),
+  )
+
+  expect refusal_of_exchange(terms).contains(reason)
+}

@@ -8,9 +8,9 @@ import time { Date }
 import ./pass { Pass }
 import ./refund_rules {
   cheapest_price, charge_due, day_of_term_month, due_by_months, due_by_ten_days, month_of_term,
-  term_month_began, refund_due,
+  term_month_began, refund_due, due_on_terms, exchange_refund_due,
 }
-import ./tariff { Yen }
+import ./tariff { ExchangeTerms, RefundTerms, Yen }
 
 // Returns the refund for a pass that's handed in at the end of `day`, which counts as used.
 pub fn refund_on(pass: Pass, day: Date) -> Yen {
@@ -20,16 +20,32 @@ pub fn refund_on(pass: Pass, day: Date) -> Yen {
   claim result == 0 or result + pass.section.operator.refund.fee <= pass.price
   claim if pass.has_expired_by(day) { result == 0 }
 
-  if pass.has_expired_by(day) { return 0 }
-  used = if day < pass.starts { 0 } else { charge_for_use(pass, day) }
-  max(pass.price - used - pass.section.operator.refund.fee, 0)
+  refund_on_terms(pass, pass.section.operator.refund, day)
 }
 
-fn charge_for_use(pass: Pass, day: Date) -> Size {
-  require pass.is_valid_on(day)
-  claim result == charge_due(pass, day)
+// The same for a pass that's exchanged. It's zero if the operator has no exchange terms.
+pub fn exchange_refund_on(pass: Pass, day: Date) -> Yen {
+  claim result == exchange_refund_due(pass, day)
+  claim result == 0
+    or pass.section.operator.exchange is some(terms) and result + terms.fee <= pass.price
+  claim if pass.has_expired_by(day) { result == 0 }
 
-  terms = pass.section.operator.refund
+  ExchangeTerms { method, fee, grace_days, .. } = pass.section.operator.exchange else return 0
+  refund_on_terms(pass, RefundTerms { method, fee, grace_days }, day)
+}
+
+fn refund_on_terms(pass: Pass, terms: RefundTerms, day: Date) -> Yen {
+  claim result == due_on_terms(pass, terms, day)
+
+  if pass.has_expired_by(day) { return 0 }
+  used = if day < pass.starts { 0 } else { charge_for_use(pass, terms, day) }
+  max(pass.price - used - terms.fee, 0)
+}
+
+fn charge_for_use(pass: Pass, terms: RefundTerms, day: Date) -> Size {
+  require pass.is_valid_on(day)
+  claim result == charge_due(pass, terms, day)
+
   days_used = time.days_between(pass.starts, day) + 1
   by_round_trips = days_used * pass.section.round_trip_fare()
   charge = match terms.method {

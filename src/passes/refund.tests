@@ -54,9 +54,27 @@ test "by months, the last month refunds nothing even after a cut in prices" {
   expect refund_on(pass, on("09-01")) == 0
 }
 
-// The search for a day to surrender on relies on this.
+test "an exchange has its own method, fee and days of grace" {
+  var pass = pass_for(rail_abcd, "04-01", 6)
+  expect exchange_refund_on(pass, on("06-10")) == 0
+
+  pass.section.operator.exchange = ExchangeTerms {
+    method: :ten_days,
+    fee: 100,
+    grace_days: 2,
+    within_days: 7,
+  }
+
+  expect exchange_refund_on(pass, on("04-02")) == 48_000 - 2 * 660 - 100
+  expect exchange_refund_on(pass, on("04-03")) == 48_000 - 10 * 267 - 100
+  expect exchange_refund_on(pass, on("06-10")) == 48_000 - 70 * 267 - 100
+  expect refund_on(pass, on("06-10")) == 48_000 - 28_500 - 220
+}
+
+// The search for a day to hand a pass in on relies on this.
 test "waiting a day never makes a refund larger" (pass: Pass, days_in: u8) {
   day = pass.starts.plus_days(Int(days_in) - 1) else return
   next = day.plus_days(1) else return
   expect refund_on(pass, next) <= refund_on(pass, day)
+  expect exchange_refund_on(pass, next) <= exchange_refund_on(pass, day)
 }

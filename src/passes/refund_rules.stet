@@ -5,17 +5,29 @@ pub module
 
 import time { Date }
 import ./pass { Pass }
-import ./tariff { Offer }
+import ./tariff { Offer, RefundTerms }
 
 pub spec fn refund_due(pass: Pass, day: Date) -> Int {
-  unused = pass.price - pass.section.operator.refund.fee
-  if day < pass.starts { return max(unused, 0) }
-  if month_of_term(pass.starts, day) > pass.months { return 0 }
-  max(unused - charge_due(pass, day), 0)
+  due_on_terms(pass, pass.section.operator.refund, day)
 }
 
-pub spec fn charge_due(pass: Pass, day: Date) -> Int {
-  terms = pass.section.operator.refund
+pub spec fn exchange_refund_due(pass: Pass, day: Date) -> Int {
+  terms = pass.section.operator.exchange else return 0
+  due_on_terms(
+    pass,
+    RefundTerms { method: terms.method, fee: terms.fee, grace_days: terms.grace_days },
+    day,
+  )
+}
+
+pub spec fn due_on_terms(pass: Pass, terms: RefundTerms, day: Date) -> Int {
+  unused = pass.price - terms.fee
+  if day < pass.starts { return max(unused, 0) }
+  if month_of_term(pass.starts, day) > pass.months { return 0 }
+  max(unused - charge_due(pass, terms, day), 0)
+}
+
+pub spec fn charge_due(pass: Pass, terms: RefundTerms, day: Date) -> Int {
   days_used = time.epoch_day(day) - time.epoch_day(pass.starts) + 1
   round_trips = days_used * 2 * pass.section.fare
   charge = match terms.method {

@@ -21,7 +21,17 @@ pub data RefundTerms is Json {
   grace_days: Size = 0,
 }
 
-pub data Operator { name: Text, refund: RefundTerms }
+pub type WithinDays = Int where 1 <= it <= 31
+
+// The refund terms for someone who buys another of the operator's passes at the same visit.
+pub data ExchangeTerms is Json {
+  method: RefundMethod,
+  fee: Yen,
+  grace_days: Size = 0,
+  within_days: WithinDays,  // The new pass has to start at most this long after the exchange.
+}
+
+pub data Operator { name: Text, refund: RefundTerms, exchange: ExchangeTerms? = none }
 
 pub data Offer is Json { months: Months, price: Yen }
 
