@@ -9,20 +9,24 @@ import ./report
 
 // Resettles commuter passes after transfers. FILE is JSON, and - is standard input.
 type Command =
-  | plan(file: cli.FileOrDash)     // print what each employee keeps, surrenders and buys
-  | payroll(file: cli.FileOrDash)  // print one adjustment per employee, as CSV
+  | plan(file: cli.FileOrDash, Options)     // print what each employee keeps, surrenders and buys
+  | payroll(file: cli.FileOrDash, Options)  // print one adjustment per employee, as CSV
+
+data Options {
+  exchange: Bool,  // exchange passes, and give up ones that still serve, where that's cheaper
+}
 
 Command is cli.Cli
 
-fn settle(file: cli.FileOrDash) -> List<Settlement> {
+fn settle(file: cli.FileOrDash, options: Options) -> List<Settlement> {
   given = input.parse(io.reader_or_stdin(file.path()).read_all())
-  resettle_all(given.period, given.transfers)
+  resettle_all(given.period, given.transfers, options.exchange)
 }
 
 fn run(command: Command) -> Text {
   match command {
-    :plan(file) => report.instructions(settle(file))
-    :payroll(file) => report.payroll_csv(settle(file))
+    :plan(file, options) => report.instructions(settle(file, options))
+    :payroll(file, options) => report.payroll_csv(settle(file, options))
   }
 }
 

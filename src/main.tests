@@ -209,3 +209,38 @@ test "whatever an id starts with, it reaches payroll unchanged and harmless, or 
     }
   })
 }
+
+// Someone who was advanced these passes for the old route.
+fn mover(id: Str, moves: Str, old_legs: [Text], new_leg: Str, passes: [Text]) -> Text {
+  """
+    \{"id": "{id}", "moves": "{moves}", "passes": [{passes.join(", ")}],
+    "old_route": \{"calendar": "training", "legs": {json.encode(copy old_legs)}},
+    "new_route": \{"calendar": "plant", "legs": ["{new_leg}"]}}
+    """
+}
+
+fn from_minato(id: Str, moves: Str, new_leg: Str) -> Text {
+  mover(id, moves, ["Aoba-Minato"], new_leg, [to_minato])
+}
+
+fn expect_rows_with_option(input: Str, rows: [Str]) {
+  stdout = "employee,new_costs,refunds,adjustment\n{rows.join("\n")}\n"
+  with_tool(() => {
+    expect run_command("payroll --exchange -", input: input) == CommandResult { stdout }
+  })
+}
+
+test "with the option and no exchange terms, a pass that serves goes if that's cheaper"
+    with scenarios {
+  expect_rows_with_option(
+    intake([
+      from_minato("G006", "2027-06-01", "Aoba-Kawabe"),
+      from_minato("G007", "2027-07-01", "Aoba-Kawabe"),
+    ]),
+    ["G006,27000,27780,-780", "G007,0,0,0"],
+  )
+}
+
+test "an id may start with a full-width equals sign" with scenarios {
+  expect_rows([walker("＝1", "Aoba-Minato", "2027-06-03", [to_minato])], ["＝1,1320,27780,-26460"])
+}

@@ -38,6 +38,11 @@ internal fn cover(legs: [Rides], take decisions: List<Decision>, first_sale: Dat
   plan
 }
 
+internal fn rides_left(legs: [Rides], take decisions: List<Decision>) -> List<Rides> {
+  plan = Plan { decisions, purchases: [], fares: [] }
+  legs.map(leg => without_pass(plan, leg))
+}
+
 fn without_pass(plan: Plan, leg: Rides) -> Rides {
   claim if is_ascending(leg.days) { is_ascending(result.days) }
 

@@ -19,7 +19,11 @@ pub RepeatedEmployee is Shown {
 }
 
 // One bad transfer fails them all, so that payroll never gets a list with someone missing.
-pub fn resettle_all(period: Period, transfers: [Transfer]) -> List<Settlement>
+pub fn resettle_all(
+  period: Period,
+  transfers: [Transfer],
+  may_exchange: Bool = false,
+) -> List<Settlement>
     fails MoveOutsidePeriod | PassAfterPeriod | RepeatedPass | UnlikelyPrice | PassBeforePeriod | RepeatedEmployee {
   claim succeeds
     == (has_no_repeats(transfers)
@@ -27,7 +31,7 @@ pub fn resettle_all(period: Period, transfers: [Transfer]) -> List<Settlement>
   claim if succeeds {
     result.size == transfers.size and every at, settlement in result {
       settlement.employee == transfers[at].employee
-        and settlement.plan == resettle(period, transfers[at])
+        and settlement.plan == resettle(period, transfers[at], may_exchange)
     }
   }
 
@@ -44,7 +48,7 @@ pub fn resettle_all(period: Period, transfers: [Transfer]) -> List<Settlement>
 
   transfers.map(transfer => Settlement {
     employee: transfer.employee,
-    plan: resettle(period, transfer),
+    plan: resettle(period, transfer, may_exchange),
   })
 }
 

@@ -10,6 +10,7 @@ import ./commute { Period, Rides, Transfer, is_to_cover, rides_to_cover }
 import ./cover { cover, cover_ignores_order }
 import ./pass { Pass, has_no_doubles }
 import ./plan { Action, Decision, Plan }
+import ./reconsider { reconsider }
 import ./refund { refund_on }
 import ./refund_rules { refund_due }
 import ./slips {
@@ -33,7 +34,8 @@ pub PassAfterPeriod is Shown {
   }
 }
 
-pub fn resettle(period: Period, transfer: Transfer) -> Plan
+// With `may_exchange`, a pass may be exchanged, and one that still serves may go if that's cheaper.
+pub fn resettle(period: Period, transfer: Transfer, may_exchange: Bool = false) -> Plan
     fails MoveOutsidePeriod | PassAfterPeriod | RepeatedPass | UnlikelyPrice | PassBeforePeriod {
   claim succeeds == is_acceptable(period, transfer)
 
@@ -117,12 +119,15 @@ pub fn resettle(period: Period, transfer: Transfer) -> Plan
     }
   }
 
-  // No pass is given up that the new route could use, even after the renewal.
+  // No pass is given up that the new route could use after the renewal, or without the option, on
+  // any day.
   claim if succeeds {
     every decision in result.decisions {
       every leg in transfer.new_route.legs {
         every day: Date {
-          if day >= transfer.moves and decision.pass.covers(leg, day) { decision.action is :keep }
+          if day >= transfer.moves and decision.pass.covers(leg, day) {
+            decision.action is :keep or may_exchange and day < period.renews
+          }
         }
       }
     }
@@ -152,11 +157,17 @@ pub fn resettle(period: Period, transfer: Transfer) -> Plan
 
   refuse_slips(period, transfer)
   legs = rides_to_cover(period, transfer)
-  cover(legs, decide(period, transfer, legs), period.settles)
+  decided = decide_by_operator(period, legs, undecided(transfer))
+  usual = cover(legs, as_listed(decided, transfer.passes), period.settles)
+  if not may_exchange { return usual }
+
+  revised = reconsider(period, legs, decided)
+  plan = cover(legs, as_listed(revised, transfer.passes), period.settles)
+  if plan.adjustment() < usual.adjustment() { plan } else { usual }
 }
 
 // The order in which the passes are listed never changes the pay, or whether the run is refused.
-pub proof fn order_is_ignored(period: Period, one: Transfer, other: Transfer) {
+pub proof fn order_is_ignored(period: Period, one: Transfer, other: Transfer, may_exchange: Bool) {
   require other == Transfer { ..one, passes: other.passes },
     is_permutation(one.passes, other.passes)
   claim is_acceptable(period, one) == is_acceptable(period, other) by {
@@ -168,18 +179,20 @@ pub proof fn order_is_ignored(period: Period, one: Transfer, other: Transfer) {
     )
   }
 
-  claim if resettle(period, one) returns a and resettle(period, other) returns b {
+  claim if resettle(period, one, may_exchange) returns a
+      and resettle(period, other, may_exchange) returns b {
     a.new_costs() == b.new_costs() and a.refunds() == b.refunds()
   } by {
     legs = rides_to_cover(period, one)
     one_deciding_order(one.passes, other.passes)
-    decisions_are_permuted(period, one, other, legs)
-    cover_ignores_order(
-      legs,
-      decide(period, one, legs),
-      decide(period, other, legs),
-      period.settles,
-    )
+    prove undecided(one) == undecided(other)
+
+    decided = decide_by_operator(period, legs, undecided(one))
+    listing_is_ignored(period, legs, decided, one.passes, other.passes)
+    if may_exchange {
+      revised = reconsider(period, legs, decided)
+      listing_is_ignored(period, legs, revised, one.passes, other.passes)
+    }
   }
 }
 
@@ -207,19 +220,11 @@ fn still_serves(pass: Pass, transfer: Transfer) -> Bool {
 }
 
 // Returns the decisions in the order that the passes are listed, which has no other effect.
-fn decide(period: Period, transfer: Transfer, legs: [Rides]) -> List<Decision> {
-  claim result.size == transfer.passes.size
-  claim every at, decision in result {
-    decision.pass == transfer.passes[at]
-      and is_honored(period, decision.pass, decision.action)
-      and (decision.action is :keep) == still_serves(decision.pass, transfer)
-  }
+fn as_listed(decided: [Decision], passes: [Pass]) -> List<Decision> {
+  claim result == passes.map(pass => decision_in(decided, pass))
+  claim every at, decision in result { decision.pass == passes[at] and decided.has(decision) }
 
-  spec all = decide_by_operator(period, legs, undecided(transfer))
-  claim result == transfer.passes.map(pass => decision_in(all, pass))
-
-  decided = decide_by_operator(period, legs, undecided(transfer))
-  transfer.passes.map(pass => {
+  passes.map(pass => {
     decided.first_where(decision => decision.pass == pass) else panic("every pass was decided")
   })
 }
@@ -338,7 +343,7 @@ fn cheapest_way_out(period: Period, legs: [Rides], decisions: [Decision], at: Si
 }
 
 // Refunds only shrink, so the best day is either the first or one on which the pass is used.
-fn days_to_surrender(pass: Pass, legs: [Rides], first: Date) -> List<Date> {
+internal fn days_to_surrender(pass: Pass, legs: [Rides], first: Date) -> List<Date> {
   claim every day in result { day >= first }
 
   var days: List<Date> = [first]

@@ -20,22 +20,23 @@ proof fn one_deciding_order(a: [Pass], b: [Pass]) {
   permutation_sorted(x, y, (p, q) => turn_of(p) < turn_of(q))
 }
 
-// Each pass gets the same decision in either list.
-proof fn decisions_are_permuted(period: Period, one: Transfer, other: Transfer, legs: [Rides]) {
-  require other == Transfer { ..one, passes: other.passes },
-    is_permutation(one.passes, other.passes)
-  require in_deciding_order(one.passes) == in_deciding_order(other.passes)
-  claim if decide(period, one, legs) returns a and decide(period, other, legs) returns b {
-    is_permutation(a, b)
+// Each pass gets the same decision in either list, so the plans come to the same.
+proof fn listing_is_ignored(
+  period: Period,
+  legs: [Rides],
+  decided: [Decision],
+  one: [Pass],
+  other: [Pass],
+) {
+  require is_permutation(one, other)
+  claim if as_listed(decided, one) returns a and as_listed(decided, other) returns b {
+    cover(legs, a, period.settles).new_costs() == cover(legs, b, period.settles).new_costs()
+      and cover(legs, a, period.settles).refunds() == cover(legs, b, period.settles).refunds()
   }
 
-  prove undecided(one) == undecided(other)
-
-  if decide(period, one, legs) returns a and decide(period, other, legs) returns b {
-    all = decide_by_operator(period, legs, undecided(one))
-    prove a == one.passes.map(pass => decision_in(all, pass))
-    prove b == other.passes.map(pass => decision_in(all, pass))
-    permutation_map(one.passes, other.passes, pass => decision_in(all, pass))
+  if as_listed(decided, one) returns a and as_listed(decided, other) returns b {
+    permutation_map(one, other, pass => decision_in(decided, pass))
+    cover_ignores_order(legs, a, b, period.settles)
   }
 }
 
