@@ -5,12 +5,18 @@ part proofs/cover
 import time { Date }
 import ./calendar { is_ascending }
 import ./commute { Rides }
-import ./pass { has_no_doubles }
+import ./pass { Pass, has_no_doubles }
 import ./plan { Decision, Plan }
-import ./purchases { is_bought_for, passes_to_buy }
+import ./purchases { in_listing_order, is_bought_for, passes_to_buy }
 
-// The fares are worked out last, from the passes, so a poor purchase can't leave a gap.
-internal fn cover(legs: [Rides], take decisions: List<Decision>, first_sale: Date) -> Plan {
+// The fares are worked out last, from the passes, so a poor purchase can't leave a gap. The
+// passes that are `promised` for exchanges are bought whatever they cost.
+internal fn cover(
+  legs: [Rides],
+  take decisions: List<Decision>,
+  first_sale: Date,
+  promised: [Pass] = [],
+) -> Plan {
   claim result.decisions == old decisions
   claim result.fares.size == legs.size
   claim every at, leg in legs { result.fares[at].section == leg.section }
@@ -25,15 +31,23 @@ internal fn cover(legs: [Rides], take decisions: List<Decision>, first_sale: Dat
     }
   }
 
+  claim every pass in promised { result.purchases.has(pass) }
   claim every pass in result.purchases {
-    is_bought_for(legs, first_sale, pass)
-      and every decision in result.decisions { not decision.covers(pass.section, pass.starts) }
+    promised.has(pass)
+      or is_bought_for(legs, first_sale, pass)
+        and every decision in result.decisions { not decision.covers(pass.section, pass.starts) }
   }
 
-  claim has_no_doubles(result.purchases)
+  claim if has_no_doubles(promised) { has_no_doubles(result.purchases) }
 
-  var plan = Plan { decisions, purchases: [], fares: [] }
-  plan.purchases = passes_to_buy(legs.map(leg => without_pass(plan, leg)), first_sale)
+  var plan = Plan { decisions, purchases: promised, fares: [] }
+  bought = passes_to_buy(legs.map(leg => without_pass(plan, leg)), first_sale, promised)
+  plan.purchases = if promised.is_empty() {
+    bought
+  } else {
+    in_listing_order(promised + bought, legs)
+  }
+
   plan.fares = legs.map(leg => without_pass(plan, leg))
   plan
 }

@@ -3,7 +3,7 @@
 import time { Date }
 import ./commute { Rides }
 import ./pass { Pass, has_no_doubles, is_in_term }
-import ./tariff { Offer, Section, runs_like }
+import ./tariff { Months, Offer, Section, runs_like }
 
 // One round trip.
 data Ride { section: read Section, day: Date }
@@ -12,14 +12,17 @@ data Ride { section: read Section, day: Date }
 data Choice { offer: Offer, next_ride: Size }
 
 // Returns the passes to buy, if the other rides are paid by single fares. Each stretch of line in
-// turn gets its cheapest passes, which the legs over it share.
-internal fn passes_to_buy(legs: [Rides], first_sale: Date) -> List<Pass> {
+// turn gets its cheapest passes, which the legs over it share. None of them covers the first day of
+// a pass that's `promised` for an exchange, since that one couldn't then be bought.
+internal fn passes_to_buy(legs: [Rides], first_sale: Date, promised: [Pass] = []) -> List<Pass> {
   claim every pass in result { is_bought_for(legs, first_sale, pass) }
+  claim every pass in result {
+    leaves_room(pass.section, pass.starts, pass.months, promised)
+  }
+
   claim has_no_doubles(result)
 
-  // A pass is good for the legs inside its own, so those wait until it's bought. The names settle
-  // ties, so that the order of a route makes no difference.
-  longest_first = legs.sorted_by(leg => (-leg.section.stops.size, leg.section.name[..]))
+  longest_first = in_buying_order(legs)
   var passes = List<Pass>()
   for at, leg in longest_first {
     invariant has_no_doubles(passes)
@@ -34,12 +37,36 @@ internal fn passes_to_buy(legs: [Rides], first_sale: Date) -> List<Pass> {
     })
 
     rides.sort_by(ride => ride.day)
-    bought = cheapest_passes(rides)
+    bought = cheapest_passes(rides, promised)
     proof no_cover_for_earlier(longest_first[..at], passes, leg.section, bought)
     passes.append(bought)
   }
 
   passes
+}
+
+// A pass is good for the legs inside its own, so those wait until it's bought. The names settle
+// ties, so that the order of a route makes no difference.
+fn in_buying_order(legs: [Rides]) -> List<Rides> {
+  legs.sorted_by(leg => (-leg.section.stops.size, leg.section.name[..]))
+}
+
+// Sorts passes into the order that `passes_to_buy` lists its own in.
+internal fn in_listing_order(passes: [Pass], legs: [Rides]) -> List<Pass> {
+  claim is_permutation(result, passes)
+
+  longest_first = in_buying_order(legs)
+  passes.sorted_by(pass => {
+    stretch = longest_first.find_where(leg => leg.section.is_same_stretch(pass.section))
+    (stretch else panic("each pass is for a leg"), pass.starts)
+  })
+}
+
+// Says whether such a pass would leave the first day of each promised one uncovered.
+internal fn leaves_room(section: Section, starts: Date, months: Months, promised: [Pass]) -> Bool {
+  not promised.any(
+    pass => is_in_term(starts, months, pass.starts) and section.includes(pass.section)
+  )
 }
 
 // No pass that's bought for the next stretch is good for the section of one that was bought before.
@@ -89,16 +116,17 @@ spec fn is_in_order(rides: [Ride]) -> Bool {
 }
 
 // The rides are all over one stretch, so a pass that's bought for one is good for the others.
-fn cheapest_passes(rides: [Ride]) -> List<Pass> {
+fn cheapest_passes(rides: [Ride], promised: [Pass]) -> List<Pass> {
   proved require is_in_order(rides)
   claim every pass in result {
     pass.is_on_sale()
+      and leaves_room(pass.section, pass.starts, pass.months, promised)
       and any ride in rides { ride.section == pass.section and ride.day == pass.starts }
   }
 
   claim has_no_doubles(result)
 
-  choices = choose_for_each_ride(rides)
+  choices = choose_for_each_ride(rides, promised)
   var passes = List<Pass>(), at = 0
   while at < rides.size {
     // Every pass so far has run out, so the next one can't double it.
@@ -121,10 +149,10 @@ fn cheapest_passes(rides: [Ride]) -> List<Pass> {
 // Works back from the last ride, to find what someone who reaches each ride with no pass should
 // buy. None means a single fare. A tie goes to the fare, and then to the shorter pass, since they
 // lose less if the employee moves again.
-fn choose_for_each_ride(rides: [Ride]) -> List<Choice?> {
+fn choose_for_each_ride(rides: [Ride], promised: [Pass]) -> List<Choice?> {
   proved require is_in_order(rides)
   claim result.size == rides.size
-  claim every at, choice in result { is_sound(rides, at, choice) }
+  claim every at, choice in result { is_sound(rides, promised, at, choice) }
 
   var cost_from = List.filled(rides.size + 1, 0)
   var choices: List<Choice?> = List.filled(rides.size, none)
@@ -134,7 +162,7 @@ fn choose_for_each_ride(rides: [Ride]) -> List<Choice?> {
       next_ride =
         at + rides[at..].partition_point(later => is_in_term(ride.day, offer.months, later.day))
       cost = offer.price + cost_from[next_ride]
-      if cost < cost_from[at] {
+      if cost < cost_from[at] and leaves_room(ride.section, ride.day, offer.months, promised) {
         cost_from[at] = cost
         choices[at] = Choice { offer, next_ride }
       }
@@ -144,11 +172,12 @@ fn choose_for_each_ride(rides: [Ride]) -> List<Choice?> {
   choices
 }
 
-// The pass is on sale, and has run out by the ride that the choice goes on from.
-spec fn is_sound(rides: [Ride], at: Int, choice: Choice?) -> Bool {
+// The pass is on sale, leaves room, and has run out by the ride that the choice goes on from.
+spec fn is_sound(rides: [Ride], promised: [Pass], at: Int, choice: Choice?) -> Bool {
   Choice { offer, next_ride } = choice else return true
   0 <= at < next_ride <= rides.size
     and rides[at].section.offers.has(offer)
+    and leaves_room(rides[at].section, rides[at].day, offer.months, promised)
     and every later in next_ride..rides.size {
       not is_in_term(rides[at].day, offer.months, rides[later].day)
     }

@@ -7,19 +7,22 @@ internal proof fn cover_ignores_order(
   a: List<Decision>,
   b: List<Decision>,
   first_sale: Date,
+  promised: [Pass],
 ) {
   require is_permutation(a, b)
-  claim cover(legs, a, first_sale).purchases == cover(legs, b, first_sale).purchases
-  claim cover(legs, a, first_sale).fares == cover(legs, b, first_sale).fares
-  claim cover(legs, a, first_sale).refunds() == cover(legs, b, first_sale).refunds()
+  claim cover(legs, a, first_sale, promised).purchases
+    == cover(legs, b, first_sale, promised).purchases
+  claim cover(legs, a, first_sale, promised).fares == cover(legs, b, first_sale, promised).fares
+  claim cover(legs, a, first_sale, promised).refunds()
+    == cover(legs, b, first_sale, promised).refunds()
 
   same_rides_left(
     legs,
-    Plan { decisions: a, purchases: [], fares: [] },
-    Plan { decisions: b, purchases: [], fares: [] },
+    Plan { decisions: a, purchases: promised, fares: [] },
+    Plan { decisions: b, purchases: promised, fares: [] },
   )
-  purchases = cover(legs, a, first_sale).purchases
-  prove purchases == cover(legs, b, first_sale).purchases
+  purchases = cover(legs, a, first_sale, promised).purchases
+  prove purchases == cover(legs, b, first_sale, promised).purchases
   same_rides_left(
     legs,
     Plan { decisions: a, purchases, fares: [] },
