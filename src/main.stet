@@ -9,7 +9,7 @@ import ./report
 
 // Resettles commuter passes after transfers. FILE is JSON, and - is standard input.
 type Command =
-  | plan(file: cli.FileOrDash, Options)     // print what each employee keeps, surrenders and buys
+  | plan(file: cli.FileOrDash, Options)     // print what each employee keeps, hands in and buys
   | payroll(file: cli.FileOrDash, Options)  // print one adjustment per employee, as CSV
 
 data Options {

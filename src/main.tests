@@ -244,3 +244,108 @@ test "with the option and no exchange terms, a pass that serves goes if that's c
 test "an id may start with a full-width equals sign" with scenarios {
   expect_rows([walker("＝1", "Aoba-Minato", "2027-06-03", [to_minato])], ["＝1,1320,27780,-26460"])
 }
+
+const more_sections = `
+  "Minato-Hama": {
+    "operator": "Bay Rail", "stops": ["Minato", "Iso", "Hama"], "fare": 260,
+    "offers": [{"months": 1, "price": 7800}, {"months": 3, "price": 22200}, {"months": 6, "price": 37400}]
+  },
+  "Yama-Mori": {
+    "operator": "Bay Rail", "stops": ["Yama", "Mori"], "fare": 200,
+    "offers": [{"months": 1, "price": 6000}, {"months": 3, "price": 17100}, {"months": 6, "price": 28800}]
+  },
+  `
+
+// Gives Bay Rail two more sections, and exchange terms.
+fn with_exchange(input: Str, within_days: Int) -> Text {
+  terms =
+    "\"exchange\": \{\"method\": \"ten_days\", \"fee\": 220, \"within_days\": {within_days}}, "
+  input
+    .replace(`"Bay Rail": {`, `"Bay Rail": {` + terms)
+    .replace(`"sections": {`, `"sections": {` + more_sections)
+}
+
+test "an exchange's refund counts under refunds, and only with the option" with scenarios {
+  input = with_exchange(sample, 7)
+  stdout = "employee,new_costs,refunds,adjustment\nG001,65540,54320,11220\nG002,1320,27780,-26460\n"
+  with_tool(() => {
+    expect run_command("payroll --exchange -", input: input) == CommandResult { stdout }
+    expect run_command("payroll -", input: input) == run_command("payroll spring.json")
+    expect run_command("plan -", input: input) == CommandResult { stdout: sample_plan }
+  })
+}
+
+test "the plan shows each exchange, and the pass to buy at the same visit" with scenarios {
+  employees = [
+    from_minato("G003", "2027-07-01", "Aoba-Kawabe"),
+    from_minato("G004", "2027-09-14", "Minato-Hama"),
+    from_minato("G005", "2027-07-01", "Aoba-Minato"),
+  ]
+
+  stdout = """
+    G003
+      exchange    Bay Rail Aoba-Minato  6-month pass from 2027-04-01, on 2027-06-30                -23,750
+      buy         Bay Rail Aoba-Kawabe  3-month pass from 2027-07-01, in exchange for Aoba-Minato   20,000
+      adjustment                                                                                    -3,750
+
+    G004
+      exchange    Bay Rail Aoba-Minato  6-month pass from 2027-04-01, on 2027-09-10                -5,060
+      buy         Bay Rail Minato-Hama  1-month pass from 2027-09-14, in exchange for Aoba-Minato   7,800
+      pay fares   Bay Rail Aoba-Minato  1 round trip, on                                              660
+                                        2027-09-13
+      adjustment                                                                                    3,400
+
+    G005
+      keep        Bay Rail Aoba-Minato  6-month pass from 2027-04-01  0
+      adjustment                                                      0
+
+    """
+
+  with_tool(() => {
+    expect run_command("plan --exchange -", input: with_exchange(intake(employees), 7))
+      == CommandResult { stdout }
+  })
+}
+
+test "the new pass has to start within the operator's days" with scenarios {
+  employees = [
+    from_minato("G008", "2027-06-03", "Minato-Hama"),
+    from_minato("G009", "2027-06-04", "Minato-Hama"),
+  ]
+  expect_rows_with_option(with_exchange(intake(employees), 3), [
+    "G008,31320,31760,-440", "G009,29640,29090,550",
+  ])
+}
+
+test "a pass that's good on the renewal date is exchanged only if it doesn't serve" with scenarios {
+  passes = [held("Aoba-Minato", "2027-04-02", 6, 48_000)]
+  employees = [
+    mover("G010", "2027-07-01", ["Aoba-Minato"], "Aoba-Kawabe", passes),
+    mover("G011", "2027-07-02", ["Aoba-Minato"], "Minato-Hama", passes),
+  ]
+
+  expect_rows_with_option(with_exchange(intake(employees), 7), [
+    "G010,0,0,0", "G011,22200,23750,-1550",
+  ])
+}
+
+test "one new pass counts for one exchange, in either order" with scenarios {
+  to_mori = held("Yama-Mori", "2027-04-01", 6, 28_800)
+  employees = [
+    mover("G012", "2027-07-01", ["Yama-Mori", "Aoba-Minato"], "Minato-Hama", [to_mori, to_minato]),
+    mover("G013", "2027-07-01", ["Aoba-Minato", "Yama-Mori"], "Minato-Hama", [to_minato, to_mori]),
+  ]
+
+  expect_rows_with_option(with_exchange(intake(employees), 7), [
+    "G012,22200,35230,-13030", "G013,22200,35230,-13030",
+  ])
+}
+
+test "bad exchange terms refuse the file, with or without the option" with scenarios {
+  command = each("payroll -", "payroll --exchange -", "plan -", "plan --exchange -")
+  with_tool(() => {
+    result = run_command(command, input: with_exchange(sample, 0))
+    expect result.exit_code == 1 and result.stdout.is_empty()
+    expect result.stderr.contains("within_days")
+  })
+}

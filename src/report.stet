@@ -6,7 +6,7 @@ import unicode
 import ./passes/commute { Rides }
 import ./passes/pass { Pass }
 import ./passes/payroll { Settlement }
-import ./passes/plan { Decision }
+import ./passes/plan { Decision, Plan }
 import ./passes/tariff { Section }
 
 const dates_per_line = 4
@@ -30,7 +30,7 @@ pub fn instructions(settlements: [Settlement]) -> Text {
 fn instructions_for(settlement: Settlement) -> Text {
   plan = settlement.plan
   var rows = plan.decisions.map(decision_row)
-  for pass in plan.purchases { rows.push(row("buy", pass.section, term(pass), pass.price)) }
+  for pass in plan.purchases { rows.push(purchase_row(plan, pass)) }
   for rides in plan.fares {
     if not rides.days.is_empty() { rows.append(fare_rows(rides)) }
   }
@@ -46,7 +46,14 @@ fn decision_row(decision: Decision) -> List<Text> {
     :keep => row("keep", pass.section, term(pass), 0)
     :let_expire => row("let expire", pass.section, term(pass), 0)
     :surrender(day, refund) => row("surrender", pass.section, "{term(pass)}, on {day}", -refund)
+    :exchange(day, refund, _) => row("exchange", pass.section, "{term(pass)}, on {day}", -refund)
   }
+}
+
+fn purchase_row(plan: Plan, pass: Pass) -> List<Text> {
+  var detail = term(pass)
+  if plan.exchanged_for(pass) is some(held) { detail.add(", in exchange for {held.section.name}") }
+  row("buy", pass.section, detail, pass.price)
 }
 
 fn fare_rows(rides: Rides) -> List<List<Text>> {

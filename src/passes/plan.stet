@@ -8,32 +8,49 @@ import ./pass { Pass, is_in_term }
 import ./tariff { Section, Yen }
 
 pub type Action =
-  | keep                               // it covers a leg of the new route
-  | surrender(day: Date, refund: Yen)  // hand it in after the last ride of that day
-  | let_expire                         // surrendering it would save nothing
+  | keep                                              // it covers a leg of the new route
+  | surrender(day: Date, refund: Yen)                 // hand it in after the last ride of that day
+  | exchange(day: Date, refund: Yen, new_pass: Pass)  // the same, and buy that pass too
+  | let_expire                                        // surrendering it would save nothing
 
 pub data Decision { pass: Pass, action: Action }
 
 pub data Plan {
   decisions: List<Decision>,  // one for each pass that's held, in the same order
-  purchases: List<Pass>,
-  fares: List<Rides>,  // for each leg, old and then new, the rides that no pass covers
+  purchases: List<Pass>,      // including the new pass of each exchange
+  fares: List<Rides>,         // for each leg, old and then new, the rides that no pass covers
 }
 
 pub fn Decision.covers(self, section: Section, day: Date) -> Bool {
   claim result
     == (is_good_for(@pass, section, day)
-      and if @action is :surrender(handed_in, _) { day <= handed_in })
+      and if @action is :surrender(handed_in, _) | :exchange(handed_in, _, _) { day <= handed_in })
 
-  if @action is :surrender(last_day, _) and day > last_day { return false }
+  if @action is :surrender(last_day, _) | :exchange(last_day, _, _) and day > last_day {
+    return false
+  }
+
   @pass.covers(section, day)
 }
 
 pub fn Decision.refund(self) -> Yen {
   match @action {
-    :surrender(_, refund) => refund
+    :surrender(_, refund) | :exchange(_, refund, _) => refund
     :keep | :let_expire => 0
   }
+}
+
+internal fn with_action(decisions: [Decision], at: Size, action: Action) -> List<Decision> {
+  var changed = copy decisions
+  changed[at].action = action
+  changed
+}
+
+// Returns the held pass that a new one is bought in exchange for.
+pub fn Plan.exchanged_for(self, new_pass: Pass) -> Pass? {
+  @decisions
+    .first_where(decision => decision.action is :exchange(_, _, pass) and pass == new_pass)
+    .map(decision => decision.pass)
 }
 
 // Says whether the employee has a pass in hand for a ride.
@@ -42,7 +59,9 @@ pub fn Plan.has_pass_for(self, section: Section, day: Date) -> Bool {
   claim result
     == ((any pass in @purchases { is_good_for(pass, section, day) }) or any decision in @decisions {
       is_good_for(decision.pass, section, day)
-        and if decision.action is :surrender(handed_in, _) { day <= handed_in }
+        and if decision.action is :surrender(handed_in, _) | :exchange(handed_in, _, _) {
+          day <= handed_in
+        }
     })
 
   @decisions.any(decision => decision.covers(section, day))
@@ -68,7 +87,11 @@ pub fn Plan.adjustment(self) -> Int {
   claim result
     == @purchases.sum(pass => pass.price)
       + @fares.sum(rides => 2 * rides.section.fare * rides.days.size)
-      - @decisions.sum(decision => if decision.action is :surrender(_, yen) { yen } else { 0 })
+      - @decisions.sum(decision => if decision.action is :surrender(_, yen) | :exchange(_, yen, _) {
+        yen
+      } else {
+        0
+      })
 
   @new_costs() - @refunds()
 }

@@ -2,12 +2,19 @@
 
 import ./commute { Period, Rides }
 import ./cover { rides_left }
-import ./plan { Action, Decision }
-import ./quotes { Outlook, quotes_for }
+import ./exchange { has_no_clash, promised_by }
+import ./plan { Action, Decision, with_action }
+import ./quotes { Outlook, Quote }
+import ./tariff { Section }
 
 // Changes one decision at a time, until no single change helps. That ends, since each change lowers
 // the adjustment, or else does less with a pass at the same cost.
-internal fn reconsider(period: Period, legs: [Rides], usual: [Decision]) -> List<Decision> {
+internal fn reconsider(
+  period: Period,
+  new_legs: [Section],
+  legs: [Rides],
+  usual: [Decision],
+) -> List<Decision> {
   var decisions = copy usual, waiting: List<Size> = List.filled_by(usual.size, at => at)
   while not waiting.is_empty() {
     at = waiting.remove(0)
@@ -16,7 +23,9 @@ internal fn reconsider(period: Period, legs: [Rides], usual: [Decision]) -> List
     // The next advance can use such a pass, and this plan doesn't count what that's worth.
     if serves and usual[at].pass.is_valid_on(period.renews) { continue }
 
-    decisions[at].action = better_action(period, legs, decisions, at, serves) else continue
+    outlook = outlook_for(period, new_legs, legs, decisions, at)
+    holding: Action = if serves { :keep } else { :let_expire }
+    decisions[at].action = better_action(outlook, decisions, at, holding) else continue
     for other, decision in usual {
       if other != at and share_operator(decision, usual[at]) { waiting.push_unique(other) }
     }
@@ -30,39 +39,49 @@ fn share_operator(a: Decision, b: Decision) -> Bool {
 }
 
 // Returns the best thing to do with the pass at `at`, unless what's been decided is as good.
-fn better_action(
-  period: Period,
-  legs: [Rides],
-  decisions: [Decision],
-  at: Size,
-  serves: Bool,
-) -> Action? {
+fn better_action(outlook: Outlook, decisions: [Decision], at: Size, holding: Action) -> Action? {
   require at < decisions.size
 
-  outlook = outlook_for(period, legs, decisions, at)
   current = decisions[at].action
-  to_beat = (outlook.plan_with(current).adjustment(), effort(current))
-  quotes = quotes_for(outlook, if serves { :keep } else { :let_expire })
-  best = try quotes.min_by(quote => quote.adjustment)
-  if (best.adjustment, effort(best.action)) < to_beat { best.action } else { none }
+  var best: Action? = none, to_beat = (outlook.plan_with(current).adjustment(), effort(current), -1)
+  quotes = outlook.quotes(holding)
+  for position in List.filled_by(quotes.size, n => n).sorted_by(n => quotes[n].at_least) {
+    Quote { action, at_least } = quotes[position]
+    if (at_least, effort(action), position) > to_beat { break }
+
+    rank = (outlook.plan_with(action).adjustment(), effort(action), position)
+    if rank < to_beat and has_no_clash(with_action(decisions, at, action)) {
+      best = action
+      to_beat = rank
+    }
+  }
+
+  best
 }
 
 // At the same cost, lower is better.
 table effort(action: Action) -> Int {
   :keep or :let_expire => 0
   :surrender(_, _)     => 1
+  :exchange(_, _, _)   => 2
 }
 
 // Other operators' legs cost the same whatever becomes of the pass.
-fn outlook_for(period: Period, legs: [Rides], decisions: [Decision], at: Size) -> Outlook {
+fn outlook_for(
+  period: Period,
+  new_legs: [Section],
+  legs: [Rides],
+  decisions: [Decision],
+  at: Size,
+) -> Outlook {
   pass = decisions[at].pass
+  affected = legs.filter(leg => leg.section.operator.name == pass.section.operator.name)
   others = decisions.filter(other => share_operator(other, decisions[at]) and other.pass != pass)
   Outlook {
     pass,
     settles: period.settles,
-    legs: rides_left(
-      legs.filter(leg => leg.section.operator.name == pass.section.operator.name),
-      others,
-    ),
+    legs: rides_left(affected, others),
+    new_legs,
+    promised: promised_by(others),
   }
 }

@@ -8,8 +8,9 @@ import time { Date }
 import ./calendar { is_ascending }
 import ./commute { Period, Rides, Transfer, is_to_cover, rides_to_cover }
 import ./cover { cover, cover_ignores_order }
+import ./exchange { promised_by }
 import ./pass { Pass, has_no_doubles }
-import ./plan { Action, Decision, Plan }
+import ./plan { Action, Decision, Plan, with_action }
 import ./reconsider { reconsider }
 import ./refund { refund_on }
 import ./refund_rules { refund_due }
@@ -161,8 +162,8 @@ pub fn resettle(period: Period, transfer: Transfer, may_exchange: Bool = false) 
   usual = cover(legs, as_listed(decided, transfer.passes), period.settles)
   if not may_exchange { return usual }
 
-  revised = reconsider(period, legs, decided)
-  plan = cover(legs, as_listed(revised, transfer.passes), period.settles)
+  revised = reconsider(period, transfer.new_route.legs, legs, decided)
+  plan = cover(legs, as_listed(revised, transfer.passes), period.settles, promised_by(revised))
   if plan.adjustment() < usual.adjustment() { plan } else { usual }
 }
 
@@ -190,7 +191,7 @@ pub proof fn order_is_ignored(period: Period, one: Transfer, other: Transfer, ma
     decided = decide_by_operator(period, legs, undecided(one))
     listing_is_ignored(period, legs, decided, one.passes, other.passes)
     if may_exchange {
-      revised = reconsider(period, legs, decided)
+      revised = reconsider(period, one.new_route.legs, legs, decided)
       listing_is_ignored(period, legs, revised, one.passes, other.passes)
     }
   }
@@ -361,7 +362,5 @@ fn adjustment_with(
   at: Size,
   action: Action,
 ) -> Int {
-  var changed = copy decisions
-  changed[at].action = action
-  cover(legs, changed, period.settles).adjustment()
+  cover(legs, with_action(decisions, at, action), period.settles).adjustment()
 }
