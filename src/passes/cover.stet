@@ -52,8 +52,12 @@ internal fn cover(
   plan
 }
 
-internal fn rides_left(legs: [Rides], take decisions: List<Decision>) -> List<Rides> {
-  plan = Plan { decisions, purchases: [], fares: [] }
+internal fn rides_left(
+  legs: [Rides],
+  take decisions: List<Decision>,
+  purchases: [Pass] = [],
+) -> List<Rides> {
+  plan = Plan { decisions, purchases, fares: [] }
   legs.map(leg => without_pass(plan, leg))
 }
 

@@ -6,7 +6,7 @@ import ./pass { Pass, has_no_doubles, is_in_term }
 import ./tariff { Months, Offer, Section, runs_like }
 
 // One round trip.
-data Ride { section: read Section, day: Date }
+internal data Ride { section: read Section, day: Date }
 
 // A pass to buy for a ride, and the position of the first ride that it doesn't last for.
 data Choice { offer: Offer, next_ride: Size }
@@ -85,7 +85,7 @@ proof fn no_cover_for_earlier(done: [Rides], passes: [Pass], next: Section, boug
   }
 }
 
-fn rides_over(stretch: Section, legs: [Rides]) -> List<Ride> {
+internal fn rides_over(stretch: Section, legs: [Rides]) -> List<Ride> {
   claim every ride in result {
     has_ride(legs, ride.section, ride.day) and runs_like(ride.section, stretch)
   }

@@ -1,19 +1,20 @@
 // Lists what could be done with one held pass, and the least that each choice could come to.
 
 import time { Date }
-import ./commute { Rides }
+import ./commute { Period, Rides }
 import ./cover { cover, rides_left }
 import ./exchange { promised_by }
+import ./floor { Floor }
 import ./pass { Pass }
 import ./plan { Action, Decision, Plan }
 import ./refund { exchange_refund_on, refund_on }
 import ./resettle { days_to_surrender }
-import ./tariff { Section, WithinDays }
+import ./tariff { Section, Yen }
 
 // All that matters to the choice, once the other held passes are decided.
 internal data Outlook {
   pass: Pass,
-  settles: Date,
+  period: Period,
   legs: List<Rides>,  // the rides with its operator that no other held pass covers
   new_legs: List<Section>,
   promised: List<Pass>,  // for the operator's other exchanges
@@ -22,55 +23,77 @@ internal data Outlook {
 // The adjustment is no lower than `at_least`.
 internal data Quote { action: Action, at_least: Int }
 
-// The days to hand a pass in on, from one of its rides up to the day before the next. They all
-// leave the same rides to pay for.
-data Gap { first: Date, next_ride: Date? }
+// A day on which the pass could be exchanged.
+data Chance { day: Date, refund: Yen }
 
 internal fn Outlook.plan_with(self, action: Action) -> Plan {
   decisions: List<Decision> = [Decision { pass: @pass, action }]
-  cover(@legs, decisions, @settles, @promised + promised_by(decisions))
+  cover(@legs, decisions, @period.settles, @promised + promised_by(decisions))
 }
 
-// Of two quotes that come to the same, the one that's listed first is preferred.
-internal fn Outlook.quotes(self, holding: Action) -> List<Quote> {
+// Of two quotes that come to the same, the one that's listed first is preferred. Exchanges that
+// would come to more than `limit` may be left out.
+internal fn Outlook.quotes(self, holding: Action, limit: Int) -> List<Quote> {
   var quotes: List<Quote> = [Quote { action: holding, at_least: @plan_with(holding).adjustment() }]
-  var exchanges = List<Quote>(), days = days_to_surrender(@pass, @legs, @settles)
-  days.dedup()
-  for at, day in reverse days {
+  var exchanges = List<Quote>(), next_ride = @period.renews
+  for day in reverse days_to_surrender(@pass, @legs, @period.settles) {
+    if day == next_ride { continue }
+
+    // Every day up to the pass's next ride leaves the same rides to pay for.
+    chances = @chances(day, next_ride)
+    next_ride = day
     refund = refund_on(@pass, day)
-    if refund == 0 and exchange_refund_on(@pass, day) == 0 { continue }
+    if refund == 0 and chances.is_empty() { continue }
 
     plan = @plan_with(:surrender(day, refund))
     if refund > 0 {
       quotes.push(Quote { action: :surrender(day, refund), at_least: plan.adjustment() })
     }
 
-    if @pass.section.operator.exchange is some(terms) {
-      gap = Gap { first: day, next_ride: days.get(at + 1) }
-      exchanges.append(@exchanges_in(gap, terms.within_days, plan))
-    }
+    if not chances.is_empty() { exchanges.append(@exchanges(chances, plan, limit)) }
   }
 
   quotes + exchanges
 }
 
-// `plan` is what would be bought if the pass were simply surrendered in the gap.
-fn Outlook.exchanges_in(self, gap: Gap, within_days: WithinDays, plan: Plan) -> List<Quote> {
+// Lists the days from `first` up to the day before `end` that have a refund, and a ride in time to
+// start a new pass on.
+fn Outlook.chances(self, first: Date, end: Date) -> List<Chance> {
+  var chances = List<Chance>()
+  for day in first.through(end) {
+    if day == end { break }
+    if not @legs.any(
+      leg => leg.days.any(starts => @is_in_time(day, starts)) and @could_buy_for(leg.section)
+    ) {
+      continue
+    }
+
+    refund = exchange_refund_on(@pass, day)
+    if refund == 0 { break }
+    chances.push(Chance { day, refund })
+  }
+
+  chances
+}
+
+// `plan` is what would be bought if the pass were simply surrendered at one of these chances.
+fn Outlook.exchanges(self, chances: [Chance], plan: Plan, limit: Int) -> List<Quote> {
+  unpaid = rides_left(@legs, plan.decisions, @promised)
   var quotes = List<Quote>()
-  for leg in rides_left(@legs, plan.decisions) {
+  for leg in unpaid {
     if not @could_buy_for(leg.section) { continue }
 
+    floor = Floor.new(leg.section, unpaid, plan, @promised, @period.settles)
     for starts in leg.days {
-      day = gap.first_day_for(starts, within_days) else continue
-      refund = exchange_refund_on(@pass, day)
-      if refund == 0 { continue }
-
+      // Refunds only shrink, so the first chance that's in time is the best.
+      Chance { day, refund } =
+        chances.first_where(chance => @is_in_time(chance.day, starts)) else continue
       for offer in leg.section.offers {
+        at_least = floor.with_pass(starts, offer) - refund
+        if at_least > limit { continue }
+
         new_pass = Pass { section: leg.section, starts, months: offer.months, price: offer.price }
-        quotes.push(Quote {
-          action: :exchange(day, refund, new_pass),
-          at_least: offer.price - refund,
-        })
+        quotes.push(Quote { action: :exchange(day, refund, new_pass), at_least })
       }
     }
   }
@@ -78,17 +101,13 @@ fn Outlook.exchanges_in(self, gap: Gap, within_days: WithinDays, plan: Plan) -> 
   quotes.sorted_by(quote => preference(quote.action, plan))
 }
 
-fn Outlook.could_buy_for(self, section: Section) -> Bool {
-  @new_legs.any(leg => section.is_same_stretch(leg)) and not section.is_same_stretch(@pass.section)
+fn Outlook.is_in_time(self, day: Date, starts: Date) -> Bool {
+  terms = @pass.section.operator.exchange else return false
+  day < starts and time.days_between(day, starts) <= terms.within_days
 }
 
-// Refunds only shrink, so the best day is the first that's in time for the new pass.
-fn Gap.first_day_for(self, starts: Date, within_days: WithinDays) -> Date? {
-  if starts <= @first { return none }
-
-  wait = max(time.days_between(@first, starts) - within_days, 0)
-  day = @first.plus_days(wait) else panic("it's before the new pass starts")
-  if @next_ride is some(ride) and day >= ride { none } else { day }
+fn Outlook.could_buy_for(self, section: Section) -> Bool {
+  @new_legs.any(leg => section.is_same_stretch(leg)) and not section.is_same_stretch(@pass.section)
 }
 
 // Lower is better. A pass that would be bought anyway leaves the usual ties as they are. Failing

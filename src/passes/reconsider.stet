@@ -44,7 +44,7 @@ fn better_action(outlook: Outlook, decisions: [Decision], at: Size, holding: Act
 
   current = decisions[at].action
   var best: Action? = none, to_beat = (outlook.plan_with(current).adjustment(), effort(current), -1)
-  quotes = outlook.quotes(holding)
+  quotes = outlook.quotes(holding, to_beat.0)
   for position in List.filled_by(quotes.size, n => n).sorted_by(n => quotes[n].at_least) {
     Quote { action, at_least } = quotes[position]
     if (at_least, effort(action), position) > to_beat { break }
@@ -79,7 +79,7 @@ fn outlook_for(
   others = decisions.filter(other => share_operator(other, decisions[at]) and other.pass != pass)
   Outlook {
     pass,
-    settles: period.settles,
+    period,
     legs: rides_left(affected, others),
     new_legs,
     promised: promised_by(others),

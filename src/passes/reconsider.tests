@@ -1,10 +1,16 @@
-import ./commute { Transfer }
+import random { Rng }
+import time { Date }
+import ./calendar { Calendar }
+import ./commute { Route, Transfer, rides_to_cover }
+import ./cover { cover }
+import ./pass { Pass }
+import ./refund { exchange_refund_on, refund_on }
 import ./plan { Plan }
 import ./resettle { resettle }
 import ./samples {
   bus_dx, line, on, pass_for, rail, rail_abcd, rail_bc, rail_de, settled_on, transfer_on,
 }
-import ./tariff { ExchangeTerms }
+import ./tariff { ExchangeTerms, Offer, Operator, RefundMethod, RefundTerms }
 
 fn plan_for(transfer: Transfer) -> Plan {
   resettle(settled_on("05-24"), transfer, may_exchange: true)
@@ -101,4 +107,147 @@ test "two passes are both exchanged if there's a new pass for each" {
     :exchange(on("06-30"), 14_180, pass_for(rail_fg, "07-01", 3)),
     :exchange(on("06-30"), 23_750, pass_for(rail_de, "07-01", 3)),
   ]
+}
+
+fn draw_day(edit rng: Rng, first: Str, last: Str) -> Date {
+  rng.choice(on(first).through(on(last))) else panic("they're in order")
+}
+
+// One operator's sections, which lie inside each other or share their stops, at uneven prices.
+fn draw_sections(edit rng: Rng) -> List<Section> {
+  methods = rng.sample(RefundMethod.all, 3)
+  operator = Operator {
+    name: "Rail",
+    refund: RefundTerms { method: methods[0], fee: 100 * rng.below(20) },
+    exchange: ExchangeTerms {
+      method: methods[rng.below(2)],
+      fee: 100 * rng.below(3),
+      within_days: if rng.chance(0.2) { 31 } else { rng.between(1, 9) },
+    },
+  }
+
+  ["ABCD", "DCBA", "ABC", "BC", "CB", "CD", "XY"].map(name => {
+    var section = line(operator, name, 50 * name.size + 10 * rng.below(9), [0, 0, 0])
+    section.offers = rng.sample([1, 2, 3], rng.between(1, 2))
+      .map(months => Offer { months, price: months * section.fare * rng.between(12, 34) })
+
+    section
+  })
+}
+
+// The period is short, so that every choice can be tried.
+fn draw_case(seed: u32, passes: Size) -> (Period, Transfer) {
+  var rng = random.new(seed)
+  sections = draw_sections(edit rng)
+  transfer = Transfer {
+    employee: "E1",
+    moves: draw_day(edit rng, "07-20", "09-20"),
+    old_route: Route { legs: rng.sample(sections, rng.between(1, 2)) },
+    new_route: Route {
+      legs: rng.sample(sections, rng.between(1, 3)),
+      calendar: if rng.chance(0.7) { Calendar {} } else { Calendar { weekdays: [:tue, :sat] } },
+    },
+    passes: rng.sample(["04-01", "05-01", "07-01", "07-13", "08-20"], passes).map(starts => {
+      section = sections[rng.below(sections.size)]
+      Pass { section, starts: on(starts), months: 6, price: 6 * section.fare * rng.between(18, 40) }
+    }),
+  }
+
+  (Period { ..settled_on("04-01"), settles: draw_day(edit rng, "07-20", "08-20") }, transfer)
+}
+
+// Lists all that the ticket allows for a pass, on every calendar day, whatever it would cost.
+fn every_action(period: Period, transfer: Transfer, pass: Pass) -> List<Action> {
+  var found: List<Action> = [:keep]
+  new_legs = transfer.new_route.legs
+  if pass.is_valid_on(period.renews) and new_legs.any(leg => pass.section.includes(leg)) {
+    return found
+  }
+
+  within_days = pass.section.operator.exchange?.within_days else 0
+  legs = rides_to_cover(period, transfer).filter(leg => {
+    new_legs.any(new_leg => new_leg.is_same_stretch(leg.section))
+      and not leg.section.is_same_stretch(pass.section)
+  })
+
+  for day in period.settles.through(period.renews) {
+    if refund_on(pass, day) > 0 { found.push(:surrender(day, refund_on(pass, day))) }
+
+    refund = exchange_refund_on(pass, day)
+    for leg in legs {
+      for starts in leg.days {
+        if refund == 0 or not (1 <= time.days_between(day, starts) <= within_days) { continue }
+        for Offer { months, price } in leg.section.offers {
+          found.push(:exchange(day, refund, Pass { section: leg.section, starts, months, price }))
+        }
+      }
+    }
+  }
+
+  found
+}
+
+// Tries every action for the pass at `at`, and returns the best adjustment, with its least effort.
+fn best_of_all(period: Period, transfer: Transfer, decisions: [Decision], at: Size) -> (Int, Int)? {
+  legs = rides_to_cover(period, transfer)
+  outcomes = every_action(period, transfer, decisions[at].pass).filter_map(action => {
+    changed = with_action(decisions, at, action)
+    if not has_no_clash(changed) { return none }
+    (cover(legs, changed, period.settles, promised_by(changed)).adjustment(), effort(action))
+  })
+
+  outcomes.min()
+}
+
+test "with one held pass, no action, day or new pass is better, however the legs overlap" (
+  seed: u32,
+) {
+  set_time_limit(120s)
+  (period, transfer) = draw_case(seed, 1)
+  plan = resettle(period, transfer, may_exchange: true)
+  expect best_of_all(period, transfer, plan.decisions, 0)
+    == (plan.adjustment(), effort(plan.decisions[0].action))
+}
+
+test "with several, no change to one of them is cheaper" (seed: u32) {
+  set_time_limit(120s)
+  (period, transfer) = draw_case(seed, 3)
+  plan = resettle(period, transfer, may_exchange: true)
+  expect best_of_all(period, transfer, plan.decisions, Int(seed) % 3).map(best => best.0)
+    == plan.adjustment()
+}
+
+test "no action comes to less than its quote" (seed: u32) {
+  set_time_limit(120s)
+  (period, transfer) = draw_case(seed, 2)
+  decisions = resettle(period, transfer, may_exchange: true).decisions
+  outlook =
+    outlook_for(period, transfer.new_route.legs, rides_to_cover(period, transfer), decisions, 0)
+  for quote in outlook.quotes(:keep, Int.max_value()) {
+    expect quote.at_least <= outlook.plan_with(quote.action).adjustment()
+  }
+}
+
+test "the option saves something or changes nothing, in any order of passes and legs" (seed: u32) {
+  (period, transfer) = draw_case(seed, 3)
+  usual = resettle(period, transfer)
+  plan = resettle(period, transfer, may_exchange: true)
+  expect plan.adjustment() < usual.adjustment() or plan == usual
+
+  var reordered = copy transfer
+  reordered.passes.reverse()
+  reordered.old_route.legs.reverse()
+  reordered.new_route.legs.reverse()
+  other = resettle(period, reordered, may_exchange: true)
+  expect other.decisions == plan.decisions.reversed() and other.purchases == plan.purchases
+}
+
+test "the cases reach every action, and two exchanges in one plan" {
+  plans = List.filled_by(60, seed => {
+    (period, transfer) = draw_case(u32(seed), 3)
+    actions(resettle(period, transfer, may_exchange: true)).map(action => effort(action))
+  })
+
+  expect plans.any(efforts => efforts.has(0) and efforts.has(1))
+  expect plans.any(efforts => efforts.count(each_one => each_one == 2) == 2)
 }
