@@ -63,7 +63,16 @@ internal fn rides_left(
 
 fn without_pass(plan: Plan, leg: Rides) -> Rides {
   claim if is_ascending(leg.days) { is_ascending(result.days) }
+  claim result.section == leg.section
+  claim result.days == leg.days.filter(day => not plan.has_pass_for(leg.section, day))
 
-  days = leg.days.filter(day => not plan.has_pass_for(leg.section, day))
+  // Comparing stops is slow, so it's done once for each pass, and not for each day.
+  held = plan.decisions.map(decision => decision.pass.section.includes(leg.section))
+  bought = plan.purchases.map(pass => pass.section.includes(leg.section))
+  days = leg.days.filter(day => {
+    (every at, decision in plan.decisions { not (held[at] and decision.is_in_hand(day)) })
+      and every at, pass in plan.purchases { not (bought[at] and pass.is_valid_on(day)) }
+  })
+
   Rides { section: leg.section, days }
 }

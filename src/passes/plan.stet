@@ -26,11 +26,16 @@ pub fn Decision.covers(self, section: Section, day: Date) -> Bool {
     == (is_good_for(@pass, section, day)
       and if @action is :surrender(handed_in, _) | :exchange(handed_in, _, _) { day <= handed_in })
 
+  @is_in_hand(day) and @pass.section.includes(section)
+}
+
+// Says whether the pass is in its term, and hasn't been handed in.
+internal fn Decision.is_in_hand(self, day: Date) -> Bool {
   if @action is :surrender(last_day, _) | :exchange(last_day, _, _) and day > last_day {
     return false
   }
 
-  @pass.covers(section, day)
+  @pass.is_valid_on(day)
 }
 
 pub fn Decision.refund(self) -> Yen {
