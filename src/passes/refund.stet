@@ -2,13 +2,11 @@
 
 pub module
 
-part proofs/refund
-
 import time { Date }
 import ./pass { Pass }
 import ./refund_rules {
-  cheapest_price, charge_due, day_of_term_month, due_by_months, due_by_ten_days, month_of_term,
-  term_month_began, refund_due, due_on_terms, exchange_refund_due,
+  cheapest_price, charge_due, day_of_term_month, due_by_months, due_by_ten_days, refund_due,
+  due_on_terms, exchange_refund_due,
 }
 import ./tariff { ExchangeTerms, RefundTerms, Yen }
 
@@ -93,10 +91,12 @@ fn charge_by_ten_days(pass: Pass, day: Date) -> Int {
   claim result == due_by_ten_days(pass, day)
 
   whole_months = pass.starts.months_until(day)
-  days_over = pass.starts.through(day).count(used => pass.starts.months_until(used) == whole_months)
-  prove days_over == day_of_term_month(pass.starts, day) by {
-    days_of_month_are_counted(pass.starts, day)
-  }
+  month_turns = pass.starts.plus_months(whole_months) else panic("it's no later than the day")
+
+  // If that month is too short to have the term's own day, the next begins after it.
+  days_over = time.days_between(month_turns, day)
+    + if month_turns.day == pass.starts.day { 1 } else { 0 }
+  prove days_over == day_of_term_month(pass.starts, day)
 
   days_charged = 30 * whole_months + min(days_over.round_up(10), 30)
   days_charged * pass.price.ceil_div(30 * pass.months)
