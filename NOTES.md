@@ -74,7 +74,7 @@
   bought under that leg's name and prices.
 - An operator's only held pass gets the action, day and new pass with the lowest adjustment. Several
   start from the usual plan, and are reconsidered one at a time, from the dearest down, until no
-  change to one of them helps. Changing two at once may be cheaper.
+  helpful change is found. A cheaper plan may change two at once, or use legs that overlap.
 - At the same cost, keeping beats giving up, and a surrender beats an exchange. Then the pass is held
   for as many rides as it can be.
 - Between exchanges that still tie, a new pass that would be bought anyway wins, and the earliest of

@@ -159,6 +159,8 @@ fn choose_for_each_ride(rides: [Ride], promised: [Pass]) -> List<Choice?> {
   for at, ride in reverse rides {
     cost_from[at] = ride.section.round_trip_fare() + cost_from[at + 1]
     for offer in ride.section.offers.sorted_by(offer => offer.months) {
+      if offer.price >= cost_from[at] { continue }
+
       next_ride =
         at + rides[at..].partition_point(later => is_in_term(ride.day, offer.months, later.day))
       cost = offer.price + cost_from[next_ride]

@@ -18,9 +18,13 @@ internal data Outlook {
   legs: List<Rides>,  // the rides with its operator that no other held pass covers
   new_legs: List<Section>,
   promised: List<Pass>,  // for the operator's other exchanges
+
+  // An operator's only pass has to get the very best choice. With several, the search saves time by
+  // passing over choices that could only pay where legs overlap.
+  is_only_pass: Bool,
 }
 
-// The adjustment is no lower than `at_least`.
+// For an operator's only pass, the adjustment is no lower than `at_least`.
 internal data Quote { action: Action, at_least: Int }
 
 // A day on which the pass could be exchanged.
@@ -35,7 +39,8 @@ internal fn Outlook.plan_with(self, action: Action) -> Plan {
 // would come to more than `limit` may be left out.
 internal fn Outlook.quotes(self, holding: Action, limit: Int) -> List<Quote> {
   var quotes: List<Quote> = [Quote { action: holding, at_least: @plan_with(holding).adjustment() }]
-  var exchanges = List<Quote>(), next_ride = @period.renews
+  var exchanges = List<Quote>(), next_ride = @period.renews, later_refund = 0
+  tries_every_ride = @is_only_pass and @covers_overlapping_leg()
   for day in reverse days_to_surrender(@pass, @legs, @period.settles) {
     if day == next_ride { continue }
 
@@ -43,10 +48,12 @@ internal fn Outlook.quotes(self, holding: Action, limit: Int) -> List<Quote> {
     chances = @chances(day, next_ride)
     next_ride = day
     refund = refund_on(@pass, day)
-    if refund == 0 and chances.is_empty() { continue }
+    is_worth_trying = refund > later_refund or tries_every_ride and refund > 0
+    later_refund = refund
+    if not is_worth_trying and chances.is_empty() { continue }
 
     plan = @plan_with(:surrender(day, refund))
-    if refund > 0 {
+    if is_worth_trying {
       quotes.push(Quote { action: :surrender(day, refund), at_least: plan.adjustment() })
     }
 
@@ -56,17 +63,22 @@ internal fn Outlook.quotes(self, holding: Action, limit: Int) -> List<Quote> {
   quotes + exchanges
 }
 
+// If so, it may pay to give up rides for no more refund, since a pass that's bought for them would
+// be good for the other leg too.
+fn Outlook.covers_overlapping_leg(self) -> Bool {
+  @legs.any(leg => {
+    @pass.section.includes(leg.section)
+      and @legs.any(other => other.section != leg.section and leg.section.includes(other.section))
+  })
+}
+
 // Lists the days from `first` up to the day before `end` that have a refund, and a ride in time to
 // start a new pass on.
 fn Outlook.chances(self, first: Date, end: Date) -> List<Chance> {
   var chances = List<Chance>()
   for day in first.through(end) {
     if day == end { break }
-    if not @legs.any(
-      leg => leg.days.any(starts => @is_in_time(day, starts)) and @could_buy_for(leg.section)
-    ) {
-      continue
-    }
+    if not @legs.any(leg => @has_ride_in_time(leg, day)) { continue }
 
     refund = exchange_refund_on(@pass, day)
     if refund == 0 { break }
@@ -78,6 +90,7 @@ fn Outlook.chances(self, first: Date, end: Date) -> List<Chance> {
 
 // `plan` is what would be bought if the pass were simply surrendered at one of these chances.
 fn Outlook.exchanges(self, chances: [Chance], plan: Plan, limit: Int) -> List<Quote> {
+  least_costs = if @is_only_pass { 0 } else { plan.new_costs() }
   unpaid = rides_left(@legs, plan.decisions, @promised)
   var quotes = List<Quote>()
   for leg in unpaid {
@@ -89,7 +102,7 @@ fn Outlook.exchanges(self, chances: [Chance], plan: Plan, limit: Int) -> List<Qu
       Chance { day, refund } =
         chances.first_where(chance => @is_in_time(chance.day, starts)) else continue
       for offer in leg.section.offers {
-        at_least = floor.with_pass(starts, offer) - refund
+        at_least = max(floor.with_pass(starts, offer), least_costs) - refund
         if at_least > limit { continue }
 
         new_pass = Pass { section: leg.section, starts, months: offer.months, price: offer.price }
@@ -99,6 +112,10 @@ fn Outlook.exchanges(self, chances: [Chance], plan: Plan, limit: Int) -> List<Qu
   }
 
   quotes.sorted_by(quote => preference(quote.action, plan))
+}
+
+fn Outlook.has_ride_in_time(self, leg: Rides, day: Date) -> Bool {
+  leg.days.any(starts => @is_in_time(day, starts)) and @could_buy_for(leg.section)
 }
 
 fn Outlook.is_in_time(self, day: Date, starts: Date) -> Bool {

@@ -83,5 +83,6 @@ fn outlook_for(
     legs: rides_left(affected, others),
     new_legs,
     promised: promised_by(others),
+    is_only_pass: others.is_empty(),
   }
 }

@@ -209,9 +209,37 @@ test "with one held pass, no action, day or new pass is better, however the legs
     == (plan.adjustment(), effort(plan.decisions[0].action))
 }
 
-test "with several, no change to one of them is cheaper" (seed: u32) {
-  set_time_limit(120s)
+test "with several, no pass is given up that's as cheap to hold" (seed: u32) {
   (period, transfer) = draw_case(seed, 3)
+  legs = rides_to_cover(period, transfer)
+  plan = resettle(period, transfer, may_exchange: true)
+  if plan == resettle(period, transfer) { return }
+
+  for at, decision in plan.decisions {
+    held = with_action(plan.decisions, at, :keep)
+    if decision.refund() > 0 and has_no_clash(held) {
+      expect cover(legs, held, period.settles, promised_by(held)).adjustment() > plan.adjustment()
+    }
+  }
+}
+
+// Drops each leg that overlaps one before it, other than a second ride over the same section.
+fn without_overlaps(take transfer: Transfer) -> Transfer {
+  legs = transfer.old_route.legs + transfer.new_route.legs
+  var apart = List<Section>()
+  for leg in legs {
+    if not apart.any(other => other.includes(leg) or leg.includes(other)) { apart.push(leg) }
+  }
+
+  transfer.old_route.legs.retain(leg => apart.has(leg))
+  transfer.new_route.legs.retain(leg => apart.has(leg))
+  transfer
+}
+
+test "with several, and no legs that overlap, no change to one of them is cheaper" (seed: u32) {
+  set_time_limit(120s)
+  (period, drawn) = draw_case(seed, 3)
+  transfer = without_overlaps(drawn)
   plan = resettle(period, transfer, may_exchange: true)
   expect best_of_all(period, transfer, plan.decisions, Int(seed) % 3).map(best => best.0)
     == plan.adjustment()
@@ -221,8 +249,9 @@ test "no action comes to less than its quote" (seed: u32) {
   set_time_limit(120s)
   (period, transfer) = draw_case(seed, 2)
   decisions = resettle(period, transfer, may_exchange: true).decisions
-  outlook =
+  var outlook =
     outlook_for(period, transfer.new_route.legs, rides_to_cover(period, transfer), decisions, 0)
+  outlook.is_only_pass = true
   for quote in outlook.quotes(:keep, Int.max_value()) {
     expect quote.at_least <= outlook.plan_with(quote.action).adjustment()
   }
