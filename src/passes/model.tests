@@ -9,7 +9,7 @@ import ./pass { Pass }
 import ./resettle { resettle }
 import ./samples { bus, line, rail, tram }
 import ./slips { PassBeforePeriod }
-import ./tariff { Offer, Operator, RefundMethod, RefundTerms, Section }
+import ./tariff { ExchangeTerms, Offer, Operator, RefundMethod, RefundTerms, Section }
 
 const month_starts = first_of_each_month()
 const month_of = List.filled_by(5 * 365, day => month_starts.count(first => first <= day) - 1)
@@ -58,8 +58,9 @@ fn Held.reaches(self, leg: Section) -> Bool {
 
 fn Held.ends(self) -> Int { day_after_term(@starts, @months) }
 
-fn Held.refund(self, day: Int) -> Int {
-  terms = @section.operator.refund
+fn Held.refund(self, day: Int) -> Int { @refund_by(@section.operator.refund, day) }
+
+fn Held.refund_by(self, terms: RefundTerms, day: Int) -> Int {
   if day < @starts { return max(@price - terms.fee, 0) }
 
   var months = 1
@@ -103,7 +104,10 @@ fn World.travel(self, on_line: Line, section: Section) -> Travel {
   Travel { section, trips }
 }
 
-fn Travel.cheapest(self, dates: Dates) -> Int {
+fn Travel.cheapest(self, dates: Dates) -> Int { @cheapest_from(dates)[0] }
+
+// The least that the trips cost from each day of the period on.
+fn Travel.cheapest_from(self, dates: Dates) -> List<Int> {
   var from = List.filled(@trips.size + 1, 0)
   for at, trips in reverse @trips {
     from[at] = trips * 2 * @section.fare + from[at + 1]
@@ -114,7 +118,38 @@ fn Travel.cheapest(self, dates: Dates) -> Int {
     }
   }
 
-  from[0]
+  from
+}
+
+// The least that the trips before each day cost, with no pass that lasts into that day.
+fn Travel.cheapest_before(self, dates: Dates) -> List<Int> {
+  var before = List.filled(@trips.size + 1, Int.max_value())
+  before[0] = 0
+  for at, trips in @trips {
+    before[at + 1] = min(before[at + 1], before[at] + trips * 2 * @section.fare)
+    if dates.starts + at < dates.settles or trips == 0 { continue }
+    for offer in @section.offers {
+      after = min(day_after_term(dates.starts + at, offer.months), dates.renews) - dates.starts
+      before[after] = min(before[after], before[at] + offer.price)
+    }
+  }
+
+  before
+}
+
+// The least that the trips cost, if a pass has to start with one of them from `first` to `last`.
+fn Travel.cheapest_with_pass(self, dates: Dates, first: Int, last: Int) -> Int? {
+  (before, from) = (@cheapest_before(dates), @cheapest_from(dates))
+  var costs = List<Int>()
+  for starts in first..min(last + 1, dates.renews) {
+    if @trips[starts - dates.starts] == 0 { continue }
+    for offer in @section.offers {
+      after = min(day_after_term(starts, offer.months), dates.renews)
+      costs.push(before[starts - dates.starts] + offer.price + from[after - dates.starts])
+    }
+  }
+
+  costs.min()
 }
 
 // A held pass serves every leg that it reaches, but a new one only serves its own section.
@@ -144,6 +179,50 @@ fn World.lowest_adjustment(self, on_line: Line) -> Int {
 
 fn World.model_adjustment(self) -> Int { @lines.sum(on_line => @lowest_adjustment(on_line)) }
 
+fn Line.ridden(self) -> List<Section> { Set.of(@old_legs + @new_legs).keys() }
+
+// The most that the option saves on the pass that's held for this line, which is its operator's
+// only one. The new pass may be for any of that operator's lines.
+fn World.saving_with_option(self, on_line: Line) -> Int {
+  held = on_line.held else return 0
+  serves = on_line.new_legs.any(leg => held.reaches(leg)) and held.ends() > @dates.moves
+  if serves and held.ends() > @dates.renews { return 0 }
+
+  lines = @lines.filter(
+    other => other.ridden().any(leg => leg.operator.name == held.section.operator.name)
+      or other == on_line
+  )
+  usual = lines.sum(other => @lowest_adjustment(other))
+  var unpaid = lines.flat_map(other => other.ridden().map(section => @travel(other, section)))
+  is_reached = unpaid.map(travel => held.reaches(travel.section))
+  qualifies = unpaid.map(travel => {
+    lines.any(other => other.new_legs.has(travel.section))
+      and not (held.reaches(travel.section) and held.section.name.size == travel.section.name.size)
+  })
+
+  var lowest = usual
+  for day in @dates.starts..min(held.ends(), @dates.renews) {
+    for at, reached in is_reached {
+      if reached and day >= held.starts { unpaid[at].trips[day - @dates.starts] = 0 }
+    }
+
+    if day < @dates.settles { continue }
+    costs = unpaid.map(travel => travel.cheapest(@dates))
+    if held.refund(day) > 0 { lowest = min(lowest, costs.sum() - held.refund(day)) }
+
+    ExchangeTerms { method, fee, grace_days, within_days } =
+      held.section.operator.exchange else continue
+    refund = held.refund_by(RefundTerms { method, fee, grace_days }, day)
+    for at, travel in unpaid {
+      if refund == 0 or not qualifies[at] { continue }
+      cost = travel.cheapest_with_pass(@dates, day + 1, day + within_days) else continue
+      lowest = min(lowest, costs.sum() - costs[at] + cost - refund)
+    }
+  }
+
+  usual - lowest
+}
+
 fn Workplace.route(self, legs: [Section]) -> Route {
   calendar = Calendar {
     weekdays: @weekdays,
@@ -158,7 +237,7 @@ fn Held.pass(self) -> Pass {
   Pass { section: @section, starts: date_of(@starts), months: @months, price: @price }
 }
 
-fn World.real_adjustment(self) -> Int {
+fn World.real_adjustment(self, may_exchange: Bool = false) -> Int {
   period = Period {
     starts: date_of(@dates.starts),
     settles: date_of(@dates.settles),
@@ -177,11 +256,11 @@ fn World.real_adjustment(self) -> Int {
   // A pass that ran out before the period is refused. It covers nothing, so go on without it.
   current = held_passes.filter(held => held.ends() > @dates.starts)
   if current.size < held_passes.size {
-    expect resettle(period, transfer) fails PassBeforePeriod { .. }
+    expect resettle(period, transfer, may_exchange) fails PassBeforePeriod { .. }
     transfer.passes = current.map(held => held.pass())
   }
 
-  resettle(period, transfer).adjustment()
+  resettle(period, transfer, may_exchange).adjustment()
 }
 
 fn pick<T: Copy + Owned>(edit rng: Rng, items: [T]) -> T { items[rng.below(items.size)] }
@@ -324,4 +403,65 @@ test "the worlds reach the dates and routes that they're meant to" {
     held = on_line.held else return false
     on_line.old_legs.any(leg => leg != held.section and held.reaches(leg))
   })
+}
+
+// Leaves each operator one held pass, and gives most of them exchange terms. Some get a new leg on
+// a line of its own.
+fn draw_exchanges(seed: u32, terms_seed: u32) -> World {
+  var world = draw_world(seed, 1), rng = random.new(terms_seed), operators = Set<Text>()
+  for edit on_line in world.lines {
+    if on_line.held is some(held) and not operators.add(held.section.operator.name) {
+      on_line.held = none
+    }
+
+    if edit on_line.held is some(held) and rng.chance(0.8) {
+      held.section.operator.exchange = ExchangeTerms {
+        method: pick(edit rng, [RefundMethod.ten_days, :ten_days, :months, :round_trips]),
+        fee: rng.below(500),
+        grace_days: pick(edit rng, [0, 7]),
+        within_days: pick(edit rng, [1, 3, 7, 14, 31]),
+      }
+    }
+  }
+
+  for held in world.lines.filter_map(on_line => on_line.held) {
+    leg = draw_section(edit rng, held.section.operator, "XY")
+    if rng.chance(0.6) {
+      world.lines.push(Line { old_legs: [], new_legs: [leg], held: none })
+    }
+  }
+
+  world
+}
+
+test "with the option, the adjustment is the lowest that any dates and new pass would give" (
+  seed: u32,
+  terms_seed: u32,
+) {
+  var world = draw_exchanges(seed, terms_seed), rng = random.new(terms_seed)
+  usual = world.model_adjustment()
+  lowest = usual - world.lines.sum(on_line => world.saving_with_option(on_line))
+  expect world.real_adjustment() == usual
+  expect world.real_adjustment(may_exchange: true) == lowest
+
+  for edit on_line in world.lines {
+    on_line.old_legs = respelled(edit rng, on_line.old_legs)
+    on_line.new_legs = respelled(edit rng, on_line.new_legs)
+  }
+
+  expect world.real_adjustment(may_exchange: true) == lowest
+}
+
+test "exchange terms save something in many of the worlds" {
+  helped = List.filled_by(100, seed => u32(seed)).count(seed => {
+    var world = draw_exchanges(seed, seed)
+    with_terms = world.real_adjustment(may_exchange: true)
+    for edit on_line in world.lines {
+      if edit on_line.held is some(held) { held.section.operator.exchange = none }
+    }
+
+    with_terms < world.real_adjustment(may_exchange: true)
+  })
+
+  expect helped >= 10
 }
