@@ -7,7 +7,7 @@ import ./calendar { is_ascending }
 import ./commute { Rides }
 import ./pass { Pass, has_no_doubles }
 import ./plan { Decision, Plan }
-import ./purchases { in_listing_order, is_bought_for, passes_to_buy }
+import ./purchases { all_purchases, is_bought_for }
 
 // The fares are worked out last, from the passes, so a poor purchase can't leave a gap. The
 // passes that are `promised` for exchanges are bought whatever they cost.
@@ -41,13 +41,7 @@ internal fn cover(
   claim if has_no_doubles(promised) { has_no_doubles(result.purchases) }
 
   var plan = Plan { decisions, purchases: promised, fares: [] }
-  bought = passes_to_buy(legs.map(leg => without_pass(plan, leg)), first_sale, promised)
-  plan.purchases = if promised.is_empty() {
-    bought
-  } else {
-    in_listing_order(promised + bought, legs)
-  }
-
+  plan.purchases = all_purchases(legs.map(leg => without_pass(plan, leg)), first_sale, promised)
   plan.fares = legs.map(leg => without_pass(plan, leg))
   plan
 }
@@ -57,6 +51,12 @@ internal fn rides_left(
   take decisions: List<Decision>,
   purchases: [Pass] = [],
 ) -> List<Rides> {
+  claim every left in result {
+    any leg in legs {
+      leg.section == left.section and every day in left.days { leg.days.has(day) }
+    }
+  }
+
   plan = Plan { decisions, purchases, fares: [] }
   legs.map(leg => without_pass(plan, leg))
 }
@@ -69,10 +69,21 @@ fn without_pass(plan: Plan, leg: Rides) -> Rides {
   // Comparing stops is slow, so it's done once for each pass, and not for each day.
   held = plan.decisions.map(decision => decision.pass.section.includes(leg.section))
   bought = plan.purchases.map(pass => pass.section.includes(leg.section))
-  days = leg.days.filter(day => {
-    (every at, decision in plan.decisions { not (held[at] and decision.is_in_hand(day)) })
-      and every at, pass in plan.purchases { not (bought[at] and pass.is_valid_on(day)) }
-  })
+  proof filter_same(
+    leg.days,
+    day => not is_paid_for(plan, held, bought, day),
+    day => not plan.has_pass_for(leg.section, day),
+  )
+  Rides {
+    section: leg.section,
+    days: leg.days.filter(day => not is_paid_for(plan, held, bought, day)),
+  }
+}
 
-  Rides { section: leg.section, days }
+// `held` and `bought` say which of the plan's passes are good for the leg.
+fn is_paid_for(plan: Plan, held: [Bool], bought: [Bool], day: Date) -> Bool {
+  proved require held.size == plan.decisions.size and bought.size == plan.purchases.size
+
+  (any at, decision in plan.decisions { held[at] and decision.is_in_hand(day) })
+    or any at, pass in plan.purchases { bought[at] and pass.is_valid_on(day) }
 }

@@ -11,10 +11,24 @@ internal data Ride { section: read Section, day: Date }
 // A pass to buy for a ride, and the position of the first ride that it doesn't last for.
 data Choice { offer: Offer, next_ride: Size }
 
+// Returns the `promised` passes and those to buy for the rides that they leave, in one order.
+internal fn all_purchases(legs: [Rides], first_sale: Date, promised: [Pass]) -> List<Pass> {
+  claim is_permutation(result, promised + passes_to_buy(legs, first_sale, promised))
+
+  bought = passes_to_buy(legs, first_sale, promised)
+  if promised.is_empty() { return bought }
+
+  longest_first = in_buying_order(legs)
+  (promised + bought).sorted_by(pass => {
+    stretch = longest_first.find_where(leg => leg.section.is_same_stretch(pass.section))
+    (stretch else panic("each pass is for a leg"), pass.starts)
+  })
+}
+
 // Returns the passes to buy, if the other rides are paid by single fares. Each stretch of line in
 // turn gets its cheapest passes, which the legs over it share. None of them covers the first day of
 // a pass that's `promised` for an exchange, since that one couldn't then be bought.
-internal fn passes_to_buy(legs: [Rides], first_sale: Date, promised: [Pass] = []) -> List<Pass> {
+fn passes_to_buy(legs: [Rides], first_sale: Date, promised: [Pass] = []) -> List<Pass> {
   claim every pass in result { is_bought_for(legs, first_sale, pass) }
   claim every pass in result {
     leaves_room(pass.section, pass.starts, pass.months, promised)
@@ -49,17 +63,6 @@ internal fn passes_to_buy(legs: [Rides], first_sale: Date, promised: [Pass] = []
 // ties, so that the order of a route makes no difference.
 fn in_buying_order(legs: [Rides]) -> List<Rides> {
   legs.sorted_by(leg => (-leg.section.stops.size, leg.section.name[..]))
-}
-
-// Sorts passes into the order that `passes_to_buy` lists its own in.
-internal fn in_listing_order(passes: [Pass], legs: [Rides]) -> List<Pass> {
-  claim is_permutation(result, passes)
-
-  longest_first = in_buying_order(legs)
-  passes.sorted_by(pass => {
-    stretch = longest_first.find_where(leg => leg.section.is_same_stretch(pass.section))
-    (stretch else panic("each pass is for a leg"), pass.starts)
-  })
 }
 
 // Says whether such a pass would leave the first day of each promised one uncovered.

@@ -3,12 +3,13 @@
 import time { Date }
 import ./commute { Period, Rides }
 import ./cover { cover, rides_left }
-import ./exchange { promised_by }
+import ./exchange { promised_by, qualifies }
 import ./floor { Floor }
 import ./pass { Pass }
 import ./plan { Action, Decision, Plan }
+import ./purchases { is_bought_for }
 import ./refund { exchange_refund_on, refund_on }
-import ./resettle { days_to_surrender }
+import ./resettle { days_to_surrender, is_honored }
 import ./tariff { Section, Yen }
 
 // All that matters to the choice, once the other held passes are decided.
@@ -30,6 +31,25 @@ internal data Quote { action: Action, at_least: Int }
 // A day on which the pass could be exchanged.
 data Chance { day: Date, refund: Yen }
 
+// The pass is handed in on its operator's terms, and any new pass that those need can be bought.
+internal spec fn is_way_out(
+  period: Period,
+  new_legs: [Section],
+  legs: [Rides],
+  pass: Pass,
+  action: Action,
+) -> Bool {
+  action is :surrender(_, _) | :exchange(_, _, _)
+    and is_honored(period, pass, action)
+    and if action is :exchange(day, _, new_pass) {
+      qualifies(new_pass, pass, day, new_legs) and is_bought_for(legs, period.settles, new_pass)
+    }
+}
+
+internal spec fn Outlook.allows(self, action: Action) -> Bool {
+  is_way_out(@period, @new_legs, @legs, @pass, action)
+}
+
 internal fn Outlook.plan_with(self, action: Action) -> Plan {
   decisions: List<Decision> = [Decision { pass: @pass, action }]
   cover(@legs, decisions, @period.settles, @promised + promised_by(decisions))
@@ -38,10 +58,16 @@ internal fn Outlook.plan_with(self, action: Action) -> Plan {
 // Of two quotes that come to the same, the one that's listed first is preferred. Exchanges that
 // would come to more than `limit` may be left out.
 internal fn Outlook.quotes(self, holding: Action, limit: Int) -> List<Quote> {
+  claim every quote in result { quote.action == holding or @allows(quote.action) }
+
   var quotes: List<Quote> = [Quote { action: holding, at_least: @plan_with(holding).adjustment() }]
   var exchanges = List<Quote>(), next_ride = @period.renews, later_refund = 0
   tries_every_ride = @is_only_pass and @covers_overlapping_leg()
   for day in reverse days_to_surrender(@pass, @legs, @period.settles) {
+    invariant later_refund >= 0
+    invariant every quote in quotes { quote.action == holding or @allows(quote.action) }
+    invariant every quote in exchanges { @allows(quote.action) }
+
     if day == next_ride { continue }
 
     // Every day up to the pass's next ride leaves the same rides to pay for.
@@ -75,6 +101,10 @@ fn Outlook.covers_overlapping_leg(self) -> Bool {
 // Lists the days from `first` up to the day before `end` that have a refund, and a ride in time to
 // start a new pass on.
 fn Outlook.chances(self, first: Date, end: Date) -> List<Chance> {
+  claim every chance in result {
+    chance.day >= first and 0 < chance.refund == exchange_refund_on(@pass, chance.day)
+  }
+
   var chances = List<Chance>()
   for day in first.through(end) {
     if day == end { break }
@@ -90,6 +120,12 @@ fn Outlook.chances(self, first: Date, end: Date) -> List<Chance> {
 
 // `plan` is what would be bought if the pass were simply surrendered at one of these chances.
 fn Outlook.exchanges(self, chances: [Chance], plan: Plan, limit: Int) -> List<Quote> {
+  proved require every chance in chances {
+    chance.day >= @period.settles and 0 < chance.refund == exchange_refund_on(@pass, chance.day)
+  }
+
+  claim every quote in result { @allows(quote.action) }
+
   least_costs = if @is_only_pass { 0 } else { plan.new_costs() }
   unpaid = rides_left(@legs, plan.decisions, @promised)
   var quotes = List<Quote>()
@@ -124,7 +160,9 @@ fn Outlook.is_in_time(self, day: Date, starts: Date) -> Bool {
 }
 
 fn Outlook.could_buy_for(self, section: Section) -> Bool {
-  @new_legs.any(leg => section.is_same_stretch(leg)) and not section.is_same_stretch(@pass.section)
+  section.operator.name == @pass.section.operator.name
+    and @new_legs.any(leg => section.is_same_stretch(leg))
+    and not section.is_same_stretch(@pass.section)
 }
 
 // Lower is better. A pass that would be bought anyway leaves the usual ties as they are. Failing

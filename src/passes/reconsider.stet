@@ -2,9 +2,10 @@
 
 import ./commute { Period, Rides }
 import ./cover { rides_left }
-import ./exchange { has_no_clash, promised_by }
+import ./exchange { are_compatible, has_no_clash, promised_by }
 import ./plan { Action, Decision, with_action }
-import ./quotes { Outlook, Quote }
+import ./quotes { Outlook, Quote, is_way_out }
+import ./resettle { is_honored }
 import ./tariff { Section }
 
 // Changes one decision at a time, until no single change helps. That ends, since each change lowers
@@ -15,8 +16,20 @@ internal fn reconsider(
   legs: [Rides],
   usual: [Decision],
 ) -> List<Decision> {
+  proved require every decision in usual {
+    decision.action is not :exchange(_, _, _) and is_honored(period, decision.pass, decision.action)
+  }
+
+  claim result.size == usual.size and are_compatible(result)
+  claim every at, decision in result { is_revision(period, new_legs, legs, usual[at], decision) }
+
   var decisions = copy usual, waiting: List<Size> = List.filled_by(usual.size, at => at)
   while not waiting.is_empty() {
+    invariant decisions.size == usual.size and are_compatible(decisions)
+    invariant every at, decision in decisions {
+      is_revision(period, new_legs, legs, usual[at], decision)
+    }
+
     at = waiting.remove(0)
     serves = usual[at].action is :keep
 
@@ -34,6 +47,23 @@ internal fn reconsider(
   decisions
 }
 
+// The pass is held as before, or else it may go, and does so in a way that's open to it.
+internal spec fn is_revision(
+  period: Period,
+  new_legs: [Section],
+  legs: [Rides],
+  usual: Decision,
+  revised: Decision,
+) -> Bool {
+  serves = usual.action is :keep
+  revised.pass == usual.pass and match revised.action {
+    :keep => serves
+    :let_expire => not serves
+    :surrender(_, _) | :exchange(_, _, _) => not (serves and usual.pass.is_valid_on(period.renews))
+      and is_way_out(period, new_legs, legs, usual.pass, revised.action)
+  }
+}
+
 fn share_operator(a: Decision, b: Decision) -> Bool {
   a.pass.section.operator.name == b.pass.section.operator.name
 }
@@ -41,6 +71,10 @@ fn share_operator(a: Decision, b: Decision) -> Bool {
 // Returns the best thing to do with the pass at `at`, unless what's been decided is as good.
 fn better_action(outlook: Outlook, decisions: [Decision], at: Size, holding: Action) -> Action? {
   require at < decisions.size
+  claim if result is some(action) {
+    (action == holding or outlook.allows(action))
+      and are_compatible(with_action(decisions, at, action))
+  }
 
   current = decisions[at].action
   var best: Action? = none, to_beat = (outlook.plan_with(current).adjustment(), effort(current), -1)
@@ -74,6 +108,13 @@ fn outlook_for(
   decisions: [Decision],
   at: Size,
 ) -> Outlook {
+  require at < decisions.size
+  claim every action: Action {
+    if result.allows(action) {
+      is_way_out(period, new_legs, legs, decisions[at].pass, action)
+    }
+  }
+
   pass = decisions[at].pass
   affected = legs.filter(leg => leg.section.operator.name == pass.section.operator.name)
   others = decisions.filter(other => share_operator(other, decisions[at]) and other.pass != pass)

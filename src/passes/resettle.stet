@@ -8,12 +8,13 @@ import time { Date }
 import ./calendar { is_ascending }
 import ./commute { Period, Rides, Transfer, is_to_cover, rides_to_cover }
 import ./cover { cover, cover_ignores_order }
-import ./exchange { promised_by }
+import ./exchange { are_compatible, promised_by, qualifies }
 import ./pass { Pass, has_no_doubles }
 import ./plan { Action, Decision, Plan, with_action }
+import ./purchases { is_bought_for }
 import ./reconsider { reconsider }
 import ./refund { refund_on }
-import ./refund_rules { refund_due }
+import ./refund_rules { exchange_refund_due, refund_due }
 import ./slips {
   PassBeforePeriod, RepeatedPass, UnlikelyPrice, has_no_repeated_pass, has_no_slips, refuse_slips,
 }
@@ -82,6 +83,27 @@ pub fn resettle(period: Period, transfer: Transfer, may_exchange: Bool = false) 
     }
   }
 
+  // An exchange's refund is docked only with the option, and if the plan buys a pass that
+  // qualifies.
+  claim if succeeds {
+    every decision in result.decisions {
+      if decision.action is :exchange(day, _, new_pass) {
+        may_exchange
+          and result.purchases.has(new_pass)
+          and qualifies(new_pass, decision.pass, day, transfer.new_route.legs)
+      }
+    }
+  }
+
+  // No new pass counts for two exchanges.
+  claim if succeeds {
+    every at, one in result.decisions {
+      every other in result.decisions[..at] {
+        if one.action is :exchange(_, _, a) and other.action is :exchange(_, _, b) { a != b }
+      }
+    }
+  }
+
   // Nobody is docked twice for one pass, however it's written each time.
   claim if succeeds {
     every at, one in result.decisions {
@@ -116,7 +138,7 @@ pub fn resettle(period: Period, transfer: Transfer, may_exchange: Bool = false) 
   // Nobody is told to hand in a pass before the advance has begun.
   claim if succeeds {
     every decision in result.decisions {
-      if decision.action is :surrender(day, _) { day >= period.starts }
+      if decision.action is :surrender(day, _) | :exchange(day, _, _) { day >= period.starts }
     }
   }
 
@@ -127,7 +149,8 @@ pub fn resettle(period: Period, transfer: Transfer, may_exchange: Bool = false) 
       every leg in transfer.new_route.legs {
         every day: Date {
           if day >= transfer.moves and decision.pass.covers(leg, day) {
-            decision.action is :keep or may_exchange and day < period.renews
+            decision.action is :keep
+              or may_exchange and day < period.renews and decision.refund() > 0
           }
         }
       }
@@ -158,13 +181,15 @@ pub fn resettle(period: Period, transfer: Transfer, may_exchange: Bool = false) 
 
   refuse_slips(period, transfer)
   legs = rides_to_cover(period, transfer)
-  decided = decide_by_operator(period, legs, undecided(transfer))
-  usual = cover(legs, as_listed(decided, transfer.passes), period.settles)
-  if not may_exchange { return usual }
+  plan_for(period, legs, decide(period, transfer, legs, may_exchange), transfer.passes)
+}
 
-  revised = reconsider(period, transfer.new_route.legs, legs, decided)
-  plan = cover(legs, as_listed(revised, transfer.passes), period.settles, promised_by(revised))
-  if plan.adjustment() < usual.adjustment() { plan } else { usual }
+// The option never raises anyone's adjustment, and changes no plan unless it saves something.
+pub proof fn option_never_costs_more(period: Period, transfer: Transfer) {
+  claim if resettle(period, transfer, true) returns plan
+      and resettle(period, transfer, false) returns usual {
+    plan.adjustment() < usual.adjustment() or plan == usual
+  }
 }
 
 // The order in which the passes are listed never changes the pay, or whether the run is refused.
@@ -186,14 +211,14 @@ pub proof fn order_is_ignored(period: Period, one: Transfer, other: Transfer, ma
   } by {
     legs = rides_to_cover(period, one)
     one_deciding_order(one.passes, other.passes)
-    prove undecided(one) == undecided(other)
-
-    decided = decide_by_operator(period, legs, undecided(one))
-    listing_is_ignored(period, legs, decided, one.passes, other.passes)
-    if may_exchange {
-      revised = reconsider(period, one.new_route.legs, legs, decided)
-      listing_is_ignored(period, legs, revised, one.passes, other.passes)
-    }
+    same_decisions(period, one, other, legs, may_exchange)
+    listing_is_ignored(
+      period,
+      legs,
+      decide(period, one, legs, may_exchange),
+      one.passes,
+      other.passes,
+    )
   }
 }
 
@@ -206,13 +231,21 @@ pub spec fn belongs_to(period: Period, transfer: Transfer) -> Bool {
     and every pass in transfer.passes { pass.starts < period.renews }
 }
 
-// A surrender is neither in the past nor too late, and brings just the refund that's due that day.
+// A pass is handed in neither in the past nor too late, and brings just the refund that's due that
+// day.
 pub spec fn is_honored(period: Period, pass: Pass, action: Action) -> Bool {
-  :surrender(day, refund) = action else return true
-  day >= period.settles
-    and not pass.has_expired_by(day)
-    and 0 < refund <= pass.price - pass.section.operator.refund.fee
-    and refund == refund_due(pass, day)
+  match action {
+    :keep | :let_expire => true
+    :surrender(day, refund) => day >= period.settles
+      and not pass.has_expired_by(day)
+      and 0 < refund <= pass.price - pass.section.operator.refund.fee
+      and refund == refund_due(pass, day)
+    :exchange(day, refund, _) => day >= period.settles
+      and not pass.has_expired_by(day)
+      and pass.section.operator.exchange is some(terms)
+      and 0 < refund <= pass.price - terms.fee
+      and refund == exchange_refund_due(pass, day)
+  }
 }
 
 fn still_serves(pass: Pass, transfer: Transfer) -> Bool {
@@ -221,6 +254,50 @@ fn still_serves(pass: Pass, transfer: Transfer) -> Bool {
 }
 
 // Returns the decisions in the order that the passes are listed, which has no other effect.
+// Returns the decisions in an order of their own, whatever order the passes are listed in.
+fn decide(period: Period, transfer: Transfer, legs: [Rides], may_exchange: Bool) -> List<Decision> {
+  claim are_compatible(result)
+  claim every decision in result { is_open(period, transfer, legs, may_exchange, decision) }
+
+  usual = decide_by_operator(period, legs, undecided(transfer))
+  prove every decision in usual {
+    (decision.action is :keep) == still_serves(decision.pass, transfer)
+  }
+
+  if not may_exchange { return usual }
+
+  revised = reconsider(period, transfer.new_route.legs, legs, usual)
+  saves = plan_for(period, legs, revised, transfer.passes).adjustment()
+    < plan_for(period, legs, usual, transfer.passes).adjustment()
+  if saves { revised } else { usual }
+}
+
+// Says whether the rules allow a decision, leaving the other passes aside.
+spec fn is_open(
+  period: Period,
+  transfer: Transfer,
+  legs: [Rides],
+  may_exchange: Bool,
+  decision: Decision,
+) -> Bool {
+  Decision { pass, action } = decision
+  serves = still_serves(pass, transfer)
+  may_go = not serves or may_exchange and not pass.is_valid_on(period.renews)
+  is_honored(period, pass, action) and match action {
+    :keep => serves
+    :let_expire => not serves
+    :surrender(_, _) => may_go
+    :exchange(day, _, new_pass) => may_exchange
+      and may_go
+      and qualifies(new_pass, pass, day, transfer.new_route.legs)
+      and is_bought_for(legs, period.settles, new_pass)
+  }
+}
+
+fn plan_for(period: Period, legs: [Rides], decided: [Decision], passes: [Pass]) -> Plan {
+  cover(legs, as_listed(decided, passes), period.settles, promised_by(decided))
+}
+
 fn as_listed(decided: [Decision], passes: [Pass]) -> List<Decision> {
   claim result == passes.map(pass => decision_in(decided, pass))
   claim every at, decision in result { decision.pass == passes[at] and decided.has(decision) }
@@ -313,6 +390,7 @@ fn decide_in_turn(period: Period, legs: [Rides], held: [Decision]) -> List<Decis
 spec fn follows_from(period: Period, first: Decision, last: Decision) -> Bool {
   last.pass == first.pass
     and (last.action is :keep) == (first.action is :keep)
+    and last.action is not :exchange(_, _, _)
     and is_honored(period, last.pass, last.action)
 }
 
@@ -320,13 +398,15 @@ spec fn follows_from(period: Period, first: Decision, last: Decision) -> Bool {
 // surrender wins only if the larger refund more than pays for what replaces the pass.
 fn cheapest_way_out(period: Period, legs: [Rides], decisions: [Decision], at: Size) -> Action {
   require at < decisions.size
-  claim result is not :keep and is_honored(period, decisions[at].pass, result)
+  claim result is :let_expire | :surrender(_, _) and is_honored(period, decisions[at].pass, result)
 
   pass = decisions[at].pass
   var best = Action.let_expire
   var lowest = adjustment_with(period, legs, decisions, at, best), later_refund = 0
   for day in reverse days_to_surrender(pass, legs, period.settles) {
-    invariant later_refund >= 0 and best is not :keep and is_honored(period, pass, best)
+    invariant later_refund >= 0
+      and best is :let_expire | :surrender(_, _)
+      and is_honored(period, pass, best)
 
     refund = refund_on(pass, day)
     if refund <= later_refund { continue }  // The pass can be held for longer at no cost.

@@ -10,24 +10,25 @@ internal proof fn cover_ignores_order(
   promised: [Pass],
 ) {
   require is_permutation(a, b)
-  claim cover(legs, a, first_sale, promised).purchases
-    == cover(legs, b, first_sale, promised).purchases
-  claim cover(legs, a, first_sale, promised).fares == cover(legs, b, first_sale, promised).fares
-  claim cover(legs, a, first_sale, promised).refunds()
-    == cover(legs, b, first_sale, promised).refunds()
+  claim if cover(legs, a, first_sale, promised) returns x
+      and cover(legs, b, first_sale, promised) returns y {
+    x.purchases == y.purchases and x.fares == y.fares and x.refunds() == y.refunds()
+  }
 
-  same_rides_left(
-    legs,
-    Plan { decisions: a, purchases: promised, fares: [] },
-    Plan { decisions: b, purchases: promised, fares: [] },
-  )
-  purchases = cover(legs, a, first_sale, promised).purchases
-  prove purchases == cover(legs, b, first_sale, promised).purchases
-  same_rides_left(
-    legs,
-    Plan { decisions: a, purchases, fares: [] },
-    Plan { decisions: b, purchases, fares: [] },
-  )
+  if cover(legs, a, first_sale, promised) returns x
+      and cover(legs, b, first_sale, promised) returns y {
+    same_rides_left(
+      legs,
+      Plan { decisions: a, purchases: promised, fares: [] },
+      Plan { decisions: b, purchases: promised, fares: [] },
+    )
+    prove x.purchases == y.purchases
+    same_rides_left(
+      legs,
+      Plan { decisions: a, purchases: x.purchases, fares: [] },
+      Plan { decisions: b, purchases: x.purchases, fares: [] },
+    )
+  }
 }
 
 proof fn same_rides_left(legs: [Rides], a: Plan, b: Plan) {

@@ -20,6 +20,31 @@ proof fn one_deciding_order(a: [Pass], b: [Pass]) {
   permutation_sorted(x, y, (p, q) => turn_of(p) < turn_of(q))
 }
 
+proof fn same_decisions(
+  period: Period,
+  one: Transfer,
+  other: Transfer,
+  legs: [Rides],
+  may_exchange: Bool,
+) {
+  require other == Transfer { ..one, passes: other.passes },
+    is_permutation(one.passes, other.passes)
+  require in_deciding_order(one.passes) == in_deciding_order(other.passes)
+  claim if decide(period, one, legs, may_exchange) returns a
+      and decide(period, other, legs, may_exchange) returns b {
+    a == b
+  }
+
+  prove undecided(one) == undecided(other)
+
+  if decide(period, one, legs, may_exchange) returns _ and may_exchange {
+    usual = decide_by_operator(period, legs, undecided(one))
+    revised = reconsider(period, one.new_route.legs, legs, usual)
+    listing_is_ignored(period, legs, usual, one.passes, other.passes)
+    listing_is_ignored(period, legs, revised, one.passes, other.passes)
+  }
+}
+
 // Each pass gets the same decision in either list, so the plans come to the same.
 proof fn listing_is_ignored(
   period: Period,
@@ -29,14 +54,14 @@ proof fn listing_is_ignored(
   other: [Pass],
 ) {
   require is_permutation(one, other)
-  claim if as_listed(decided, one) returns a and as_listed(decided, other) returns b {
-    cover(legs, a, period.settles).new_costs() == cover(legs, b, period.settles).new_costs()
-      and cover(legs, a, period.settles).refunds() == cover(legs, b, period.settles).refunds()
+  claim if plan_for(period, legs, decided, one) returns a
+      and plan_for(period, legs, decided, other) returns b {
+    a.new_costs() == b.new_costs() and a.refunds() == b.refunds()
   }
 
   if as_listed(decided, one) returns a and as_listed(decided, other) returns b {
     permutation_map(one, other, pass => decision_in(decided, pass))
-    cover_ignores_order(legs, a, b, period.settles, [])
+    cover_ignores_order(legs, a, b, period.settles, promised_by(decided))
   }
 }
 
