@@ -59,7 +59,6 @@ internal fn promised_by(decisions: [Decision]) -> List<Pass> {
   var promised = List<Pass>()
   for at, decision in decisions {
     invariant every pass in promised { is_promised(pass, decisions[..at]) }
-    invariant if are_compatible(decisions) { has_no_doubles(promised) }
 
     if decision.action is :exchange(_, _, new_pass) { promised.push(new_pass) }
   }

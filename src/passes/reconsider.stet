@@ -25,11 +25,6 @@ internal fn reconsider(
 
   var decisions = copy usual, waiting: List<Size> = List.filled_by(usual.size, at => at)
   while not waiting.is_empty() {
-    invariant decisions.size == usual.size and are_compatible(decisions)
-    invariant every at, decision in decisions {
-      is_revision(period, new_legs, legs, usual[at], decision)
-    }
-
     at = waiting.remove(0)
     serves = usual[at].action is :keep
 

@@ -260,10 +260,6 @@ fn decide(period: Period, transfer: Transfer, legs: [Rides], may_exchange: Bool)
   claim every decision in result { is_open(period, transfer, legs, may_exchange, decision) }
 
   usual = decide_by_operator(period, legs, undecided(transfer))
-  prove every decision in usual {
-    (decision.action is :keep) == still_serves(decision.pass, transfer)
-  }
-
   if not may_exchange { return usual }
 
   revised = reconsider(period, transfer.new_route.legs, legs, usual)

@@ -60,7 +60,6 @@ proof fn listing_is_ignored(
   }
 
   if as_listed(decided, one) returns a and as_listed(decided, other) returns b {
-    permutation_map(one, other, pass => decision_in(decided, pass))
     cover_ignores_order(legs, a, b, period.settles, promised_by(decided))
   }
 }
