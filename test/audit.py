@@ -4,6 +4,7 @@ import re
 from collections import namedtuple
 from datetime import date, timedelta
 from functools import cache
+from itertools import permutations
 
 WEEKDAYS = ["mon", "tue", "wed", "thu", "fri", "sat", "sun"]
 Row = namedtuple("Row", "verb label detail yen days")
@@ -62,7 +63,8 @@ def refund(held, section, terms, day):
 
 
 class Audit:
-    def __init__(self, document):
+    def __init__(self, document, may_exchange=False):
+        self.may_exchange = may_exchange
         self.document = document
         self.sections = document["sections"]
         self.settles = day_of(document["period"]["settles"])
@@ -106,38 +108,66 @@ class Audit:
         term = f"{held['months']}-month pass from {starts}"
         reaches = any(self.includes(name, leg) for leg in employee["new_route"]["legs"])
         serves = reaches and last >= day_of(employee["moves"])
-        if serves or row.verb != "surrender":
+        may_go = not serves or self.may_exchange and last < self.renews
+        if not may_go or row.verb not in ["surrender", "exchange"]:
             assert row == Row("keep" if serves else "let expire", self.labels[name], term, 0, [])
             return Cover(name, starts, last)
 
         day, section = day_of(row.detail[-10:]), self.sections[name]
         assert self.settles <= day <= last
-        yen = refund(held, section, self.document["operators"][section["operator"]]["refund"], day)
-        assert yen > 0 and row == Row("surrender", self.labels[name], f"{term}, on {day}", -yen, [])
+        assert row.verb == "surrender" or self.may_exchange
+        operator = self.document["operators"][section["operator"]]
+        yen = refund(held, section, operator["refund" if row.verb == "surrender" else "exchange"], day)
+        assert yen > 0 and row == Row(row.verb, self.labels[name], f"{term}, on {day}", -yen, [])
         return Cover(name, starts, day)
+
+    def is_same_stretch(self, name, other):
+        return self.includes(name, other) and self.includes(other, name)
+
+    def qualifies(self, employee, new, old):
+        operator = self.sections[old.section]["operator"]
+        within_days = self.document["operators"][operator]["exchange"]["within_days"]
+        return (
+            self.sections[new.section]["operator"] == operator
+            and any(self.is_same_stretch(new.section, leg) for leg in employee["new_route"]["legs"])
+            and not self.is_same_stretch(new.section, old.section)
+            and 1 <= (new.first - old.last).days <= within_days
+        )
+
+    # Each exchanged pass has a new one of its own. Two held passes may be for one section.
+    def check_exchanges(self, employee, exchanged, bought):
+        assert len(exchanged) == len(bought)
+        assert any(
+            all(
+                name == old.section and self.qualifies(employee, new, old)
+                for old, (new, name) in zip(order, bought)
+            )
+            for order in permutations(exchanged)
+        )
 
     def read_purchase(self, row):
         name = self.names[row.label]
-        months, starts = re.fullmatch(r"(\d+)-month pass from (\S+)", row.detail).groups()
+        pattern = r"(\d+)-month pass from ([\d-]+)(?:, in exchange for (.+))?"
+        months, starts, exchanged = re.fullmatch(pattern, row.detail).groups()
         months, starts = int(months), day_of(starts)
         last = day_after_term(starts, months) - timedelta(1)
         assert {"months": months, "price": row.yen} in self.sections[name]["offers"]
         assert starts >= self.settles and not row.days
-        return Cover(name, starts, last)
+        return Cover(name, starts, last), exchanged
 
-    # With all the other passes in hand, this one is still needed on its first day, and costs less
-    # than the fares that it saves on its own stretch.
-    def check_worth(self, cover, price, rides, others):
+    # With all the other passes in hand, this one is still needed on its first day. Unless it's for
+    # an exchange, it costs less than the fares that it saves on its own stretch.
+    def check_worth(self, cover, price, rides, others, is_for_exchange):
         name, starts, last = cover
         saved = [
             (leg, day)
             for leg, days in rides
-            if self.includes(name, leg) and self.includes(leg, name)
+            if self.is_same_stretch(name, leg)
             for day in self.unpaid(leg, days, others)
             if starts <= day <= last
         ]
         assert (name, starts) in saved
-        assert price < sum(2 * self.sections[leg]["fare"] for leg, _ in saved)
+        assert is_for_exchange or price < sum(2 * self.sections[leg]["fare"] for leg, _ in saved)
 
     def fare_row(self, leg, days):
         trips = f"{len(days)} round trip{'' if len(days) == 1 else 's'}, on"
@@ -146,14 +176,20 @@ class Audit:
     # `lines` is an employee's plan, without its heading and its total.
     def check(self, employee, lines):
         rows, rides = read_rows(lines), self.rides(employee)
+        verbs = [row.verb for row in rows]
         covers = [self.check_held(employee, held, rows.pop(0)) for held in employee["passes"]]
-        prices = {}
+        exchanged = [cover for cover, verb in zip(covers, verbs) if verb == "exchange"]
+        prices, for_exchanges = {}, {}
         while rows and rows[0].verb == "buy":
             prices[len(covers)] = rows[0].yen
-            covers.append(self.read_purchase(rows.pop(0)))
+            cover, old_section = self.read_purchase(rows.pop(0))
+            if old_section:
+                for_exchanges[len(covers)] = (cover, old_section)
+            covers.append(cover)
 
+        self.check_exchanges(employee, exchanged, list(for_exchanges.values()))
         for at, price in prices.items():
-            self.check_worth(covers[at], price, rides, covers[:at] + covers[at + 1 :])
+            self.check_worth(covers[at], price, rides, covers[:at] + covers[at + 1 :], at in for_exchanges)
 
         fares = [(leg, self.unpaid(leg, days, covers)) for leg, days in rides]
         assert rows == [self.fare_row(leg, days) for leg, days in fares if days]

@@ -6,6 +6,7 @@ import json
 import os
 import random
 import subprocess
+from concurrent.futures import ThreadPoolExecutor
 from datetime import date, timedelta
 
 from audit import Audit, day_after_term, day_of
@@ -14,8 +15,8 @@ EMPLOYEES = 5_000
 rng = random.Random(1)
 
 
-def run(command, document):
-    arguments = [os.environ["PROGRAM"], command, "-"]
+def run(command, document, may_exchange=False):
+    arguments = [os.environ["PROGRAM"], command, *["--exchange"] * may_exchange, "-"]
     return subprocess.check_output(arguments, input=json.dumps(document), encoding="utf-8")
 
 
@@ -120,10 +121,13 @@ def winter_intake():
     }
 
 
-def check(intake):
-    audit = Audit(intake)
-    rows = list(csv.DictReader(run("payroll", intake).splitlines()))
-    plans = run("plan", intake).split("\n\n")
+# Returns each employee's plan.
+def check(intake, may_exchange=False):
+    audit = Audit(intake, may_exchange)
+    with ThreadPoolExecutor() as pool:
+        payroll, printed = pool.map(lambda name: run(name, intake, may_exchange), ["payroll", "plan"])
+
+    rows, plans = list(csv.DictReader(payroll.splitlines())), printed.split("\n\n")
     assert len(rows) == len(plans) == len(intake["employees"])
     for person, row, plan in zip(intake["employees"], rows, plans):
         # What each employee is told has to add up to what payroll is told.
@@ -138,8 +142,13 @@ def check(intake):
         except Exception as error:
             raise AssertionError(f"{person}\n{plan}") from error
 
+    return plans
+
+
+def verbs_in(plans):
     return {line[2:].split("  ")[0] for plan in plans for line in plan.splitlines()[1:]}
 
 
-for intake in [document, winter_intake()]:
-    assert check(intake) >= {"keep", "surrender", "let expire", "buy", "pay fares"}
+if __name__ == "__main__":
+    for intake in [document, winter_intake()]:
+        assert verbs_in(check(intake)) >= {"keep", "surrender", "let expire", "buy", "pay fares"}
