@@ -3,7 +3,8 @@
 A library, with a small command, that resettles prepaid commuter passes when employees move house
 or workplace. It keeps the passes that cover a leg of the new route, picks the day to surrender each
 of the others, and chooses passes and single fares up to the common renewal date. Payroll gets one
-adjustment per employee.
+adjustment per employee. With `--exchange`, it also exchanges passes, and gives up ones that still
+serve, where that's cheaper.
 
 ## The command
 
@@ -25,6 +26,28 @@ command line or a file that can't be read, and 3 if the output couldn't be writt
 no earlier run. If someone moves twice, list only the passes that they still hold, and take off by
 hand any fares that the first run paid for the same days.
 
+## Exchanging a pass
+
+Both commands take `--exchange`. In [sample/exchange.json](sample/exchange.json), someone's ride gets
+shorter in July. Their pass still covers it, so without the option they keep it and pay nothing.
+
+    tmp/main plan --exchange sample/exchange.json
+
+    G003
+      exchange    Bay Rail Aoba-Minato  6-month pass from 2027-04-01, on 2027-06-30                -23,750
+      buy         Bay Rail Aoba-Kawabe  3-month pass from 2027-07-01, in exchange for Aoba-Minato   20,000
+      adjustment                                                                                    -3,750
+
+- A pass that still serves may be surrendered or exchanged if that lowers the adjustment, unless it's
+  good on the renewal date.
+- Any pass that may go can be exchanged, if its operator has `exchange` terms and they give a refund.
+  Payroll gets that under `refunds`.
+- Each exchange needs a new pass of its own, which is bought at the same visit. It's the same
+  operator's, for a leg of the new route, and not over the old pass's stops. It starts 1 to
+  `within_days` days later, and may cost more than the fares that it replaces.
+- If the option saves an employee nothing, their plan is the usual one. [NOTES.md](NOTES.md) says how
+  ties are settled.
+
 ## The input
 
 Start from [sample/spring.json](sample/spring.json).
@@ -33,12 +56,12 @@ Start from [sample/spring.json](sample/spring.json).
 |-|-|
 | `period` | The day that the advance `starts`, the first day on which passes can be surrendered or bought (`settles`), and the first day of the next advance (`renews`). |
 | `calendars` | Each workplace's `weekdays` (`"mon"` to `"fri"` unless listed), `holidays`, and `extra_days` that are worked regardless. |
-| `operators` | Each one's `refund` terms: a `method`, a `fee`, and any `grace_days`. |
+| `operators` | Each one's `refund` terms: a `method`, a `fee`, and any `grace_days`. It may have `exchange` terms too, with those fields and `within_days`. |
 | `sections` | A stretch of one `operator`'s line: all of its `stops` in order, the one-way `fare`, and the passes on sale (`offers`). |
 | `employees` | An `id`, the first day of the new route (`moves`), both routes, and the `passes` held, with the price paid for each. A route's `legs` are sections. |
 
 A refund is the price paid, less the fee and a charge for use, and is never below zero. The day of
-the surrender counts as used.
+the surrender or exchange counts as used.
 
 | `method` | The charge for use |
 |-|-|
@@ -56,7 +79,8 @@ section, and these:
 - The file isn't JSON of the shape above. A field is missing, unknown, given twice or of the wrong
   kind, a date doesn't exist, or a calendar, operator or section is undefined or defined twice.
 - An amount isn't a whole number from 0 to a billion yen, a term isn't 1 to 120 months,
-  `grace_days` is negative, or a section has fewer than two stops.
+  `grace_days` is negative, `within_days` isn't 1 to 31, or a section has fewer than two stops.
+  Exchange terms are checked even without the option.
 - The period is 13 months or longer, or doesn't settle from its first day to the day before the
   renewal.
 - A move is before the period or after the renewal date, or a held pass starts on or after that date.
@@ -83,7 +107,8 @@ listed pass is taken to be the company's, so don't list an employee's own.
 ## The library
 
 The library is src/passes/, and reads no files and no clock. `resettle.resettle` plans for one
-employee, and `payroll.resettle_all` for a list. Saved in src/, this program prints -26460:
+employee, and `payroll.resettle_all` for a list. Both take `may_exchange: true` for the option, and
+an `Operator` has optional `exchange` terms. Saved in src/, this program prints -26460:
 
 ```stet
 import time { Date }
@@ -117,7 +142,7 @@ fn main() {
 
 ## What's proved
 
-For every plan that the library returns:
+For every plan that the library returns, with or without the option:
 
 - **Cover.** Each leg has a pass or a single fare on every working day, from the settlement (or the
   move, if that's earlier) to the renewal. No fare is paid on any other day, on a day when a pass
@@ -125,12 +150,11 @@ For every plan that the library returns:
 - **Working days.** One is an extra day, or else one of the calendar's weekdays that isn't a holiday.
 - **Passes.** A pass covers a leg just when it has the same operator, and the leg's stops are an
   unbroken run of its own, in either direction. It counts only during its term and up to its
-  surrender, so one that's surrendered while it's still needed has a replacement.
-- **Keeping.** A held pass is kept just when it covers a leg of the new route on some day from the
-  move, even a day off or one after the renewal.
-- **Refunds.** No surrender is dated before the advance or the settlement, or after the pass expires.
-  Its refund is more than zero, and is exactly what the methods above give for that day. By `months`,
-  no combination of passes on sale would make the charge lower, and some combination costs that much.
+  surrender or exchange, so one that's handed in while it's still needed has a replacement.
+- **Refunds.** No surrender or exchange is dated before the advance or the settlement, or after the
+  pass expires. Its refund is more than zero, and is exactly what the methods above give for that
+  day, on the operator's terms for a surrender or for an exchange. By `months`, no combination of
+  passes on sale would make the charge lower, and some combination costs that much.
 - **Held passes.** No employee gets two refunds for passes that start on one day over the same
   stops of one operator. No refund is more than twice any price that its section lists for that
   term. Every held pass is good on some day of the period.
@@ -145,6 +169,21 @@ For every plan that the library returns:
   twice, or has a move outside the period, a held pass that starts after it, or one of the three
   slips above.
 
+Without the option:
+
+- **Keeping.** A held pass is kept just when it covers a leg of the new route on some day from the
+  move, even a day off or one after the renewal. Nothing is exchanged.
+
+With it:
+
+- **Keeping.** No other pass is kept. One of those is always kept if it's good on the renewal date,
+  and is otherwise kept or handed in for a refund.
+- **Exchanges.** The plan buys a new pass for each exchange, and none counts for two. It's the same
+  operator's, over the stops of a leg of the new route and not those of the old pass, and starts 1 to
+  `within_days` days after the exchange.
+- **Never dearer.** The adjustment is lower than without the option, or else the plan is the very
+  same. The library works out both plans and compares them, on every call.
+
 The proofs start from the `Period` and `Transfer`s that the library is given, and end at the plans
 that it returns. They say nothing of a call that panics, or of what an earlier run paid. They can't
 tell whether the held passes and the dates are the true ones, or whether the three methods match a
@@ -152,7 +191,7 @@ real operator's terms.
 
 ## What's only tested
 
-- That the plan is the cheapest, given the passes that are kept, and how ties are broken. That
+- That a plan without the option is the cheapest, given the passes that are kept, and how ties are broken. That
   includes cashing in a pass at all, and not leaving it to expire. The adjustment matches a model
   that tries every date, on generated periods, calendars and tariffs, where no leg lies inside a
   longer one and at most one pass is held for each line. That pass may be for a longer or shorter
@@ -161,10 +200,17 @@ real operator's terms.
   no more than they would apart, and the same in either order. With several passes, the test is that
   it costs no more than surrendering nothing. With two for each operator, it also costs no more than
   deciding them one at a time, in any order.
-- Reading the JSON, refusing ids, and writing both outputs. A script runs 5,000 employees, which
-  takes about six seconds for each command, and 1,000 more over a winter. It checks every printed
-  section, date and amount against the input file, and that each new pass costs less than the fares
-  that it replaces.
+- That the option finds a saving at all, and how its ties are broken. Where an operator has one held
+  pass, the adjustment matches that model, and also a search of every action, day and new pass, in
+  which legs may overlap. With several, a cheaper plan may exist. The tests are that no pass is given
+  up that's as cheap to hold, and that if no legs overlap, no change to one pass is cheaper.
+- Reading the JSON, refusing ids, and writing both outputs. Two scripts run 5,000 employees, and
+  1,000 more over a winter, with and without the option. They check every printed section, date and
+  amount against the input file, and that each new pass either qualifies for its exchange or costs
+  less than the fares that it replaces.
+- Speed, which was measured by hand. The 5,000 take about two seconds for each command. With the
+  option and ten-day exchange terms for every operator, they take about 9 seconds if `within_days` is
+  7, and 15 if it's 31.
 
 ## What's checked at run time
 

@@ -349,3 +349,15 @@ test "bad exchange terms refuse the file, with or without the option" with scena
     expect result.stderr.contains("within_days")
   })
 }
+
+const exchange_sample: Str = embed "../sample/exchange.json"
+const readme: Str = embed "../README.md"
+
+test "README.md shows what the option prints for its sample" with scenarios {
+  with_tool(() => {
+    lines = run_command("plan --exchange -", input: exchange_sample).stdout
+      .lines()
+      .map(line => "    {line}\n")
+    expect lines.size == 4 and readme.contains(lines.join(""))
+  })
+}
