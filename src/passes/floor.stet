@@ -11,12 +11,11 @@ import ./tariff { Offer, Section }
 // For the passes over one stretch. It's exact unless legs lie inside each other, or another pass is
 // promised.
 internal type Floor {
-  days: List<Date>,  // of the stretch's rides, apart from those that longer passes cover
-  // the least that the rides before each position cost, by passes that end there
-  before: List<Int>,
-  after: List<Int>,  // the least that the rides from each position on cost
-  elsewhere: Int,    // what's spent on the legs that such a pass makes no difference to
-  outermost: Int,    // what's spent on the legs that lie inside no other
+  days: List<Date>,   // of the stretch's rides, less any that longer passes cover
+  before: List<Int>,  // the least for the rides before each position, with no pass past it
+  after: List<Int>,   // the least for the rides from each position on
+  elsewhere: Int,     // what's spent on the legs that such a pass makes no difference to
+  outermost: Int,     // what's spent on the legs that lie inside no other
 }
 
 // A fare or a pass, which pays for the rides from position `first` up to the one before `next`.
@@ -98,9 +97,7 @@ fn lies_inside(inner: Section, outer: Section) -> Bool {
 
 // The promised passes count whatever they're for, since nothing changes them.
 fn spent_on(plan: Plan, promised: [Pass], counts: fn(Section) -> Bool) -> Int {
-  plan.purchases.sum(pass => if promised.has(pass) or counts(pass.section) {
-    pass.price
-  } else {
-    0
-  }) + plan.fares.sum(rides => if counts(rides.section) { rides.single_fares() } else { 0 })
+  passes = plan.purchases.filter(pass => promised.has(pass) or counts(pass.section))
+  passes.sum(pass => pass.price)
+    + plan.fares.sum(rides => if counts(rides.section) { rides.single_fares() } else { 0 })
 }

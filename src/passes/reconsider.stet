@@ -8,8 +8,8 @@ import ./quotes { Outlook, Quote, is_way_out }
 import ./resettle { is_honored }
 import ./tariff { Section }
 
-// Changes one decision at a time, until no single change helps. That ends, since each change lowers
-// the adjustment, or else does less with a pass at the same cost.
+// Changes one decision at a time, until it finds none that helps. That ends, since each change
+// lowers the adjustment, or else does less with a pass at the same cost.
 internal fn reconsider(
   period: Period,
   new_legs: [Section],
