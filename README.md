@@ -208,9 +208,9 @@ real operator's terms.
   1,000 more over a winter, with and without the option. They check every printed section, date and
   amount against the input file, and that each new pass either qualifies for its exchange or costs
   less than the fares that it replaces.
-- Speed, which was measured by hand. The 5,000 take about two seconds for each command. With the
-  option and ten-day exchange terms for every operator, they take about 9 seconds if `within_days` is
-  7, and 15 if it's 31.
+- Speed, which was measured by hand. The 5,000 take two to four seconds for each command. With the
+  option and ten-day exchange terms for every operator, they take 9 to 17 seconds if `within_days` is
+  7, and 15 to 28 if it's 31.
 
 ## What's checked at run time
 
