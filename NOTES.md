@@ -1,9 +1,11 @@
 # Notes
 
 ## Open questions
-- With `--exchange`, the remaining rides are "bought as today", but that can mean a pass that covers
-  the first day of an exchange's new pass, which isn't allowed. Should that exchange be dropped? For
-  now it isn't: those rides are bought in the cheapest way that leaves the day uncovered.
+- A pass can be bought ahead, but what if the last open day before its start is before the
+  settlement? For now it isn't bought, since that day is past. New passes start no earlier than the
+  counter's first open day from the settlement, and fares pay for the rides until then.
+- May a pass be surrendered on or after the renewal date, if the counter is shut from its last ride
+  until then? For now it may, where that gives the lowest adjustment, since the refund can still be had.
 
 ## Rules that must always hold
 1. I can always get to work and back: every leg of my commute has a pass or a single fare on every
@@ -15,8 +17,8 @@
    day, none is more than the pass cost, and none is dated in the past, before the advance, or after
    the pass has run out.
 6. A run never has the company pay a single fare for a ride that a pass covers, or twice for one ride.
-7. Every pass that I'm told to buy is on sale at that price, doesn't start in the past, and is for
-   a ride that I'll make and that no other pass of mine covers.
+7. Every pass that I'm told to buy is on sale at that price, doesn't start or have to be bought in
+   the past, and is for a ride that I'll make and that no other pass of mine covers.
 8. I'm never docked twice for one pass.
 9. The order in which my passes are listed never changes my pay.
 10. A run is refused just for the reasons that README.md and this file give, and then payroll gets
@@ -24,6 +26,8 @@
 11. I'm docked an exchange's refund only if my plan buys a new pass that qualifies for it, and no new
     pass counts for two.
 12. My adjustment is never higher with `--exchange` than without it.
+13. I'm never sent to a counter on a day when it's shut.
+14. If no operator has a `counter`, every answer is what it was before there were counters.
 
 ## Other rules
 - A run has one move for each employee, and remembers no earlier run.
@@ -40,11 +44,15 @@
   whichever way they run. So an express that a local's pass isn't good for needs its own operator.
 - New passes are chosen, and listed, from the section with the most stops to the one with the fewest.
 - A term ends the day before the same day of the month, or with its last month if there's no such
-  day. A new pass can start on any day from the settlement, and may run past the renewal. The days
-  that are left on it then aren't credited to anyone.
+  day. A new pass can start on any day once its counter has been open since the settlement, and may
+  run past the renewal. The days that are left on it then aren't credited to anyone.
 - A pass is surrendered after that day's rides. It may go before the move for any saving, however
   small, and single fares count as its replacement. If no surrender saves anything, it's left to
   expire.
+- Of the open days that give up the same rides, a surrender is on the first, even if it's a day off.
+- A counter is open all day or not at all, and sells a pass any number of days ahead. One that never
+  opens is accepted: its passes aren't handed in, and none is bought.
+- `"counter": null` is refused, and so is an undefined calendar for an operator that nobody uses.
 - The plan needn't be the very cheapest. A longer pass isn't bought early to cover a shorter old leg,
   for instance.
 - Each operator's held passes are decided one at a time, from the dearest down and from the cheapest
@@ -72,6 +80,8 @@
   It starts 1 to `within_days` days later, and may cost more than the fares that it replaces.
 - The new pass may start before the move, if the old route has a leg over the same stops. It's then
   bought under that leg's name and prices.
+- If the usual purchases would cover that new pass's first day, the exchange stands. The remaining
+  rides are bought in the cheapest way that leaves that day uncovered.
 - An operator's only held pass gets the action, day and new pass with the lowest adjustment. Several
   start from the usual plan, and are reconsidered one at a time, from the dearest down, until no
   helpful change is found. A cheaper plan may change two at once, or use legs that overlap.
@@ -79,4 +89,5 @@
   for as many rides as it can be.
 - Between exchanges that still tie, a new pass that would be bought anyway wins, and the earliest of
   those. Otherwise it's the latest to start, and then the shortest. Sections' names settle the rest.
-- An exchange is made on the first day that gives up no more rides and is in time for its new pass.
+- An exchange is made on the first open day that gives up no more rides and is in time for its new
+  pass.
