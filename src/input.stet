@@ -32,7 +32,7 @@ data Document is Json {
   employees: List<EmployeeEntry>,
 }
 
-data OperatorEntry { refund: RefundTerms, exchange: ExchangeTerms? = none }
+data OperatorEntry { refund: RefundTerms, exchange: ExchangeTerms? = none, counter: Text? = none }
 OperatorEntry is Json { null_is_none = false }
 
 data SectionEntry { operator: Text, stops: Stops, fare: Yen, offers: List<Offer> }
@@ -58,11 +58,22 @@ pub fn parse(source: [u8]) -> Input {
   Input { period: document.period, transfers }
 }
 
+fn Document.resolve_operators(self) -> Map<Text, Operator> {
+  var operators = Map<Text, Operator>()
+  for name, entry in @operators {
+    counter =
+      entry.counter.map(calendar => look_up(@calendars, calendar, "calendar", "operator {name}"))
+    operators[name] = Operator { name, refund: entry.refund, exchange: entry.exchange, counter }
+  }
+
+  operators
+}
+
 fn Document.resolve_sections(self) -> Map<Text, Section> {
+  operators = @resolve_operators()
   var sections = Map<Text, Section>()
   for name, entry in @sections {
-    terms = look_up(@operators, entry.operator, "operator", "section {name}")
-    operator = Operator { name: entry.operator, refund: terms.refund, exchange: terms.exchange }
+    operator = look_up(operators, entry.operator, "operator", "section {name}")
     sections[name] = Section {
       name,
       operator,

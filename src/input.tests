@@ -85,3 +85,24 @@ test "bad exchange terms are refused, even if nobody could use them" {
 
   expect refusal_of_exchange(terms).contains(reason)
 }
+
+test "a counter is optional, and its calendar reaches each of the operator's sections" {
+  transfer =
+    parse(sample.replace(`"City Bus": {`, `"City Bus": {"counter": "plant", `)).transfers[0]
+  expect transfer.passes[1].section.operator.counter == transfer.new_route.calendar
+  expect transfer.new_route.legs[1].operator.counter == transfer.new_route.calendar
+  expect transfer.new_route.legs[0].operator.counter is none
+}
+
+// An operator that no section uses.
+fn refusal_of_counter(counter: Str) -> Text {
+  ferry = `"Ferry": {"refund": {"method": "months", "fee": 0}, "counter": ` + counter + "}, "
+  refusal(`"City Bus": `, ferry + `"City Bus": `)
+}
+
+test "a counter has to name a calendar, even if nobody could go to it" {
+  expect refusal_of_counter(`"plant"`) == "accepted"
+  expect refusal_of_counter(`"kiosk"`) == `operator Ferry: there's no calendar named "kiosk"`
+  expect refusal_of_counter(`""`) == `operator Ferry: there's no calendar named ""`
+  expect refusal_of_counter(each("null", "1", `{}`)).contains("counter")
+}

@@ -361,3 +361,12 @@ test "README.md shows what the option prints for its sample" with scenarios {
     expect lines.size == 4 and readme.contains(lines.join(""))
   })
 }
+
+test "a counter whose calendar isn't defined refuses the file" with scenarios {
+  command = each("payroll -", "payroll --exchange -", "plan -", "plan --exchange -")
+  input = sample.replace(`"Bay Rail": {`, `"Bay Rail": {"counter": "kiosk", `)
+  stderr = "passes: operator Bay Rail: there's no calendar named \"kiosk\"\n"
+  with_tool(() => {
+    expect run_command(command, input: input) == CommandResult { exit_code: 1, stderr }
+  })
+}

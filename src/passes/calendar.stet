@@ -1,4 +1,4 @@
-// The days on which a workplace is open.
+// The days on which a workplace, or an operator's counter, is open.
 
 pub module
 

@@ -3,6 +3,7 @@
 pub module
 
 import json { Json }
+import ./calendar { Calendar }
 
 // Both upper limits are far above anything on sale. They keep sums and products from overflowing.
 pub type Yen = Int where 0 <= it <= 1_000_000_000
@@ -31,7 +32,12 @@ pub data ExchangeTerms is Json {
   within_days: WithinDays,  // The new pass has to start at most this long after the exchange.
 }
 
-pub data Operator { name: Text, refund: RefundTerms, exchange: ExchangeTerms? = none }
+pub data Operator {
+  name: Text,
+  refund: RefundTerms,
+  exchange: ExchangeTerms? = none,
+  counter: Calendar? = none,  // It's open on these working days, or with none, every day.
+}
 
 pub data Offer is Json { months: Months, price: Yen }
 
