@@ -370,3 +370,88 @@ test "a counter whose calendar isn't defined refuses the file" with scenarios {
     expect run_command(command, input: input) == CommandResult { exit_code: 1, stderr }
   })
 }
+
+// Gives an operator a counter that keeps this calendar.
+fn with_counter(input: Str, operator: Str, calendar: Str) -> Text {
+  input
+    .replace("\"{operator}\": \{", "\"{operator}\": \{\"counter\": \"counter\", ")
+    .replace(`"calendars": {`, `"calendars": {"counter": ` + calendar + ", ")
+}
+
+fn expect_output(command: Str, input: Str, stdout: Str) {
+  with_tool(() => {
+    expect run_command(command, input: input) == CommandResult { stdout }
+  })
+}
+
+test "a pass goes back early, even on a day off, if waiting for the counter would cost more"
+    with scenarios {
+  (calendar, day) = each(
+    (`{"holidays": ["2027-05-31"]}`, "2027-05-28"),
+    (`{"holidays": ["2027-05-28", "2027-05-31"], "extra_days": ["2027-05-29"]}`, "2027-05-29"),
+  )
+
+  stdout = """
+    G002
+      surrender   Bay Rail Aoba-Minato  6-month pass from 2027-04-01, on {day}  -27,780
+      pay fares   Bay Rail Aoba-Minato  3 round trips, on                              1,980
+                                        2027-05-31 2027-06-01 2027-06-02
+      adjustment                                                                     -25,800
+
+    """
+
+  expect_output(
+    "plan -",
+    with_counter(intake([g002_with([to_minato])]), "Bay Rail", calendar),
+    stdout,
+  )
+}
+
+test "it goes back after its last ride if waiting costs nothing" with scenarios {
+  input = intake([walker("G002", "Aoba-Minato", "2027-06-30", [to_minato])])
+  stdout = """
+    G002
+      surrender   Bay Rail Aoba-Minato  6-month pass from 2027-04-01, on 2027-06-30  -19,280
+      adjustment                                                                     -19,280
+
+    """
+
+  expect_output("plan -", with_counter(input, "Bay Rail", `{"holidays": ["2027-06-29"]}`), stdout)
+}
+
+test "it's left to expire if no open day would save anything" with scenarios {
+  input = intake([walker("G002", "Aoba-Minato", "2027-08-02", [to_minato])])
+    .replace("2027-05-24", "2027-07-01")
+  calendar = `{"weekdays": [], "extra_days": ["2027-07-01", "2027-08-02"]}`
+  stdout = """
+    G002
+      let expire  Bay Rail Aoba-Minato  6-month pass from 2027-04-01  0
+      adjustment                                                      0
+
+    """
+
+  expect_output("plan -", with_counter(input, "Bay Rail", calendar), stdout)
+}
+
+test "payroll pays for the rides that a shut counter costs" with scenarios {
+  expect_output(
+    "payroll -",
+    with_counter(sample, "Bay Rail", `{"holidays": ["2027-05-28", "2027-05-31"]}`),
+    "employee,new_costs,refunds,adjustment\nG001,38540,22560,15980\nG002,2640,27780,-25140\n",
+  )
+}
+
+test "an exchange is on an open day, and its new pass may start on a shut one" with scenarios {
+  input = with_counter(exchange_sample, "Bay Rail", `{"holidays": ["2027-06-30", "2027-07-01"]}`)
+  stdout = """
+    G003
+      exchange    Bay Rail Aoba-Minato  6-month pass from 2027-04-01, on 2027-06-29                -23,750
+      buy         Bay Rail Aoba-Kawabe  3-month pass from 2027-07-01, in exchange for Aoba-Minato   20,000
+      pay fares   Bay Rail Aoba-Minato  1 round trip, on                                               660
+                                        2027-06-30
+      adjustment                                                                                    -3,090
+
+    """
+
+  expect_output("plan --exchange -", input, stdout)
+}

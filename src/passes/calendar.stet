@@ -49,6 +49,16 @@ pub fn Calendar.working_days(self, first: Date, end: Date) -> List<Date> {
   first.through(end).filter(day => day < end and @is_working_day(day))
 }
 
+// Returns the first working day on or after `first`.
+pub fn Calendar.next_working_day(self, first: Date) -> Date? {
+  // The search below would otherwise run to the end of time.
+  if @weekdays.is_empty() { return @extra_days.filter(day => day >= first).min() }
+
+  var day = first
+  while not @is_working_day(day) { day = try day.plus_days(1) }
+  day
+}
+
 // Says whether the days are in order, with none listed twice.
 pub spec fn is_ascending(days: [Date]) -> Bool {
   every at, day in days {

@@ -13,3 +13,15 @@ test "a plant can have its own week, and an extra day overrides a holiday" {
 test "an empty or backward range has no working days" {
   expect Calendar {}.working_days(on("04-02"), on(each("04-01", "04-02"))).is_empty()
 }
+
+test "the next working day may be the day itself, after a holiday, or an extra day" {
+  calendar = Calendar { holidays: [on("05-31")], extra_days: [on("06-06")] }
+  (first, found) = each(("05-28", "05-28"), ("05-29", "06-01"), ("06-05", "06-06"))
+  expect calendar.next_working_day(on(first)) == on(found)
+}
+
+test "with no weekdays, it's the nearest extra day, if one is left" {
+  calendar = Calendar { weekdays: [], extra_days: [on("09-01"), on("07-01"), on("08-02")] }
+  expect calendar.next_working_day(on(each("07-02", "08-02"))) == on("08-02")
+  expect calendar.next_working_day(on("09-02")) is none
+}

@@ -61,18 +61,16 @@ internal fn Outlook.quotes(self, holding: Action, limit: Int) -> List<Quote> {
   claim every quote in result { quote.action == holding or @allows(quote.action) }
 
   var quotes: List<Quote> = [Quote { action: holding, at_least: @plan_with(holding).adjustment() }]
-  var exchanges = List<Quote>(), next_ride = @period.renews, later_refund = 0
+  var exchanges = List<Quote>(), end = @period.renews, later_refund = 0
   tries_every_ride = @is_only_pass and @covers_overlapping_leg()
   for day in reverse days_to_surrender(@pass, @legs, @period.settles) {
     invariant later_refund >= 0
     invariant every quote in quotes { quote.action == holding or @allows(quote.action) }
     invariant every quote in exchanges { @allows(quote.action) }
 
-    if day == next_ride { continue }
-
-    // Every day up to the pass's next ride leaves the same rides to pay for.
-    chances = @chances(day, next_ride)
-    next_ride = day
+    // Every open day up to the next of these leaves the same rides to pay for.
+    chances = @chances(day, end)
+    end = min(day, @period.renews)
     refund = refund_on(@pass, day)
     is_worth_trying = refund > later_refund or tries_every_ride and refund > 0
     later_refund = refund
@@ -98,8 +96,8 @@ fn Outlook.covers_overlapping_leg(self) -> Bool {
   })
 }
 
-// Lists the days from `first` up to the day before `end` that have a refund, and a ride in time to
-// start a new pass on.
+// Lists the open days from `first` up to the day before `end` that have a refund, and a ride in
+// time to start a new pass on.
 fn Outlook.chances(self, first: Date, end: Date) -> List<Chance> {
   claim every chance in result {
     chance.day >= first and 0 < chance.refund == exchange_refund_on(@pass, chance.day)
@@ -108,6 +106,7 @@ fn Outlook.chances(self, first: Date, end: Date) -> List<Chance> {
   var chances = List<Chance>()
   for day in first.through(end) {
     if day == end { break }
+    if not @pass.section.operator.is_open_on(day) { continue }
     if not @legs.any(leg => @has_ride_in_time(leg, day)) { continue }
 
     refund = exchange_refund_on(@pass, day)

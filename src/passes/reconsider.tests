@@ -8,7 +8,8 @@ import ./refund { exchange_refund_on, refund_on }
 import ./plan { Plan }
 import ./resettle { resettle }
 import ./samples {
-  bus_dx, line, on, pass_for, rail, rail_abcd, rail_bc, rail_de, settled_on, transfer_on,
+  bus_dx, line, on, pass_for, rail, rail_abcd, rail_bc, rail_de, settled_on, shut_on, transfer_on,
+  with_counter,
 }
 import ./tariff { ExchangeTerms, Offer, Operator, RefundMethod, RefundTerms }
 
@@ -89,6 +90,20 @@ test "an exchange waits until it's in time for the new pass, and no longer" {
   transfer.moves = on("06-04")
   expect actions(plan_for(transfer))
     == [:exchange(on("05-28"), 31_760, pass_for(rail_de, "06-04", 1))]
+}
+
+test "an exchange waits for the counter too, and isn't made if it's shut on each day in time" {
+  var transfer = on_terms(
+    ExchangeTerms { ..ten_days, within_days: 2 },
+    transfer_on("06-04", [rail_abcd], [rail_de]),
+  )
+  transfer.old_route.legs = []
+  expect actions(plan_for(with_counter(shut_on(["06-02"]), transfer)))[0]
+      is :exchange(day, 29_090, _)
+    and day == on("06-03")
+
+  counter = Calendar { weekdays: [], extra_days: [on("05-25")] }
+  expect actions(plan_for(with_counter(counter, transfer))) == [:surrender(on("05-25"), 27_780)]
 }
 
 test "of the new passes that would be bought anyway, the first counts for the exchange" {

@@ -419,16 +419,24 @@ fn cheapest_way_out(period: Period, legs: [Rides], decisions: [Decision], at: Si
   best
 }
 
-// Refunds only shrink, so the best day is either the first or one on which the pass is used.
+// Refunds only shrink, so the best day is the first open one from `first`, or from a day on which
+// the pass is used. Lists those in order, each once.
 internal fn days_to_surrender(pass: Pass, legs: [Rides], first: Date) -> List<Date> {
   claim every day in result { day >= first }
 
-  var days: List<Date> = [first]
+  var wanted: List<Date> = [first]
   for leg in legs {
-    days.append(leg.days.filter(day => day > first and pass.covers(leg.section, day)))
+    wanted.append(leg.days.filter(day => day > first and pass.covers(leg.section, day)))
   }
 
-  days.sorted()
+  var days = List<Date>()
+  for day in wanted.sorted() {
+    if days.last() is some(last) and day <= last { continue }
+    open_day = pass.section.operator.next_open_day(day) else break
+    days.push(open_day)
+  }
+
+  days
 }
 
 fn adjustment_with(

@@ -1,6 +1,8 @@
 import random { Rng }
+import ./calendar { Calendar }
 import ./samples {
-  bus, bus_dx, line, on, pass_for, rail, rail_abcd, rail_bc, rail_de, settled_on, tram, transfer_on,
+  bus, bus_dx, line, on, pass_for, rail, rail_abcd, rail_bc, rail_de, settled_on, shut_on, tram,
+  transfer_on, with_counter,
 }
 import ./tariff { Section }
 
@@ -102,6 +104,39 @@ test "a held pass can start on the period's last day, and no later" {
 
   transfer.passes[1].starts = on("10-01")
   expect resettle(settled_on("05-20"), transfer) fails PassAfterPeriod { employee: "E1", .. }
+}
+
+test "a pass that can't be used again goes back on the first open day from the settlement" {
+  transfer = with_counter(shut_on(["05-31"]), transfer_on("05-20", [rail_abcd], []))
+  expect actions(resettle(settled_on("05-29"), transfer)) == [:surrender(on("06-01"), 19_280)]
+}
+
+// Waiting until June 1 loses 8,500 yen of the refund, which is the fare for May 31.
+test "at the same cost, waiting for the counter beats giving up a ride" {
+  (fare, action) = each(
+    (4_250, Action.surrender(on("06-01"), 19_280)),
+    (4_249, Action.surrender(on("05-28"), 27_780)),
+  )
+
+  leg = Section { ..rail_abcd, fare }
+  transfer = with_counter(shut_on(["05-31"]), transfer_on("06-01", [leg], []))
+  expect actions(resettle(settled_on("05-20"), transfer)) == [action]
+}
+
+test "a pass is left to expire if its counter doesn't open in time" {
+  extra_days: List<Date> =
+    each([], [on("05-19")], [on("10-01")], [Date { ..on("12-31"), year: 9999 }])
+  counter = Calendar { weekdays: [], extra_days }
+  transfer = with_counter(counter, transfer_on("06-01", [rail_abcd], []))
+  expect actions(resettle(settled_on("05-20"), transfer, each(false, true))) == [:let_expire]
+}
+
+test "a pass that outlasts the period may go back on or after the renewal date" {
+  (shut, day) = each((["09-29", "09-30"], "10-01"), (["09-30", "10-01"], "10-04"))
+  var transfer = transfer_on("10-01", [rail_abcd], [])
+  transfer.passes = [pass_for(rail_abcd, "08-15", 6)]
+  plan = resettle(settled_on("09-20"), with_counter(shut_on(shut), transfer), each(false, true))
+  expect actions(plan) == [:surrender(on(day), 27_780)] and plan.new_costs() == 0
 }
 
 type DayOfPeriod = Int where 0 <= it < 183

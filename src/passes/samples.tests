@@ -1,5 +1,6 @@
 // A small network that the library's tests share.
 import time { Date }
+import ./calendar { Calendar }
 import ./commute { Period, Route, Transfer }
 import ./pass { Pass }
 import ./tariff { Months, Offer, Operator, RefundTerms, Section, Stops, Yen }
@@ -54,4 +55,15 @@ pub fn transfer_on(moves: Str, old_legs: [Section], new_legs: [Section]) -> Tran
     new_route: Route { legs: new_legs },
     passes: old_legs.map(leg => pass_for(leg, "04-01", 6)),
   }
+}
+
+// A counter that's open on weekdays, other than these.
+pub fn shut_on(days: [Str]) -> Calendar { Calendar { holidays: days.map(day => on(day)) } }
+
+// The same transfer, with this counter for every operator.
+pub fn with_counter(counter: Calendar?, take transfer: Transfer) -> Transfer {
+  for edit leg in transfer.old_route.legs { leg.operator.counter = counter }
+  for edit leg in transfer.new_route.legs { leg.operator.counter = counter }
+  for edit pass in transfer.passes { pass.section.operator.counter = counter }
+  transfer
 }

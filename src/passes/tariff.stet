@@ -3,6 +3,7 @@
 pub module
 
 import json { Json }
+import time { Date }
 import ./calendar { Calendar }
 
 // Both upper limits are far above anything on sale. They keep sums and products from overflowing.
@@ -37,6 +38,17 @@ pub data Operator {
   refund: RefundTerms,
   exchange: ExchangeTerms? = none,
   counter: Calendar? = none,  // It's open on these working days, or with none, every day.
+}
+
+pub fn Operator.is_open_on(self, day: Date) -> Bool {
+  counter = @counter else return true
+  counter.is_working_day(day)
+}
+
+// Returns the first day on or after `first` when the counter is open.
+pub fn Operator.next_open_day(self, first: Date) -> Date? {
+  counter = @counter else return first
+  counter.next_working_day(first)
 }
 
 pub data Offer is Json { months: Months, price: Yen }
