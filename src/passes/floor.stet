@@ -30,12 +30,12 @@ internal fn Floor.new(
   first_sale: Date,
 ) -> Floor {
   longer = plan.purchases.filter(pass => lies_inside(stretch, pass.section))
-  var rides = rides_over(stretch, unpaid)
+  var rides = rides_over(stretch, unpaid, first_sale)
   first_ride = rides.map(ride => ride.day).min()
   rides.retain(ride => not longer.any(pass => pass.is_valid_on(ride.day)))
   rides.sort_by(ride => ride.day)
 
-  steps = steps_over(rides, first_sale)
+  steps = steps_over(rides)
   var before = List.filled(rides.size + 1, Int.max_value()), after = copy before
   before[0] = 0
   after[rides.size] = 0
@@ -74,12 +74,12 @@ internal fn Floor.with_pass(self, starts: Date, offer: Offer) -> Int {
 }
 
 // The rides are in order. A pass covers all of those on its first day.
-fn steps_over(rides: [Ride], first_sale: Date) -> List<Step> {
+fn steps_over(rides: [Ride]) -> List<Step> {
   var steps = List<Step>(), first: Size = 0
   for at, ride in rides {
     if rides[first].day < ride.day { first = at }
     steps.push(Step { first: at, next: at + 1, cost: ride.section.round_trip_fare() })
-    if ride.day < first_sale { continue }
+    if not ride.can_start_pass { continue }
 
     for offer in ride.section.offers {
       covered =

@@ -5,8 +5,8 @@ import ./commute { Rides }
 import ./pass { Pass, has_no_doubles, is_in_term }
 import ./tariff { Months, Offer, Section, runs_like }
 
-// One round trip.
-internal data Ride { section: read Section, day: Date }
+// One round trip. A pass can start with it only if there's an open day to buy one on by then.
+internal data Ride { section: read Section, day: Date, can_start_pass: Bool }
 
 // A pass to buy for a ride, and the position of the first ride that it doesn't last for.
 data Choice { offer: Offer, next_ride: Size }
@@ -45,9 +45,9 @@ fn passes_to_buy(legs: [Rides], first_sale: Date, promised: [Pass] = []) -> List
     }
 
     if longest_first[..at].any(earlier => earlier.section.is_same_stretch(leg.section)) { continue }
-    var rides = rides_over(leg.section, longest_first[at..])
+    var rides = rides_over(leg.section, longest_first[at..], first_sale)
     rides.retain(ride => {
-      ride.day >= first_sale and not passes.any(pass => pass.covers(ride.section, ride.day))
+      ride.can_start_pass and not passes.any(pass => pass.covers(ride.section, ride.day))
     })
 
     rides.sort_by(ride => ride.day)
@@ -88,7 +88,7 @@ proof fn no_cover_for_earlier(done: [Rides], passes: [Pass], next: Section, boug
   }
 }
 
-internal fn rides_over(stretch: Section, legs: [Rides]) -> List<Ride> {
+internal fn rides_over(stretch: Section, legs: [Rides], first_sale: Date) -> List<Ride> {
   claim every ride in result {
     has_ride(legs, ride.section, ride.day) and runs_like(ride.section, stretch)
   }
@@ -96,7 +96,12 @@ internal fn rides_over(stretch: Section, legs: [Rides]) -> List<Ride> {
   var rides = List<Ride>()
   for leg in legs {
     if leg.section.is_same_stretch(stretch) {
-      rides.append(leg.days.map(day => Ride { section: leg.section, day }))
+      opens = leg.section.operator.next_open_day(first_sale)
+      rides.append(leg.days.map(day => Ride {
+        section: leg.section,
+        day,
+        can_start_pass: opens is some(first_open) and first_open <= day,
+      }))
     }
   }
 
@@ -138,7 +143,7 @@ fn cheapest_passes(rides: [Ride], promised: [Pass]) -> List<Pass> {
     }
 
     if choices[at] is some(Choice { offer, next_ride }) {
-      Ride { section, day } = rides[at]
+      Ride { section, day, .. } = rides[at]
       passes.push(Pass { section, starts: day, months: offer.months, price: offer.price })
       at = next_ride
     } else {

@@ -1,5 +1,5 @@
 import ./calendar { Calendar }
-import ./samples { bus_dx, line, on, pass_for, rail, rail_abcd, rail_bc }
+import ./samples { bus_dx, line, on, pass_for, rail, rail_abcd, rail_bc, shut_on }
 
 fn weekdays(section: Section, first: Str, end: Str) -> Rides {
   Rides { section, days: Calendar {}.working_days(on(first), on(end)) }
@@ -52,4 +52,19 @@ test "no pass starts in the past" {
 test "nothing is bought with no rides, or no passes on sale" {
   expect buy([weekdays(rail_abcd, "10-01", "10-01")]).is_empty()
   expect buy([weekdays(Section { ..rail_abcd, offers: [] }, "04-01", "10-01")]).is_empty()
+}
+
+// Nobody could buy it ahead, since the last open day is past.
+test "no pass starts before its counter's first open day" {
+  var section = rail_abcd
+  section.operator.counter = shut_on(["06-01", "06-02"])
+  legs = [weekdays(section, "06-01", "07-01")]
+  expect passes_to_buy(legs, on("05-31")) == [pass_for(section, "06-01", 1)]
+  expect passes_to_buy(legs, on("06-01")) == [pass_for(section, "06-03", 1)]
+}
+
+test "nothing is bought from a counter that never opens again" {
+  var section = rail_abcd
+  section.operator.counter = Calendar { weekdays: [], extra_days: each([], [on("03-31")]) }
+  expect passes_to_buy([weekdays(section, "04-01", "10-01")], on("04-01")).is_empty()
 }
