@@ -455,3 +455,44 @@ test "an exchange is on an open day, and its new pass may start on a shut one" w
 
   expect_output("plan --exchange -", input, stdout)
 }
+
+const tuesday_to_saturday = `{"weekdays": ["tue", "wed", "thu", "fri", "sat"]}`
+
+test "a pass that starts on a shut day is bought ahead" with scenarios {
+  input = with_counter(sample.replace("2027-05-24", "2027-05-25"), "City Bus", tuesday_to_saturday)
+  g001 = """
+    G001
+      keep        Bay Rail Aoba-Minato       6-month pass from 2027-04-01                           0
+      surrender   City Bus Minato-Institute  6-month pass from 2027-04-01, on 2027-05-28      -22,560
+      buy         City Bus Kawabe-Plant      1-month pass from 2027-06-07, buy by 2027-06-05   10,200
+      buy         City Bus Kawabe-Plant      1-month pass from 2027-07-07                      10,200
+      buy         City Bus Kawabe-Plant      1-month pass from 2027-08-31                      10,200
+      pay fares   City Bus Minato-Institute  1 round trip, on                                     440
+                                             2027-05-31
+      pay fares   City Bus Kawabe-Plant      15 round trips, on                                 7,500
+                                             2027-06-01 2027-06-02 2027-06-03 2027-06-04
+                                             2027-08-16 2027-08-17 2027-08-18 2027-08-19
+                                             2027-08-20 2027-08-23 2027-08-24 2027-08-25
+                                             2027-08-26 2027-08-27 2027-08-30
+      adjustment                                                                               15,980
+    """
+
+  g002 = sample_plan.cut_text("15,980").1 else panic("G001's total is in the sample")
+  expect_output("plan -", input, g001 + g002)
+}
+
+test "nobody is told to buy a pass by a day before the settlement" with scenarios {
+  command = each("plan -", "plan --exchange -")
+  input =
+    intake([mover("G014", "2027-09-06", [], "Aoba-Minato", [])]).replace("2027-05-24", "2027-09-06")
+  stdout = """
+    G014
+      buy         Bay Rail Aoba-Minato  1-month pass from 2027-09-07  10,000
+      pay fares   Bay Rail Aoba-Minato  1 round trip, on                 660
+                                        2027-09-06
+      adjustment                                                      10,660
+
+    """
+
+  expect_output(command, with_counter(input, "Bay Rail", tuesday_to_saturday), stdout)
+}

@@ -53,6 +53,7 @@ fn decision_row(decision: Decision) -> List<Text> {
 fn purchase_row(plan: Plan, pass: Pass) -> List<Text> {
   var detail = term(pass)
   if plan.exchanged_for(pass) is some(held) { detail.add(", in exchange for {held.section.name}") }
+  if plan.buy_by(pass) is some(day) { detail.add(", buy by {day}") }
   row("buy", pass.section, detail, pass.price)
 }
 

@@ -59,6 +59,13 @@ pub fn Calendar.next_working_day(self, first: Date) -> Date? {
   day
 }
 
+// Returns the last working day on or before `last`.
+pub fn Calendar.last_working_day(self, last: Date) -> Date? {
+  var day = last
+  while not @is_working_day(day) { day = try day.plus_days(-1) }
+  day
+}
+
 // Says whether the days are in order, with none listed twice.
 pub spec fn is_ascending(days: [Date]) -> Bool {
   every at, day in days {

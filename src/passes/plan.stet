@@ -58,6 +58,14 @@ pub fn Plan.exchanged_for(self, new_pass: Pass) -> Pass? {
     .map(decision => decision.pass)
 }
 
+// Returns the last day to buy a new pass, if the counter is shut on its first. One that's bought in
+// an exchange has none, since that's done at the same visit.
+pub fn Plan.buy_by(self, new_pass: Pass) -> Date? {
+  counter = try new_pass.section.operator.counter
+  if counter.is_working_day(new_pass.starts) or @exchanged_for(new_pass) is not none { return none }
+  counter.last_working_day(new_pass.starts)
+}
+
 // Says whether the employee has a pass in hand for a ride.
 pub fn Plan.has_pass_for(self, section: Section, day: Date) -> Bool {
   // A pass counts only inside its term and its section, and never once it has been handed in.
