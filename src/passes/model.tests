@@ -42,12 +42,24 @@ data Held { section: Section, starts: Int, months: Int, price: Int }
 
 // The sections of one line may lie inside each other, but not inside another line's.
 data Line { old_legs: List<Section>, new_legs: List<Section>, held: Held? }
-data World { dates: Dates, old_work: Workplace, new_work: Workplace, lines: List<Line> }
+
+data World {
+  dates: Dates,
+  old_work: Workplace,
+  new_work: Workplace,
+  lines: List<Line>,
+  counters: Map<Text, Workplace> = Map(),  // by operator
+}
 
 fn Workplace.works(self, day: Int) -> Bool {
   if @extra_days.has(day) { return true }
   if @holidays.has(day) { return false }
   @weekdays.has(from_thursday[day % 7])
+}
+
+fn World.is_open(self, section: Section, day: Int) -> Bool {
+  counter = @counters.get(section.operator.name) else return true
+  counter.works(day)
 }
 
 // A section's name spells its stops.
@@ -86,14 +98,17 @@ fn cheapest_passes(offers: [Offer], months: Int) -> Int? {
   [with_one, cheapest_passes(offers[1..], months)].filter_map(price => price).min()
 }
 
-// The number of round trips to pay for over a section, on each day of the period.
-data Travel { section: Section, trips: List<Int> }
+// The number of round trips to pay for over a section, on each day of the period, and whether
+// a pass for it could have been bought by then.
+data Travel { section: Section, trips: List<Int>, can_buy: List<Bool> }
 
 fn World.travel(self, on_line: Line, section: Section) -> Travel {
   old_legs = on_line.old_legs.count(leg => leg == section)
   new_legs = on_line.new_legs.count(leg => leg == section)
   var trips = List.filled(@dates.renews - @dates.starts, 0)
+  var can_buy = List<Bool>()
   for day in @dates.starts..@dates.renews {
+    can_buy.push(can_buy.last() == true or day >= @dates.settles and @is_open(section, day))
     if day >= @dates.moves {
       if @new_work.works(day) { trips[day - @dates.starts] = new_legs }
     } else if day >= @dates.settles and @old_work.works(day) {
@@ -101,7 +116,7 @@ fn World.travel(self, on_line: Line, section: Section) -> Travel {
     }
   }
 
-  Travel { section, trips }
+  Travel { section, trips, can_buy }
 }
 
 fn Travel.cheapest(self, dates: Dates) -> Int { @cheapest_from(dates)[0] }
@@ -111,7 +126,7 @@ fn Travel.cheapest_from(self, dates: Dates) -> List<Int> {
   var from = List.filled(@trips.size + 1, 0)
   for at, trips in reverse @trips {
     from[at] = trips * 2 * @section.fare + from[at + 1]
-    if dates.starts + at < dates.settles or from[at] == 0 { continue }
+    if not @can_buy[at] or from[at] == 0 { continue }
     for offer in @section.offers {
       after = min(day_after_term(dates.starts + at, offer.months), dates.renews) - dates.starts
       from[at] = min(from[at], offer.price + from[after])
@@ -127,7 +142,7 @@ fn Travel.cheapest_before(self, dates: Dates) -> List<Int> {
   before[0] = 0
   for at, trips in @trips {
     before[at + 1] = min(before[at + 1], before[at] + trips * 2 * @section.fare)
-    if dates.starts + at < dates.settles or trips == 0 { continue }
+    if not @can_buy[at] or trips == 0 { continue }
     for offer in @section.offers {
       after = min(day_after_term(dates.starts + at, offer.months), dates.renews) - dates.starts
       before[after] = min(before[after], before[at] + offer.price)
@@ -163,12 +178,17 @@ fn World.lowest_adjustment(self, on_line: Line) -> Int {
   is_kept = on_line.new_legs.any(leg => held.reaches(leg)) and held.ends() > @dates.moves
   is_reached = ridden.map(section => held.reaches(section))
   var outcomes = List<Int>()
-  for day in @dates.starts..min(held.ends(), @dates.renews) {
+  for day in @dates.starts..held.ends() {
     for at, reached in is_reached {
-      if reached and day >= held.starts { unpaid[at].trips[day - @dates.starts] = 0 }
+      if reached and held.starts <= day < @dates.renews {
+        unpaid[at].trips[day - @dates.starts] = 0
+      }
     }
 
-    if day >= @dates.settles and not is_kept and held.refund(day) > 0 {
+    if day >= @dates.settles
+        and @is_open(held.section, day)
+        and not is_kept
+        and held.refund(day) > 0 {
       outcomes.push(unpaid.sum(travel => travel.cheapest(@dates)) - held.refund(day))
     }
   }
@@ -201,12 +221,14 @@ fn World.saving_with_option(self, on_line: Line) -> Int {
   })
 
   var lowest = usual
-  for day in @dates.starts..min(held.ends(), @dates.renews) {
+  for day in @dates.starts..held.ends() {
     for at, reached in is_reached {
-      if reached and day >= held.starts { unpaid[at].trips[day - @dates.starts] = 0 }
+      if reached and held.starts <= day < @dates.renews {
+        unpaid[at].trips[day - @dates.starts] = 0
+      }
     }
 
-    if day < @dates.settles { continue }
+    if day < @dates.settles or not @is_open(held.section, day) { continue }
     costs = unpaid.map(travel => travel.cheapest(@dates))
     if held.refund(day) > 0 { lowest = min(lowest, costs.sum() - held.refund(day)) }
 
@@ -223,14 +245,19 @@ fn World.saving_with_option(self, on_line: Line) -> Int {
   usual - lowest
 }
 
-fn Workplace.route(self, legs: [Section]) -> Route {
-  calendar = Calendar {
+fn Workplace.calendar(self) -> Calendar {
+  Calendar {
     weekdays: @weekdays,
     holidays: @holidays.map(date_of),
     extra_days: @extra_days.map(date_of),
   }
+}
 
-  Route { legs, calendar }
+fn Workplace.route(self, legs: [Section]) -> Route { Route { legs, calendar: @calendar() } }
+
+fn World.with_counter(self, section: Section) -> Section {
+  counter = @counters.get(section.operator.name).map(hours => hours.calendar())
+  Section { ..section, operator: Operator { ..section.operator, counter } }
 }
 
 fn Held.pass(self) -> Pass {
@@ -244,12 +271,18 @@ fn World.real_adjustment(self, may_exchange: Bool = false) -> Int {
     renews: date_of(@dates.renews),
   }
 
-  held_passes = @lines.filter_map(on_line => on_line.held)
+  held_passes = @lines
+    .filter_map(on_line => on_line.held)
+    .map(held => Held { ..held, section: @with_counter(held.section) })
   var transfer = Transfer {
     employee: "E1",
     moves: date_of(@dates.moves),
-    old_route: @old_work.route(@lines.flat_map(on_line => on_line.old_legs)),
-    new_route: @new_work.route(@lines.flat_map(on_line => on_line.new_legs)),
+    old_route: @old_work.route(
+      @lines.flat_map(on_line => on_line.old_legs).map(leg => @with_counter(leg))
+    ),
+    new_route: @new_work.route(
+      @lines.flat_map(on_line => on_line.new_legs).map(leg => @with_counter(leg))
+    ),
     passes: held_passes.map(held => held.pass()),
   }
 
@@ -464,4 +497,46 @@ test "exchange terms save something in many of the worlds" {
   })
 
   expect helped >= 10
+}
+
+// Gives most operators a counter. Some open seldom or never, and some are shut for weeks on end
+// around the settlement or the renewal.
+fn with_counters(take world: World, seed: u32) -> World {
+  var rng = random.new(seed)
+  for name in ["Rail", "Bus", "Tram", "Other"] {
+    if rng.chance(0.2) { continue }
+    var counter = draw_workplace(edit rng, world.dates)
+    if rng.chance(0.3) { counter.weekdays.truncate(rng.below(2)) }
+    for around in [world.dates.settles, world.dates.renews] {
+      if rng.chance(0.7) { continue }
+      for day in around - rng.below(20)..around + rng.below(20) { counter.holidays.push(day) }
+    }
+
+    world.counters[name] = counter
+  }
+
+  world
+}
+
+test "with counters, the adjustment is the lowest that any open days would give" (
+  seed: u32,
+  counter_seed: u32,
+) {
+  world = with_counters(draw_world(seed, 1), counter_seed)
+  expect world.real_adjustment() == world.model_adjustment()
+}
+
+test "so it is with counters and the option" (seed: u32, terms_seed: u32, counter_seed: u32) {
+  world = with_counters(draw_exchanges(seed, terms_seed), counter_seed)
+  expect world.real_adjustment(may_exchange: true)
+    == world.model_adjustment() - world.lines.sum(on_line => world.saving_with_option(on_line))
+}
+
+test "counters cost something in many of the worlds" {
+  dearer = List.filled_by(100, seed => u32(seed)).count(seed => {
+    world = draw_world(seed, 1)
+    with_counters(world, seed).real_adjustment() > world.real_adjustment()
+  })
+
+  expect dearer >= 30
 }

@@ -1,6 +1,6 @@
 import random { Rng }
 import time { Date }
-import ./calendar { Calendar }
+import ./calendar { Calendar, Weekday }
 import ./commute { Route, Transfer, rides_to_cover }
 import ./cover { cover }
 import ./pass { Pass }
@@ -185,7 +185,9 @@ fn every_action(period: Period, transfer: Transfer, pass: Pass) -> List<Action> 
       and not leg.section.is_same_stretch(pass.section)
   })
 
-  for day in period.settles.through(period.renews) {
+  // No pass that's drawn lasts for five months after the renewal.
+  for day in period.settles.through(period.renews.plus_months(5) else panic("it's in 2028")) {
+    if not pass.section.operator.is_open_on(day) { continue }
     if refund_on(pass, day) > 0 { found.push(:surrender(day, refund_on(pass, day))) }
 
     refund = exchange_refund_on(pass, day)
@@ -294,4 +296,36 @@ test "the cases reach every action, and two exchanges in one plan" {
 
   expect plans.any(efforts => efforts.has(0) and efforts.has(1))
   expect plans.any(efforts => efforts.count(each_one => each_one == 2) == 2)
+}
+
+// The same case, with a counter that's open on anything from no weekday to all of them.
+fn draw_counter_case(seed: u32, passes: Size) -> (Period, Transfer) {
+  (period, transfer) = draw_case(seed, passes)
+  var rng = random.new(~seed)
+  counter = Calendar {
+    weekdays: rng.sample(Weekday.all, rng.below(8)),
+    holidays: List.filled_by(rng.below(30), _ => draw_day(edit rng, "07-20", "10-10")),
+    extra_days: List.filled_by(rng.below(6), _ => draw_day(edit rng, "07-10", "10-10")),
+  }
+
+  (period, with_counter(counter, transfer))
+}
+
+test "with a counter and one held pass, no action, open day or new pass is better" (seed: u32) {
+  set_time_limit(120s)
+  (period, transfer) = draw_counter_case(seed, 1)
+  plan = resettle(period, transfer, may_exchange: true)
+  expect best_of_all(period, transfer, plan.decisions, 0)
+    == (plan.adjustment(), effort(plan.decisions[0].action))
+}
+
+test "with a counter, several passes and no legs that overlap, no change to one is cheaper" (
+  seed: u32,
+) {
+  set_time_limit(120s)
+  (period, drawn) = draw_counter_case(seed, 3)
+  transfer = without_overlaps(drawn)
+  plan = resettle(period, transfer, may_exchange: true)
+  expect best_of_all(period, transfer, plan.decisions, Int(seed) % 3).map(best => best.0)
+    == plan.adjustment()
 }
