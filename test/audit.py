@@ -86,6 +86,10 @@ class Audit:
         is_usual = WEEKDAYS[day.weekday()] in calendar.get("weekdays", WEEKDAYS[:5])
         return is_usual and str(day) not in calendar.get("holidays", [])
 
+    def is_open(self, section, day):
+        operator = self.document["operators"][self.sections[section]["operator"]]
+        return "counter" not in operator or self.works(operator["counter"], day)
+
     # Lists each leg of both routes, with the days on which it's ridden.
     def rides(self, employee):
         moves = day_of(employee["moves"])
@@ -114,7 +118,7 @@ class Audit:
             return Cover(name, starts, last)
 
         day, section = day_of(row.detail[-10:]), self.sections[name]
-        assert self.settles <= day <= last
+        assert self.settles <= day <= last and self.is_open(name, day)
         assert row.verb == "surrender" or self.may_exchange
         operator = self.document["operators"][section["operator"]]
         yen = refund(held, section, operator["refund" if row.verb == "surrender" else "exchange"], day)
@@ -147,12 +151,17 @@ class Audit:
 
     def read_purchase(self, row):
         name = self.names[row.label]
-        pattern = r"(\d+)-month pass from ([\d-]+)(?:, in exchange for (.+))?"
-        months, starts, exchanged = re.fullmatch(pattern, row.detail).groups()
+        pattern = r"(\d+)-month pass from ([\d-]+)(?:, in exchange for (.+)|, buy by ([\d-]+))?"
+        months, starts, exchanged, buy_by = re.fullmatch(pattern, row.detail).groups()
         months, starts = int(months), day_of(starts)
         last = day_after_term(starts, months) - timedelta(1)
         assert {"months": months, "price": row.yen} in self.sections[name]["offers"]
         assert starts >= self.settles and not row.days
+        if exchanged or self.is_open(name, starts):
+            assert not buy_by
+        else:
+            open_days = [day for day in days_from(self.settles, starts) if self.is_open(name, day)]
+            assert buy_by == str(open_days[-1])
         return Cover(name, starts, last), exchanged
 
     # With all the other passes in hand, this one is still needed on its first day. Unless it's for
