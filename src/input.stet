@@ -61,8 +61,9 @@ pub fn parse(source: [u8]) -> Input {
 fn Document.resolve_operators(self) -> Map<Text, Operator> {
   var operators = Map<Text, Operator>()
   for name, entry in @operators {
-    counter =
-      entry.counter.map(calendar => look_up(@calendars, calendar, "calendar", "operator {name}"))
+    counter = entry.counter.map(
+      calendar => Frozen.of(look_up(@calendars, calendar, "calendar", "operator {name}"))
+    )
     operators[name] = Operator { name, refund: entry.refund, exchange: entry.exchange, counter }
   }
 

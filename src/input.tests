@@ -89,8 +89,8 @@ test "bad exchange terms are refused, even if nobody could use them" {
 test "a counter is optional, and its calendar reaches each of the operator's sections" {
   transfer =
     parse(sample.replace(`"City Bus": {`, `"City Bus": {"counter": "plant", `)).transfers[0]
-  expect transfer.passes[1].section.operator.counter == transfer.new_route.calendar
-  expect transfer.new_route.legs[1].operator.counter == transfer.new_route.calendar
+  expect transfer.passes[1].section.operator.counter == Frozen.of(transfer.new_route.calendar)
+  expect transfer.new_route.legs[1].operator.counter == Frozen.of(transfer.new_route.calendar)
   expect transfer.new_route.legs[0].operator.counter is none
 }
 

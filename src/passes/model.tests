@@ -256,7 +256,7 @@ fn Workplace.calendar(self) -> Calendar {
 fn Workplace.route(self, legs: [Section]) -> Route { Route { legs, calendar: @calendar() } }
 
 fn World.with_counter(self, section: Section) -> Section {
-  counter = @counters.get(section.operator.name).map(hours => hours.calendar())
+  counter = @counters.get(section.operator.name).map(hours => Frozen.of(hours.calendar()))
   Section { ..section, operator: Operator { ..section.operator, counter } }
 }
 

@@ -57,7 +57,7 @@ test "nothing is bought with no rides, or no passes on sale" {
 // Nobody could buy it ahead, since the last open day is past.
 test "no pass starts before its counter's first open day" {
   var section = rail_abcd
-  section.operator.counter = shut_on(["06-01", "06-02"])
+  section.operator.counter = Frozen.of(shut_on(["06-01", "06-02"]))
   legs = [weekdays(section, "06-01", "07-01")]
   expect passes_to_buy(legs, on("05-31")) == [pass_for(section, "06-01", 1)]
   expect passes_to_buy(legs, on("06-01")) == [pass_for(section, "06-03", 1)]
@@ -65,6 +65,7 @@ test "no pass starts before its counter's first open day" {
 
 test "nothing is bought from a counter that never opens again" {
   var section = rail_abcd
-  section.operator.counter = Calendar { weekdays: [], extra_days: each([], [on("03-31")]) }
+  section.operator.counter =
+    Frozen.of(Calendar { weekdays: [], extra_days: each([], [on("03-31")]) })
   expect passes_to_buy([weekdays(section, "04-01", "10-01")], on("04-01")).is_empty()
 }

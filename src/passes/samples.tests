@@ -61,7 +61,8 @@ pub fn transfer_on(moves: Str, old_legs: [Section], new_legs: [Section]) -> Tran
 pub fn shut_on(days: [Str]) -> Calendar { Calendar { holidays: days.map(day => on(day)) } }
 
 // The same transfer, with this counter for every operator.
-pub fn with_counter(counter: Calendar?, take transfer: Transfer) -> Transfer {
+pub fn with_counter(calendar: Calendar, take transfer: Transfer) -> Transfer {
+  counter = Frozen.of(calendar)
   for edit leg in transfer.old_route.legs { leg.operator.counter = counter }
   for edit leg in transfer.new_route.legs { leg.operator.counter = counter }
   for edit pass in transfer.passes { pass.section.operator.counter = counter }

@@ -37,7 +37,10 @@ pub data Operator {
   name: Text,
   refund: RefundTerms,
   exchange: ExchangeTerms? = none,
-  counter: Calendar? = none,  // It's open on these working days, or with none, every day.
+
+  // It's open on these working days, or with none, every day. Each leg and pass has a copy of its
+  // operator, so they share the calendar.
+  counter: Frozen<Calendar>? = none,
 }
 
 pub fn Operator.is_open_on(self, day: Date) -> Bool {
