@@ -51,6 +51,11 @@ pub fn Calendar.working_days(self, first: Date, end: Date) -> List<Date> {
 
 // Returns the first working day on or after `first`.
 pub fn Calendar.next_working_day(self, first: Date) -> Date? {
+  claim if result is some(found) { found >= first and @is_working_day(found) }
+  claim every day: Date {
+    if day >= first and @is_working_day(day) { result is some(found) and found <= day }
+  }
+
   // The search below would otherwise run to the end of time.
   if @weekdays.is_empty() { return @extra_days.filter(day => day >= first).min() }
 
@@ -61,6 +66,11 @@ pub fn Calendar.next_working_day(self, first: Date) -> Date? {
 
 // Returns the last working day on or before `last`.
 pub fn Calendar.last_working_day(self, last: Date) -> Date? {
+  claim if result is some(found) { found <= last and @is_working_day(found) }
+  claim every day: Date {
+    if day <= last and @is_working_day(day) { result is some(found) and found >= day }
+  }
+
   var day = last
   while not @is_working_day(day) { day = try day.plus_days(-1) }
   day

@@ -11,6 +11,7 @@ import ./tariff { Section, runs_like }
 pub spec fn qualifies(new_pass: Pass, pass: Pass, day: Date, new_legs: [Section]) -> Bool {
   terms = pass.section.operator.exchange else return false
   new_pass.section.operator.name == pass.section.operator.name
+    and new_pass.section.operator.is_open_on(day)
     and (any leg in new_legs { runs_like(new_pass.section, leg) })
     and not runs_like(new_pass.section, pass.section)
     and 1 <= time.epoch_day(new_pass.starts) - time.epoch_day(day) <= terms.within_days

@@ -53,6 +53,10 @@ internal fn with_action(decisions: [Decision], at: Size, action: Action) -> List
 
 // Returns the held pass that a new one is bought in exchange for.
 pub fn Plan.exchanged_for(self, new_pass: Pass) -> Pass? {
+  claim (result is not none) == any decision in @decisions {
+    decision.action is :exchange(_, _, pass) and pass == new_pass
+  }
+
   @decisions
     .first_where(decision => decision.action is :exchange(_, _, pass) and pass == new_pass)
     .map(decision => decision.pass)
@@ -61,6 +65,19 @@ pub fn Plan.exchanged_for(self, new_pass: Pass) -> Pass? {
 // Returns the last day to buy a new pass, if the counter is shut on its first. One that's bought in
 // an exchange has none, since that's done at the same visit.
 pub fn Plan.buy_by(self, new_pass: Pass) -> Date? {
+  spec operator = new_pass.section.operator
+  spec is_bought_ahead =
+    not operator.is_open_on(new_pass.starts) and @exchanged_for(new_pass) is none
+  claim if result is some(found) {
+    is_bought_ahead and found < new_pass.starts and operator.is_open_on(found)
+  }
+
+  claim every day: Date {
+    if is_bought_ahead and day < new_pass.starts and operator.is_open_on(day) {
+      result is some(found) and found >= day
+    }
+  }
+
   counter = try new_pass.section.operator.counter
   if counter.is_working_day(new_pass.starts) or @exchanged_for(new_pass) is not none { return none }
   counter.last_working_day(new_pass.starts)

@@ -14,6 +14,14 @@ data Choice { offer: Offer, next_ride: Size }
 // Returns the `promised` passes and those to buy for the rides that they leave, in one order.
 internal fn all_purchases(legs: [Rides], first_sale: Date, promised: [Pass]) -> List<Pass> {
   claim is_permutation(result, promised + passes_to_buy(legs, first_sale, promised))
+  claim if has_no_doubles(promised)
+      and (every pass in promised {
+        every leg in legs {
+          every day in leg.days { not pass.covers(leg.section, day) }
+        }
+      }) {
+    has_no_doubles(result)
+  }
 
   bought = passes_to_buy(legs, first_sale, promised)
   if promised.is_empty() { return bought }
@@ -93,6 +101,10 @@ internal fn rides_over(stretch: Section, legs: [Rides], first_sale: Date) -> Lis
     has_ride(legs, ride.section, ride.day) and runs_like(ride.section, stretch)
   }
 
+  claim every ride in result {
+    ride.can_start_pass == ride.section.operator.opens_between(first_sale, ride.day)
+  }
+
   var rides = List<Ride>()
   for leg in legs {
     if leg.section.is_same_stretch(stretch) {
@@ -108,9 +120,12 @@ internal fn rides_over(stretch: Section, legs: [Rides], first_sale: Date) -> Lis
   rides
 }
 
-// The pass is on sale, and starts on the day of one of these rides over its own section.
+// The pass is on sale at a counter that opens in time, and starts on the day of one of these rides
+// over its own section.
 internal spec fn is_bought_for(legs: [Rides], first_sale: Date, pass: Pass) -> Bool {
-  pass.is_on_sale() and pass.starts >= first_sale and has_ride(legs, pass.section, pass.starts)
+  pass.is_on_sale()
+    and pass.section.operator.opens_between(first_sale, pass.starts)
+    and has_ride(legs, pass.section, pass.starts)
 }
 
 spec fn has_ride(legs: [Rides], section: Section, day: Date) -> Bool {

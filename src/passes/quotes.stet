@@ -100,7 +100,9 @@ fn Outlook.covers_overlapping_leg(self) -> Bool {
 // time to start a new pass on.
 fn Outlook.chances(self, first: Date, end: Date) -> List<Chance> {
   claim every chance in result {
-    chance.day >= first and 0 < chance.refund == exchange_refund_on(@pass, chance.day)
+    chance.day >= first
+      and @pass.section.operator.is_open_on(chance.day)
+      and 0 < chance.refund == exchange_refund_on(@pass, chance.day)
   }
 
   var chances = List<Chance>()
@@ -120,7 +122,9 @@ fn Outlook.chances(self, first: Date, end: Date) -> List<Chance> {
 // `plan` is what would be bought if the pass were simply surrendered at one of these chances.
 fn Outlook.exchanges(self, chances: [Chance], plan: Plan, limit: Int) -> List<Quote> {
   proved require every chance in chances {
-    chance.day >= @period.settles and 0 < chance.refund == exchange_refund_on(@pass, chance.day)
+    chance.day >= @period.settles
+      and @pass.section.operator.is_open_on(chance.day)
+      and 0 < chance.refund == exchange_refund_on(@pass, chance.day)
   }
 
   claim every quote in result { @allows(quote.action) }
@@ -133,9 +137,11 @@ fn Outlook.exchanges(self, chances: [Chance], plan: Plan, limit: Int) -> List<Qu
 
     floor = Floor.new(leg.section, unpaid, plan, @promised, @period.settles)
     for starts in leg.days {
-      // Refunds only shrink, so the first chance that's in time is the best.
-      Chance { day, refund } =
-        chances.first_where(chance => @is_in_time(chance.day, starts)) else continue
+      // Refunds only shrink, so the first chance to buy the new pass is the best.
+      Chance { day, refund } = chances.first_where(chance => {
+        @is_in_time(chance.day, starts) and leg.section.operator.is_open_on(chance.day)
+      }) else continue
+
       for offer in leg.section.offers {
         at_least = max(floor.with_pass(starts, offer), least_costs) - refund
         if at_least > limit { continue }

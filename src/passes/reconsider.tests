@@ -106,6 +106,15 @@ test "an exchange waits for the counter too, and isn't made if it's shut on each
   expect actions(plan_for(with_counter(counter, transfer))) == [:surrender(on("05-25"), 27_780)]
 }
 
+// The command gives all of an operator's sections one counter, but a caller of the library needn't.
+test "an exchange is on a day when the new pass's counter is open too" {
+  var transfer = on_terms(ten_days, transfer_on("06-04", [rail_abcd], [rail_de]))
+  transfer.old_route.legs = []
+  transfer.new_route.legs[0].operator.counter = Frozen.of(shut_on(["05-28"]))
+  expect actions(plan_for(transfer))
+    == [:exchange(on("05-31"), 31_760, pass_for(transfer.new_route.legs[0], "06-04", 1))]
+}
+
 test "of the new passes that would be bought anyway, the first counts for the exchange" {
   terms = ExchangeTerms { ..ten_days, within_days: 31 }
   plan = plan_for(on_terms(terms, transfer_on("06-01", [rail_abcd], [rail_de])))

@@ -142,6 +142,22 @@ pub fn resettle(period: Period, transfer: Transfer, may_exchange: Bool = false) 
     }
   }
 
+  // Nobody is sent to a shut counter to hand a pass in.
+  claim if succeeds {
+    every decision in result.decisions {
+      if decision.action is :surrender(day, _) | :exchange(day, _, _) {
+        decision.pass.section.operator.is_open_on(day)
+      }
+    }
+  }
+
+  // Each new pass has an open day to be bought on, that's neither past nor after it starts.
+  claim if succeeds {
+    every pass in result.purchases {
+      pass.section.operator.opens_between(period.settles, pass.starts)
+    }
+  }
+
   // No pass is given up that the new route could use after the renewal, or without the option, on
   // any day.
   claim if succeeds {
@@ -182,6 +198,18 @@ pub fn resettle(period: Period, transfer: Transfer, may_exchange: Bool = false) 
   refuse_slips(period, transfer)
   legs = rides_to_cover(period, transfer)
   plan_for(period, legs, decide(period, transfer, legs, may_exchange), transfer.passes)
+}
+
+// A new pass is bought at an exchange, on its first day, or by the day that the plan gives. The
+// counter is open then, and the day isn't past.
+pub proof fn is_bought_at_open_counter(period: Period, transfer: Transfer, may_exchange: Bool) {
+  claim if resettle(period, transfer, may_exchange) returns plan {
+    every pass in plan.purchases {
+      visit = plan.buy_by(pass) else pass.starts
+      plan.exchanged_for(pass) is not none
+        or period.settles <= visit <= pass.starts and pass.section.operator.is_open_on(visit)
+    }
+  }
 }
 
 // The option never raises anyone's adjustment, and changes no plan unless it saves something.
@@ -231,16 +259,18 @@ pub spec fn belongs_to(period: Period, transfer: Transfer) -> Bool {
     and every pass in transfer.passes { pass.starts < period.renews }
 }
 
-// A pass is handed in neither in the past nor too late, and brings just the refund that's due that
-// day.
+// A pass is handed in at an open counter, neither in the past nor too late, and brings just the
+// refund that's due that day.
 pub spec fn is_honored(period: Period, pass: Pass, action: Action) -> Bool {
   match action {
     :keep | :let_expire => true
     :surrender(day, refund) => day >= period.settles
+      and pass.section.operator.is_open_on(day)
       and not pass.has_expired_by(day)
       and 0 < refund <= pass.price - pass.section.operator.refund.fee
       and refund == refund_due(pass, day)
     :exchange(day, refund, _) => day >= period.settles
+      and pass.section.operator.is_open_on(day)
       and not pass.has_expired_by(day)
       and pass.section.operator.exchange is some(terms)
       and 0 < refund <= pass.price - terms.fee
@@ -422,17 +452,24 @@ fn cheapest_way_out(period: Period, legs: [Rides], decisions: [Decision], at: Si
 // Refunds only shrink, so the best day is the first open one from `first`, or from a day on which
 // the pass is used. Lists those in order, each once.
 internal fn days_to_surrender(pass: Pass, legs: [Rides], first: Date) -> List<Date> {
-  claim every day in result { day >= first }
+  claim every day in result { day >= first and pass.section.operator.is_open_on(day) }
 
   var wanted: List<Date> = [first]
   for leg in legs {
     wanted.append(leg.days.filter(day => day > first and pass.covers(leg.section, day)))
   }
 
+  wanted.sort()
+  prove every day in wanted { day >= first }
+
   var days = List<Date>()
-  for day in wanted.sorted() {
+  for day in wanted {
+    invariant every found in days { found >= first and pass.section.operator.is_open_on(found) }
+
     if days.last() is some(last) and day <= last { continue }
     open_day = pass.section.operator.next_open_day(day) else break
+    prove open_day >= first
+    prove pass.section.operator.is_open_on(open_day)
     days.push(open_day)
   }
 

@@ -44,14 +44,25 @@ pub data Operator {
 }
 
 pub fn Operator.is_open_on(self, day: Date) -> Bool {
+  claim result == if @counter is some(calendar) { calendar.is_working_day(day) }
+
   counter = @counter else return true
   counter.is_working_day(day)
 }
 
 // Returns the first day on or after `first` when the counter is open.
 pub fn Operator.next_open_day(self, first: Date) -> Date? {
+  claim if result is some(found) { found >= first and @is_open_on(found) }
+  claim every day: Date {
+    if day >= first and @is_open_on(day) { result is some(found) and found <= day }
+  }
+
   counter = @counter else return first
   counter.next_working_day(first)
+}
+
+pub spec fn Operator.opens_between(self, first: Date, last: Date) -> Bool {
+  any day: Date { first <= day <= last and @is_open_on(day) }
 }
 
 pub data Offer is Json { months: Months, price: Yen }
