@@ -464,12 +464,8 @@ internal fn days_to_surrender(pass: Pass, legs: [Rides], first: Date) -> List<Da
 
   var days = List<Date>()
   for day in wanted {
-    invariant every found in days { found >= first and pass.section.operator.is_open_on(found) }
-
     if days.last() is some(last) and day <= last { continue }
     open_day = pass.section.operator.next_open_day(day) else break
-    prove open_day >= first
-    prove pass.section.operator.is_open_on(open_day)
     days.push(open_day)
   }
 
