@@ -48,6 +48,23 @@ shorter in July. Their pass still covers it, so without the option they keep it 
 - If the option saves an employee nothing, their plan is the usual one. [NOTES.md](NOTES.md) says how
   ties are settled.
 
+## When a counter is shut
+
+An operator may have a `counter`, which names one of the file's calendars. Its counter is open on
+that calendar's working days. Without one, it's open every day.
+
+    "calendars": {"bus counter": {"weekdays": ["tue", "wed", "thu", "fri", "sat"]}},
+    "operators": {"City Bus": {"refund": {"method": "round_trips", "fee": 520}, "counter": "bus counter"}}
+
+- A pass is surrendered or exchanged only on an open day. That may be before its last ride, with
+  fares for the rest, or after it, whichever gives the lower adjustment.
+- A new pass may start on a shut day, since it can be bought ahead. Its line then gives the last open
+  day before that, as in `1-month pass from 2027-06-07, buy by 2027-06-05`. An exchange's new pass is
+  bought at the same visit, so its line has no such day.
+- Nothing can be bought before the settlement, so no new pass starts before the counter's first open
+  day from then on.
+- Fares can be paid on any day.
+
 ## The input
 
 Start from [sample/spring.json](sample/spring.json).
@@ -55,8 +72,8 @@ Start from [sample/spring.json](sample/spring.json).
 | Part | What it holds |
 |-|-|
 | `period` | The day that the advance `starts`, the first day on which passes can be surrendered or bought (`settles`), and the first day of the next advance (`renews`). |
-| `calendars` | Each workplace's `weekdays` (`"mon"` to `"fri"` unless listed), `holidays`, and `extra_days` that are worked regardless. |
-| `operators` | Each one's `refund` terms: a `method`, a `fee`, and any `grace_days`. It may have `exchange` terms too, with those fields and `within_days`. |
+| `calendars` | Each workplace's or counter's `weekdays` (`"mon"` to `"fri"` unless listed), `holidays`, and `extra_days` that are worked regardless. |
+| `operators` | Each one's `refund` terms: a `method`, a `fee`, and any `grace_days`. It may have `exchange` terms too, with those fields and `within_days`, and a `counter`, which is a calendar's name. |
 | `sections` | A stretch of one `operator`'s line: all of its `stops` in order, the one-way `fare`, and the passes on sale (`offers`). |
 | `employees` | An `id`, the first day of the new route (`moves`), both routes, and the `passes` held, with the price paid for each. A route's `legs` are sections. |
 
@@ -80,7 +97,7 @@ section, and these:
   kind, a date doesn't exist, or a calendar, operator or section is undefined or defined twice.
 - An amount isn't a whole number from 0 to a billion yen, a term isn't 1 to 120 months,
   `grace_days` is negative, `within_days` isn't 1 to 31, or a section has fewer than two stops.
-  Exchange terms are checked even without the option.
+  Exchange terms are checked even without the option, and a `counter` even if nobody uses it.
 - The period is 13 months or longer, or doesn't settle from its first day to the day before the
   renewal.
 - A move is before the period or after the renewal date, or a held pass starts on or after that date.
@@ -108,7 +125,9 @@ listed pass is taken to be the company's, so don't list an employee's own.
 
 The library is src/passes/, and reads no files and no clock. `resettle.resettle` plans for one
 employee, and `payroll.resettle_all` for a list. Both take `may_exchange: true` for the option, and
-an `Operator` has optional `exchange` terms. Saved in src/, this program prints -26460:
+an `Operator` has optional `exchange` terms. It may have a `counter: Frozen.of(calendar)` too, and
+`plan.buy_by(pass)` then gives the day for a new pass that has to be bought ahead. Saved in src/,
+this program prints -26460:
 
 ```stet
 import time { Date }
@@ -163,6 +182,9 @@ For every plan that the library returns, with or without the option:
 - **Purchases.** Each new pass has a listed term and price, and starts on or after the settlement
   and before the renewal. Its first day has a ride over its section that no other pass covers,
   whether held or new.
+- **Counters.** Each surrender and exchange is on a day when its operator's counter is open. Each new
+  pass is bought at an exchange, or on its first day if the counter is open then, or else by the last
+  open day before that, which is never before the settlement.
 - **The adjustment** is the new passes plus the fares minus the refunds, in whole yen. The
   `Adjustment` for payroll has the right costs and refunds too.
 - **One plan each.** Each employee gets exactly one. A list is refused just when it names someone
@@ -204,13 +226,17 @@ real operator's terms.
   pass, the adjustment matches that model, and also a search of every action, day and new pass, in
   which legs may overlap. With several, a cheaper plan may exist. The tests are that no pass is given
   up that's as cheap to hold, and that if no legs overlap, no change to one pass is cheaper.
-- Reading the JSON, refusing ids, and writing both outputs. Two scripts run 5,000 employees, and
-  1,000 more over a winter, with and without the option. They check every printed section, date and
-  amount against the input file, and that each new pass either qualifies for its exchange or costs
-  less than the fares that it replaces.
+- That the best open day is chosen. With counters, the adjustment matches that model and that search,
+  where they apply. Files without a `counter` keep their earlier tests and answers, and a counter
+  that's always open prints the same plans as none.
+- Reading the JSON, refusing ids, and writing both outputs. Three scripts run 5,000 employees, and
+  1,000 more over a winter, with and without the option and counters. They check every printed
+  section, date and amount against the input file, and that each new pass either qualifies for its
+  exchange or costs less than the fares that it replaces.
 - Speed, which was measured by hand. The 5,000 take two to four seconds for each command. With the
   option and ten-day exchange terms for every operator, they take 9 to 17 seconds if `within_days` is
-  7, and 15 to 28 if it's 31.
+  7, and 15 to 28 if it's 31. Counters with 20 holidays a year add little, and ones that list every
+  open day add about half.
 
 ## What's checked at run time
 
