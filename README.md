@@ -101,9 +101,9 @@ section, and these:
 - The period is 13 months or longer, or doesn't settle from its first day to the day before the
   renewal.
 - A move is before the period or after the renewal date, or a held pass starts on or after that date.
-- An id is listed twice, is empty, or has a space at either end.
-- An id starts with `=`, `+`, `-` or `@`, which a spreadsheet would run as a formula. Only the
-  command checks that, so a caller of the library that writes its own CSV has to.
+- An id is listed twice.
+- An id is empty, has a space at either end, or starts with `=`, `+`, `-` or `@`, which a
+  spreadsheet would run as a formula. Only the command checks these, so a caller of the library has to.
 
 ## Slips in the list of held passes
 
@@ -166,15 +166,14 @@ For every plan that the library returns, with or without the option:
 - **Cover.** Each leg has a pass or a single fare on every working day, from the settlement (or the
   move, if that's earlier) to the renewal. No fare is paid on any other day, on a day when a pass
   covers that leg, or twice for one leg on one day.
-- **Working days.** One is an extra day, or else one of the calendar's weekdays that isn't a holiday.
+- **Working days** are a calendar's extra days, and those of its weekdays that aren't holidays.
 - **Passes.** A pass covers a leg just when it has the same operator, and the leg's stops are an
-  unbroken run of its own, in either direction. It counts only during its term and up to its
-  surrender or exchange, so one that's handed in while it's still needed has a replacement.
-- **Refunds.** No surrender or exchange is dated before the advance or the settlement, or after the
-  pass expires. Its refund is more than zero, and is exactly what the methods above give for that
-  day, on the operator's terms for a surrender or for an exchange. By `months`, no combination of
-  passes on sale would make the charge lower, and some combination costs that much.
-- **Held passes.** No employee gets two refunds for passes that start on one day over the same
+  unbroken run of its own, in either direction. It counts only during its term, and until it's handed
+  in. Any rides after that have another pass or single fares.
+- **Refunds.** No pass is handed in before the settlement, or after it expires, though that day may
+  be after the renewal. Its refund is more than zero, and is exactly what the operator's surrender or
+  exchange terms give for that day, by the methods above.
+- **Held passes.** Nobody is docked two refunds for passes that start on one day over the same
   stops of one operator. No refund is more than twice any price that its section lists for that
   term. Every held pass is good on some day of the period.
 - **Order.** The plan has the held passes in the order listed. Any other order gives the same new
@@ -187,9 +186,9 @@ For every plan that the library returns, with or without the option:
   open day before that, which is never before the settlement.
 - **The adjustment** is the new passes plus the fares minus the refunds, in whole yen. The
   `Adjustment` for payroll has the right costs and refunds too.
-- **One plan each.** Each employee gets exactly one. A list is refused just when it names someone
-  twice, or has a move outside the period, a held pass that starts after it, or one of the three
-  slips above.
+- **One plan each.** Each id gets exactly one. The library refuses a list just when it has the very
+  same id twice, a move outside the period, a held pass that starts after the period, or one of the
+  three slips above. To the library, `"G002"` and `"G002 "` are two people.
 
 Without the option:
 
@@ -198,8 +197,8 @@ Without the option:
 
 With it:
 
-- **Keeping.** No other pass is kept. One of those is always kept if it's good on the renewal date,
-  and is otherwise kept or handed in for a refund.
+- **Keeping.** A pass is kept only if it would be without the option. Such a pass is always kept if
+  it's good on the renewal date. Otherwise it's kept, or handed in for a refund.
 - **Exchanges.** The plan buys a new pass for each exchange, and none counts for two. It's the same
   operator's, over the stops of a leg of the new route and not those of the old pass, and starts 1 to
   `within_days` days after the exchange.
@@ -207,9 +206,12 @@ With it:
   same. The library works out both plans and compares them, on every call.
 
 The proofs start from the `Period` and `Transfer`s that the library is given, and end at the plans
-that it returns. They say nothing of a call that panics, or of what an earlier run paid. They can't
-tell whether the held passes and the dates are the true ones, or whether the three methods match a
-real operator's terms.
+that it returns. They don't show that a plan is cheap, or that a pass which is no longer needed is
+cashed in. They say nothing of a call that panics, or of what an earlier run paid.
+
+They also take the input as true: the held passes, dates, calendars, stops and refund terms. So a
+holiday that's left out can send someone to a shut counter, and a stop that's misspelled can have a
+pass surrendered that still serves.
 
 ## What's only tested
 
