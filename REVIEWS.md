@@ -51,3 +51,54 @@ no warning. The examples are changes to sample/spring.json.
 7. **The slips that README.md says are believed are large.** G002's adjustment of -26,460 becomes
    -54,900 if the pass is listed again from 2 April, and -62,460 if its price is typed as 84,000. At
    480,000 with a term that isn't on sale, such as 5 months, it's -458,460.
+
+## 2027-01-08, a second review, of 11d3a35
+
+**No bug found.** The code is the same as above, so this looked where that review didn't.
+
+### What was tried
+- **Ties.** 48,000 plans with one held pass, half of them with `--exchange`, against a new search
+  that follows NOTES.md's tie rules. It compared each action, day and new pass, on round prices that
+  often tie. No tie was broken wrongly. Five plans were dearer, all without the option and with legs
+  inside each other, which README.md allows.
+- **Several passes in a row.** 12,000 plans with up to twelve held passes of one operator, against
+  every change to one pass. With the option, no such change was cheaper. Without it, 18 plans had
+  one, all with three or more passes (1 below).
+- **"As today".** Against builds from before each ticket, 180,000 plans without the option and 45,000
+  without counters were the same to the byte. None of about 34,000 people with two passes costs more
+  than either order did before the order was mended.
+- **Files.** A byte-order mark, CR LF, UTF-16 and Shift JIS, Japanese names in the table, keys that
+  repeat only once they're unescaped, deep nesting, a link, a folder, a pipe that stalls, and the
+  program's own output. Also no employees, 200,000 employees (9 s), 200,000 sections, and a roster
+  for each of 5,000.
+- **Speed.** 62 kinds of six-month transfer, changing the legs, terms, prices, stops or counter. Each
+  was timed on 100 employees. Scaled to 5,000, the slowest takes 58 s with the option, for monthly
+  passes on three legs, as in 2 above.
+
+### For the owner to decide
+README.md or NOTES.md allows each of these. The examples are changes to sample/spring.json.
+
+1. **Someone can be told to hold a pass that their new pass makes useless.** Settle on 2027-04-02,
+   give Bay Rail the `ten_days` method, and move G002 on 2027-09-21. Give them Aoba-Minato passes for
+   three months from 1 April at 28,500, and one month from 1 July at 10,000. The plan buys a 6-month
+   pass from 5 April, and yet holds the July pass until 9 July, for 6,440. Handing it in on 2 April
+   brings 9,780, and nothing else changes. `--exchange` finds that. About 1 in 800 random plans with
+   mixed terms did this, and lost up to 8,680 yen.
+2. **Two passes aren't cashed in where it only pays to cash both.** Settle on 2027-04-01, move G002 on
+   2027-09-22, and give them 3-month Aoba-Minato passes from 1 April and 1 July, at 28,500 each. Both
+   are left to expire, with or without `--exchange`, and the adjustment is 0. Surrendering both for
+   one 6-month pass makes -7,900. With six monthly passes, 10,020 is missed.
+3. **A dropped zero in a fare or an offer is believed, and the employee pays for it.** Only a held
+   pass's price is checked, and README.md's warning gives only slips in the held passes.
+
+   | Slip | Who | Right | With the slip |
+   |-|-|-|-|
+   | Minato-Institute's fare is 22 | G001 | 15,980 | -7,384 |
+   | Kawabe-Plant's fare is 25 | G001 | 15,980 | -17,920 |
+   | Aoba-Minato's 1-month offer is 1,000 | G002 | -26,460 | -44,780 |
+
+   The first and last dock a refund that the counter won't give. One such slip reaches everyone who
+   uses that section.
+4. **An id that only looks the same is paid twice.** List G001 again with a zero-width space after
+   the id, a byte-order mark before it, or in full-width letters as `Ｇ００１`. Payroll gets two rows of
+   15,980. The first two can come with pasted text, and can't be seen in the file.
