@@ -7,15 +7,17 @@ import server/scenarios { CommandResult, run_command }
 const sample: Str = embed "../sample/spring.json"
 const sample_plan: Str = embed "../sample/spring-plan.txt"
 
+const sample_rows =
+  "employee,new_costs,refunds,adjustment\nG001,38540,22560,15980\nG002,1320,27780,-26460\n"
+
 fn with_tool(scene: fn()) {
   scenarios.run(main, autostart: false, files: [("spring.json", sample)], scene)
 }
 
 test "payroll gets a row for each employee, from a file or standard input" with scenarios {
-  stdout = "employee,new_costs,refunds,adjustment\nG001,38540,22560,15980\nG002,1320,27780,-26460\n"
   with_tool(() => {
-    expect run_command("payroll spring.json") == CommandResult { stdout }
-    expect run_command("payroll -", input: sample) == CommandResult { stdout }
+    expect run_command("payroll spring.json") == CommandResult { stdout: sample_rows }
+    expect run_command("payroll -", input: sample) == CommandResult { stdout: sample_rows }
   })
 }
 
@@ -100,8 +102,12 @@ const to_kawabe = held("Aoba-Kawabe", "2027-04-01", 6, 34_000)
 // The employee is listed after one who has no mistakes, and who gets no row either.
 fn expect_refusal(employee: Str, message: Str) {
   input = intake([walker("G001", "Aoba-Minato", "2027-06-03", [to_minato]), employee])
+  expect_file_refused(input, message)
+}
+
+fn expect_file_refused(input: Str, message: Str) {
   with_tool(() => {
-    for command in ["payroll -", "plan -"] {
+    for command in ["payroll -", "plan -", "payroll --exchange -", "plan --exchange -"] {
       expect run_command(command, input: input)
         == CommandResult { exit_code: 1, stderr: "passes: {message}\n" }
     }
@@ -495,4 +501,52 @@ test "nobody is told to buy a pass by a day before the settlement" with scenario
     """
 
   expect_output(command, with_counter(input, "Bay Rail", tuesday_to_saturday), stdout)
+}
+
+// Adds a section that nobody uses to the sample.
+fn with_bus_section(name: Str, stops: [Text], fare: Int, offers: [(Int, Int)]) -> Text {
+  listed = offers.map(((months, price)) => "\{\"months\": {months}, \"price\": {price}}")
+  section = """
+    "{name}": \{"operator": "City Bus", "stops": {json.encode(copy stops)}, "fare": {fare},
+    "offers": [{listed.join(", ")}]},
+    """
+
+  sample.replace(`"sections": {`, `"sections": {` + section)
+}
+
+test "a dropped zero in a fare or an offer is refused" with scenarios {
+  (right, wrong, message) = each(
+    (
+      `"fare": 220`,
+      `"fare": 22`,
+      "section Minato-Institute offers a 1-month pass at 9,000 yen, "
+        + "which isn't 6 to 150 fares of 22 yen for each month",
+    ),
+    (
+      `"price": 10000`,
+      `"price": 1000`,
+      "section Aoba-Minato offers a 1-month pass at 1,000 yen, "
+        + "which isn't 6 to 150 fares of 330 yen for each month",
+    ),
+  )
+
+  expect_file_refused(sample.replace(right, wrong), message)
+}
+
+test "so is an unlikely offer in a section that nobody uses" with scenarios {
+  expect_file_refused(
+    with_bus_section("Plant-Dorm", ["Plant", "Dorm"], 200, [(1, 8_000), (3, 3_599)]),
+    "section Plant-Dorm offers a 3-month pass at 3,599 yen, "
+      + "which isn't 6 to 150 fares of 200 yen for each month",
+  )
+}
+
+test "exactly 6 or 150 fares a month is accepted, and any fare with no offers" with scenarios {
+  input = each(
+    with_bus_section("Plant-Dorm", ["Plant", "North Dorm"], 200, [(1, 30_000), (3, 3_600)]),
+    with_bus_section("Plant-Gate", ["Plant", "正門"], 1, []),
+    with_bus_section("Shuttle", ["Plant", "Gate"], 0, [(1, 0)]),
+  )
+
+  expect_output("payroll -", input, sample_rows)
 }
