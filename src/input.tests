@@ -106,3 +106,37 @@ test "a counter has to name a calendar, even if nobody could go to it" {
   expect refusal_of_counter(`""`) == `operator Ferry: there's no calendar named ""`
   expect refusal_of_counter(each("null", "1", `{}`)).contains("counter")
 }
+
+test "a zero too few or too many, in any of the sample's fares or offers, is refused" {
+  (name, entry) = each(json.decode<Document>(sample).sections.map((name, entry) => (name, entry)))
+  amounts = [(`"fare": `, entry.fare)] + entry.offers.map(offer => (`"price": `, offer.price))
+  (field, yen) = each(amounts)
+  slipped = each(yen / 10, yen * 10)
+  expect refusal("{field}{yen}", "{field}{slipped}").starts_with("section {name} offers")
+}
+
+// A section that nobody uses.
+fn refusal_of_section(stops: [Text], fare: Int, offers: List<Offer>) -> Text {
+  fields =
+    "\"stops\": {json.encode(copy stops)}, \"fare\": {fare}, \"offers\": {json.encode(offers)}"
+  refusal(`"sections": {`, `"sections": {"Extra": {"operator": "City Bus", ` + fields + "}, ")
+}
+
+type Fare = Int where 0 <= it <= 10_000
+type Fares = Int where 0 <= it <= 200
+
+// Each offer is a whole number of fares for each month, or a yen to either side of that.
+test "a section is accepted just when every offer is 6 to 150 fares a month" (
+  fare: Fare,
+  drawn: List<(Months, Fares)>,
+) {
+  off_by = each(-1, 0, 1)
+  offers = drawn.first_items(3)
+    .map(((months, fares)) => Offer { months, price: max(months * fares * fare + off_by, 0) })
+  is_likely = offers.all(offer => {
+    offer.price / offer.months >= 6 * fare and offer.price.ceil_div(offer.months) <= 150 * fare
+  })
+
+  answer = refusal_of_section(["A", "B"], fare, offers)
+  expect if is_likely { answer == "accepted" } else { answer.starts_with("section Extra offers") }
+}
