@@ -68,6 +68,7 @@
 - A held pass has to start before the renewal. A later one belongs to the next advance, or is
   mistyped.
 - A period is shorter than 13 months, an amount at most a billion yen, and a term at most 120 months.
+- A section with a fare of 0 can only offer passes that are free.
 - Names and ids are compared exactly, and an id can't be empty or have a space at either end.
 - Only the first mistake that's found is reported.
 

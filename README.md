@@ -91,7 +91,7 @@ In its first `grace_days`, a pass is charged by round trips if that comes to les
 ## What's refused
 
 One mistake refuses the whole run, and payroll gets no rows. The mistakes are the slips in the next
-section, and these:
+two sections, and these:
 
 - The file isn't JSON of the shape above. A field is missing, unknown, given twice or of the wrong
   kind, a date doesn't exist, or a calendar, operator or section is undefined or defined twice.
@@ -104,6 +104,17 @@ section, and these:
 - An id is listed twice.
 - An id is empty, has a space at either end, or starts with `=`, `+`, `-` or `@`, which a
   spreadsheet would run as a formula. Only the command checks these, so a caller of the library has to.
+
+## Slips in prices
+
+The command refuses this, and names the section:
+
+- Any section, used or not, has an offer that costs less than 6 or more than 150 one-way fares for
+  each month of its term. A caller of the library can ask for the same check, with
+  `slips.refuse_unlikely_offers(section)`.
+
+**Other mistakes in prices are believed,** and reach the pay of everyone who uses the section. That
+includes any fare in a section without offers.
 
 ## Slips in the list of held passes
 

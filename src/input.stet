@@ -6,6 +6,7 @@ import unicode
 import ./passes/calendar { Calendar }
 import ./passes/commute { Period, Route, Transfer }
 import ./passes/pass { Pass }
+import ./passes/slips { refuse_unlikely_offers }
 import ./passes/tariff { ExchangeTerms, Months, Offer, Operator, RefundTerms, Section, Stops, Yen }
 
 pub data Input { period: Period, transfers: List<Transfer> }
@@ -75,13 +76,9 @@ fn Document.resolve_sections(self) -> Map<Text, Section> {
   var sections = Map<Text, Section>()
   for name, entry in @sections {
     operator = look_up(operators, entry.operator, "operator", "section {name}")
-    sections[name] = Section {
-      name,
-      operator,
-      stops: entry.stops,
-      fare: entry.fare,
-      offers: entry.offers,
-    }
+    section = Section { name, operator, stops: entry.stops, fare: entry.fare, offers: entry.offers }
+    refuse_unlikely_offers(section)
+    sections[name] = section
   }
 
   sections

@@ -1,11 +1,11 @@
-// Catches slips in the list of held passes, before they reach anyone's pay.
+// Catches slips in the price list and the held passes, before they reach anyone's pay.
 
 pub module
 
 import time { Date }
 import ./commute { Period, Transfer }
 import ./pass { Pass }
-import ./tariff { Yen, runs_like }
+import ./tariff { Offer, Section, Yen, runs_like }
 
 // The two sections may have the same name.
 pub data RepeatedPass { employee: Text, starts: Date, section: Text, other_section: Text }
@@ -32,6 +32,30 @@ pub data PassBeforePeriod { employee: Text, section: Text, starts: Date }
 pub PassBeforePeriod is Shown {
   fn text(self) -> Text {
     "employee {@employee} holds a pass for {@section} from {@starts}, which ran out before the period"
+  }
+}
+
+pub data UnlikelyOffer { section: Text, offer: Offer, fare: Yen }
+
+pub UnlikelyOffer is Shown {
+  fn text(self) -> Text {
+    "section {@section} offers a {@offer.months}-month pass at {@offer.price.with_commas()} yen, "
+      + "which isn't 6 to 150 fares of {@fare.with_commas()} yen for each month"
+  }
+}
+
+// Catches a zero too few or too many in a fare or an offer, which would change refunds as well as
+// costs. `resettle` doesn't call this, so call it for each section of a price list.
+pub fn refuse_unlikely_offers(section: Section) fails UnlikelyOffer {
+  claim succeeds == every offer in section.offers {
+    6 * section.fare * offer.months <= offer.price <= 150 * section.fare * offer.months
+  }
+
+  for offer in section.offers {
+    fare_a_month = section.fare * offer.months
+    if offer.price < 6 * fare_a_month or offer.price > 150 * fare_a_month {
+      fail UnlikelyOffer { section: section.name, offer, fare: section.fare }
+    }
   }
 }
 

@@ -1,6 +1,5 @@
 import ./resettle { resettle }
 import ./samples { bus, line, on, pass_for, rail, rail_abcd, rail_bc, settled_on, transfer_on }
-import ./tariff { Offer }
 
 fn resettle_with(passes: [Pass]) {
   _ = resettle(settled_on("05-20"), Transfer { ..transfer_on("06-01", [rail_abcd], []), passes })
@@ -57,4 +56,17 @@ test "a pass has to last until the period's first day, but not until the settlem
     half_year,
     pass_for(rail_bc, each("03-01", "01-31"), 1),
   ]) fails PassBeforePeriod { employee: "E1", section: "BC", .. }
+}
+
+test "a caller can check a section's offers, which resettle itself believes" {
+  expect refuse_unlikely_offers(rail_abcd) succeeds
+
+  slipped = Section { ..rail_abcd, fare: 33 }
+  expect refuse_unlikely_offers(slipped) fails UnlikelyOffer {
+    section: "ABCD",
+    offer: Offer { months: 1, price: 10_000 },
+    fare: 33,
+  }
+
+  expect resettle_with([pass_for(slipped, "04-01", 6)]) succeeds
 }
