@@ -550,3 +550,24 @@ test "exactly 6 or 150 fares a month is accepted, and any fare with no offers" w
 
   expect_output("payroll -", input, sample_rows)
 }
+
+test "an id that's listed again with a zero-width space is refused" with scenarios {
+  expect_file_refused(
+    sample.replace(`"G002"`, `"G001\u200b"`),
+    "the id \"G001<U+200B>\" can't have a control or format character",
+  )
+}
+
+test "so is one that's listed again in full-width forms" with scenarios {
+  expect_file_refused(
+    sample.replace("G002", "Ｇ００１"),
+    "employee Ｇ００１ is listed more than once",
+  )
+}
+
+test "an id's case matters, and a full-width one is printed as written" with scenarios {
+  ids = ["G002", "g002", "Ｇ００３"]
+  expect_rows(ids.map(id => walker(id, "Aoba-Minato", "2027-06-03", [to_minato])), [
+    "G002,1320,27780,-26460", "g002,1320,27780,-26460", "Ｇ００３,1320,27780,-26460",
+  ])
+}
