@@ -140,3 +140,54 @@ test "a section is accepted just when every offer is 6 to 150 fares a month" (
   answer = refusal_of_section(["A", "B"], fare, offers)
   expect if is_likely { answer == "accepted" } else { answer.starts_with("section Extra offers") }
 }
+
+fn refusal_of_ids(first: Str, second: Str) -> Text {
+  _ = parse(
+    sample.replace(`"G001"`, json.quote(first)).replace(`"G002"`, json.quote(second))
+  ) catch e {
+    return "{e}"
+  }
+
+  "accepted"
+}
+
+fn char_at(code: Int) -> Char { Char.of(u32(code)) else panic("it isn't a surrogate") }
+
+// Lists every character of the categories Cc and Cf.
+fn hidden_chars() -> List<Char> {
+  var chars = List<Char>()
+  for category in ["Cc", "Cf"] {
+    ranges = unicode.category_ranges(category) else panic("it's a category")
+    for range in ranges.chunks(2) {
+      for code in range[0]..=range[1] { chars.push(char_at(code)) }
+    }
+  }
+
+  chars
+}
+
+test "no id has a control or format character, wherever it's put" {
+  expect hidden_chars().size > 200
+  for char in hidden_chars() {
+    for id in ["{char}G001", "G0{char}01", "G001{char}"] {
+      expect refusal_of_ids("G001", id).contains("id")
+    }
+  }
+}
+
+test "any other character is accepted inside an id" (char: Char) {
+  if not hidden_chars().has(char) { expect refusal_of_ids("G001", "G0{char}01") == "accepted" }
+}
+
+// NFKC turns each full-width form into its ordinary one.
+test "two ids are one just when they differ by nothing but full-width forms" {
+  wide = char_at(each(0xff00..=0xff5f))
+  for code in 0x20..=0x7e {
+    plain = char_at(code)
+    is_same = unicode.nfkc("{wide}") == "{plain}"
+    for (first, second) in [("G{plain}1", "G{wide}1"), ("G{wide}1", "Ｇ{plain}1")] {
+      expect refusal_of_ids(first, second)
+        == if is_same { "employee {second} is listed more than once" } else { "accepted" }
+    }
+  }
+}
