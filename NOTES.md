@@ -69,7 +69,7 @@
   mistyped.
 - A period is shorter than 13 months, an amount at most a billion yen, and a term at most 120 months.
 - A section with a fare of 0 can only offer passes that are free.
-- Names and ids are compared exactly, and an id can't be empty or have a space at either end.
+- Names are compared exactly. So are ids, apart from full-width forms.
 - Only the first mistake that's found is reported.
 
 ## Other rules with `--exchange`

@@ -102,19 +102,23 @@ two sections, and these:
   renewal.
 - A move is before the period or after the renewal date, or a held pass starts on or after that date.
 - An id is listed twice.
-- An id is empty, has a space at either end, or starts with `=`, `+`, `-` or `@`, which a
-  spreadsheet would run as a formula. Only the command checks these, so a caller of the library has to.
 
-## Slips in prices
+## Slips in prices and ids
 
-The command refuses this, and names the section:
+The command refuses these, and says which section or id is wrong. The library doesn't, so its
+callers have to.
 
 - Any section, used or not, has an offer that costs less than 6 or more than 150 one-way fares for
   each month of its term. A caller of the library can ask for the same check, with
   `slips.refuse_unlikely_offers(section)`.
+- An id is empty, has a space at either end, or has a control or format character anywhere (Unicode's
+  categories Cc and Cf), such as a zero-width space.
+- An id starts with `=`, `+`, `-` or `@`, which a spreadsheet would run as a formula.
+- Two ids match once full-width forms (U+FF01 to U+FF5E) are read as ordinary ones, as `G001` and
+  `Ｇ００１` do. Case matters, and an accepted id is printed as written.
 
-**Other mistakes in prices are believed,** and reach the pay of everyone who uses the section. That
-includes any fare in a section without offers.
+**Other mistakes in prices and ids are believed.** That includes any fare in a section without
+offers, and someone who's listed again as `g001` or `GOO1`, and so is paid twice.
 
 ## Slips in the list of held passes
 

@@ -6,8 +6,10 @@ import unicode
 import ./passes/calendar { Calendar }
 import ./passes/commute { Period, Route, Transfer }
 import ./passes/pass { Pass }
+import ./passes/payroll { RepeatedEmployee }
 import ./passes/slips { refuse_unlikely_offers }
 import ./passes/tariff { ExchangeTerms, Months, Offer, Operator, RefundTerms, Section, Stops, Yen }
+import ./spelling { has_hidden_char, quote_visibly, without_full_width }
 
 pub data Input { period: Period, transfers: List<Transfer> }
 
@@ -22,6 +24,14 @@ pub data FormulaId { id: Text }
 pub FormulaId is Shown {
   fn text(self) -> Text {
     "the id {json.quote(@id)} can't start with =, +, - or @, which a spreadsheet takes for a formula"
+  }
+}
+
+pub data HiddenCharInId { id: Text }
+
+pub HiddenCharInId is Shown {
+  fn text(self) -> Text {
+    "the id {quote_visibly(@id)} can't have a control or format character"
   }
 }
 
@@ -56,7 +66,16 @@ pub fn parse(source: [u8]) -> Input {
   document = json.decode_strict<Document>(source)
   sections = document.resolve_sections()
   transfers = document.employees.map(employee => employee.resolve(sections, document.calendars))
+  refuse_repeated_ids(document.employees)
   Input { period: document.period, transfers }
+}
+
+// The library only refuses the very same id twice.
+fn refuse_repeated_ids(employees: [EmployeeEntry]) {
+  var seen = Set<Text>()
+  for EmployeeEntry { id, .. } in employees {
+    if not seen.add(without_full_width(id)) { fail RepeatedEmployee { employee: id } }
+  }
 }
 
 fn Document.resolve_operators(self) -> Map<Text, Operator> {
@@ -91,6 +110,7 @@ fn EmployeeEntry.resolve(
 ) -> Transfer {
   // The id goes into payroll's CSV as it is. A `where` couldn't quote it in the message.
   if @id[0] is '=' | '+' | '-' | '@' { fail FormulaId { id: @id } }
+  if has_hidden_char(@id) { fail HiddenCharInId { id: @id } }
 
   used_by = "employee {@id}"
   Transfer {

@@ -1,7 +1,6 @@
 // These tests run the real main on a simulated machine.
 import csv
 import json
-import unicode
 import server/scenarios { CommandResult, run_command }
 
 const sample: Str = embed "../sample/spring.json"
@@ -204,7 +203,7 @@ data PayrollRow is csv.Csv { employee: Text, new_costs: Int, refunds: Int, adjus
 test "whatever an id starts with, it reaches payroll unchanged and harmless, or is refused"
     with scenarios {
   id = "{Char(u8(each(0..128)))}1,+1"
-  is_safe = not "=+-@".contains(id[..1]) and unicode.trim(id) == id
+  is_safe = id[0] is '!'..='~' and not "=+-@".contains(id[..1])
   with_tool(() => {
     result = run_command("payroll -", input: sample.replace(`"G002"`, json.quote(id)))
     if is_safe {
@@ -570,4 +569,9 @@ test "an id's case matters, and a full-width one is printed as written" with sce
   expect_rows(ids.map(id => walker(id, "Aoba-Minato", "2027-06-03", [to_minato])), [
     "G002,1320,27780,-26460", "g002,1320,27780,-26460", "Ｇ００３,1320,27780,-26460",
   ])
+}
+
+test "a plan's heading is the id as written too" with scenarios {
+  id = each("Ｇ００２", "G\u{2028}2")
+  expect_output("plan -", sample.replace("G002", id), sample_plan.replace("G002", id))
 }

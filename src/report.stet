@@ -1,7 +1,6 @@
 // Writes settlements out, for payroll and for the employees.
 
 import csv
-import printf
 import unicode
 import ./passes/commute { Rides }
 import ./passes/pass { Pass }
@@ -36,8 +35,7 @@ fn instructions_for(settlement: Settlement) -> Text {
   }
 
   rows.push(["  adjustment", "", "", plan.adjustment().with_commas()])
-  heading = printf.replace_control_chars(settlement.employee)
-  "{heading}\n{unicode.format_table(rows, [:left, :left, :left, :right])}"
+  "{settlement.employee}\n{unicode.format_table(rows, [:left, :left, :left, :right])}"
 }
 
 fn decision_row(decision: Decision) -> List<Text> {
