@@ -575,3 +575,14 @@ test "a plan's heading is the id as written too" with scenarios {
   id = each("Ｇ００２", "G\u{2028}2")
   expect_output("plan -", sample.replace("G002", id), sample_plan.replace("G002", id))
 }
+
+test "a stop with a stray space is refused" with scenarios {
+  input = sample
+    .replace(`"Sakura", "Kawabe", "Minato"`, `"Sakura ", "Kawabe", "Minato"`)
+    .replace("2027-06-01", "2027-07-15")
+  expect_file_refused(
+    input,
+    "section Aoba-Minato: the stop \"Sakura \" can't be empty, start or end with a space, "
+      + "or have a control or format character",
+  )
+}
