@@ -191,3 +191,26 @@ test "two ids are one just when they differ by nothing but full-width forms" {
     }
   }
 }
+
+const spaces: List<Char> = [' ', '\u{a0}', '\u{2003}', '\u{3000}']
+
+test "no stop is empty, or differs from another by what can't be seen" {
+  var slips: List<Text> = [""]
+  for space in spaces { slips.append(["{space}", "{space}Gate", "Gate{space}"]) }
+  for char in hidden_chars() { slips.append(["{char}Gate", "Ga{char}te", "Gate{char}"]) }
+
+  at = each(0..3)
+  for slip in slips {
+    var stops: List<Text> = ["Plant", "Dorm"]
+    stops.insert(at, slip)
+    expect refusal_of_section(stops, 200, []).starts_with("section Extra: the stop")
+  }
+}
+
+test "any other character is accepted inside a stop" (drawn: Char) {
+  for char in [drawn] + spaces {
+    if not hidden_chars().has(char) {
+      expect refusal_of_section(["Plant", "North{char}Dorm"], 200, []) == "accepted"
+    }
+  }
+}
