@@ -69,7 +69,8 @@
   mistyped.
 - A period is shorter than 13 months, an amount at most a billion yen, and a term at most 120 months.
 - A section with a fare of 0 can only offer passes that are free.
-- Names are compared exactly. So are ids, apart from full-width forms.
+- Names and stops are compared exactly. So are ids, apart from full-width forms.
+- Any of Unicode's white space counts as a space in an id or a stop, such as the ideographic one.
 - Only the first mistake that's found is reported.
 
 ## Other rules with `--exchange`

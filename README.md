@@ -103,7 +103,7 @@ two sections, and these:
 - A move is before the period or after the renewal date, or a held pass starts on or after that date.
 - An id is listed twice.
 
-## Slips in prices and ids
+## Slips in prices, stops and ids
 
 The command refuses these, and says which section or id is wrong. The library doesn't, so its
 callers have to.
@@ -111,14 +111,15 @@ callers have to.
 - Any section, used or not, has an offer that costs less than 6 or more than 150 one-way fares for
   each month of its term. A caller of the library can ask for the same check, with
   `slips.refuse_unlikely_offers(section)`.
-- An id is empty, has a space at either end, or has a control or format character anywhere (Unicode's
-  categories Cc and Cf), such as a zero-width space.
+- An id, or a stop in any section, is empty, has a space at either end, or has a control or format
+  character anywhere (Unicode's categories Cc and Cf), such as a zero-width space.
 - An id starts with `=`, `+`, `-` or `@`, which a spreadsheet would run as a formula.
 - Two ids match once full-width forms (U+FF01 to U+FF5E) are read as ordinary ones, as `G001` and
   `Ｇ００１` do. Case matters, and an accepted id is printed as written.
 
-**Other mistakes in prices and ids are believed.** That includes any fare in a section without
-offers, and someone who's listed again as `g001` or `GOO1`, and so is paid twice.
+**Other mistakes in prices, stops and ids are believed.** That includes any fare in a section without
+offers, a stop that's misspelled or left out, and someone who's listed again as `g001` or `GOO1`,
+and so is paid twice.
 
 ## Slips in the list of held passes
 
@@ -131,7 +132,7 @@ The command and the library both refuse these, and name the employee and the sec
   term. If the section lists no such term, the price is believed.
 - A pass's last day is before the period starts.
 
-**A slip that neither list names is believed,** and reaches the employee's pay. That includes a pass
+**A slip that these lists don't name is believed,** and reaches the employee's pay. That includes a pass
 that's listed again with another start or under another employee, a smaller mistake in a price, a
 wrong term or section, a wrong date that still touches the period, and a pass that's left out. Every
 listed pass is taken to be the company's, so don't list an employee's own.

@@ -2,14 +2,13 @@
 
 import json { Json }
 import time { Date }
-import unicode
 import ./passes/calendar { Calendar }
 import ./passes/commute { Period, Route, Transfer }
 import ./passes/pass { Pass }
 import ./passes/payroll { RepeatedEmployee }
 import ./passes/slips { refuse_unlikely_offers }
 import ./passes/tariff { ExchangeTerms, Months, Offer, Operator, RefundTerms, Section, Stops, Yen }
-import ./spelling { has_hidden_char, quote_visibly, without_full_width }
+import ./spelling { has_hidden_char, is_blank_or_padded, quote_visibly, without_full_width }
 
 pub data Input { period: Period, transfers: List<Transfer> }
 
@@ -32,6 +31,15 @@ pub data HiddenCharInId { id: Text }
 pub HiddenCharInId is Shown {
   fn text(self) -> Text {
     "the id {quote_visibly(@id)} can't have a control or format character"
+  }
+}
+
+pub data MisspelledStop { section: Text, stop: Text }
+
+pub MisspelledStop is Shown {
+  fn text(self) -> Text {
+    "section {@section}: the stop {quote_visibly(@stop)} can't be empty, start or end with a space, "
+      + "or have a control or format character"
   }
 }
 
@@ -60,7 +68,7 @@ data EmployeeEntry {
 
 // A stray space would hide that someone is listed twice.
 type EmployeeId = Text
-  where not it.is_empty() and unicode.trim(it) == it, "can't be empty, or start or end with a space"
+  where not is_blank_or_padded(it), "can't be empty, or start or end with a space"
 
 pub fn parse(source: [u8]) -> Input {
   document = json.decode_strict<Document>(source)
@@ -95,6 +103,14 @@ fn Document.resolve_sections(self) -> Map<Text, Section> {
   var sections = Map<Text, Section>()
   for name, entry in @sections {
     operator = look_up(operators, entry.operator, "operator", "section {name}")
+
+    // Such a stop wouldn't match another section's, so a pass that still serves would be given up.
+    for stop in entry.stops {
+      if is_blank_or_padded(stop) or has_hidden_char(stop) {
+        fail MisspelledStop { section: name, stop }
+      }
+    }
+
     section = Section { name, operator, stops: entry.stops, fare: entry.fare, offers: entry.offers }
     refuse_unlikely_offers(section)
     sections[name] = section

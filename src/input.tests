@@ -1,3 +1,5 @@
+import unicode
+
 const sample: [u8] = embed "../sample/spring.json"
 
 // Returns the message for the sample with one mistake in it.

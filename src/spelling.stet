@@ -3,6 +3,8 @@
 import json
 import unicode
 
+pub fn is_blank_or_padded(text: Str) -> Bool { text.is_empty() or unicode.trim(text) != text }
+
 pub fn has_hidden_char(text: Str) -> Bool { text.chars.any(char => is_hidden(char)) }
 
 fn is_hidden(char: Char) -> Bool { unicode.category(char) is :control | :format }
