@@ -1,11 +1,7 @@
 # Notes
 
 ## Open questions
-- A pass can be bought ahead, but what if the last open day before its start is before the
-  settlement? For now it isn't bought, since that day is past. New passes start no earlier than the
-  counter's first open day from the settlement, and fares pay for the rides until then.
-- May a pass be surrendered on or after the renewal date, if the counter is shut from its last ride
-  until then? For now it may, where that gives the lowest adjustment, since the refund can still be had.
+None.
 
 ## Rules that must always hold
 1. I can always get to work and back: every leg of my commute has a pass or a single fare on every
@@ -50,6 +46,11 @@
   small, and single fares count as its replacement. If no surrender saves anything, it's left to
   expire.
 - Of the open days that give up the same rides, a surrender is on the first, even if it's a day off.
+- No pass is bought if the last open day before its start is before the settlement. New passes start
+  no earlier than the counter's first open day from the settlement, and fares pay for the rides
+  until then.
+- If the counter is shut from a pass's last ride until the renewal date, the pass may be surrendered
+  on or after that date, where that gives the lowest adjustment.
 - A counter is open all day or not at all, and sells a pass any number of days ahead. One that never
   opens is accepted: its passes aren't handed in, and none is bought.
 - `"counter": null` is refused, and so is an undefined calendar for an operator that nobody uses.
