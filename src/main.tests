@@ -586,3 +586,49 @@ test "a stop with a stray space is refused" with scenarios {
       + "or have a control or format character",
   )
 }
+
+const to_beyond = `
+  "Aoba-Beyond": {
+    "operator": "Bay Rail", "stops": ["Aoba", "Sakura", "Kawabe", "Minato", "Beyond"], "fare": 360,
+    "offers": [{"months": 1, "price": 10800}, {"months": 3, "price": 30800}]
+  },
+  `
+
+// People who ride Aoba-Minato until these days, and one stop further from then on.
+fn going_beyond(moves: [(Str, Str)]) -> Text {
+  intake(moves.map(((id, day)) => from_minato(id, day, "Aoba-Beyond")))
+    .replace(`"sections": {`, `"sections": {` + to_beyond)
+}
+
+test "a pass for a longer ride starts before the move, if that saves money" with scenarios {
+  input = going_beyond([
+    ("G002", "2027-06-15"),
+    ("G003", "2027-07-01"),
+    ("G004", "2027-08-20"),
+    ("G005", "2027-09-15"),
+  ])
+
+  stdout = """
+    employee,new_costs,refunds,adjustment
+    G002,41600,27780,13820
+    G003,30800,19280,11520
+    G004,30800,19280,11520
+    G005,9360,0,9360
+
+    """
+
+  expect_output(each("payroll -", "payroll --exchange -"), input, stdout)
+}
+
+test "the plan shows that pass under the new leg's name" with scenarios {
+  stdout = """
+    G002
+      surrender   Bay Rail Aoba-Minato  6-month pass from 2027-04-01, on 2027-05-31  -27,780
+      buy         Bay Rail Aoba-Beyond  1-month pass from 2027-06-01                  10,800
+      buy         Bay Rail Aoba-Beyond  3-month pass from 2027-07-01                  30,800
+      adjustment                                                                      13,820
+
+    """
+
+  expect_output("plan -", going_beyond([("G002", "2027-06-15")]), stdout)
+}
