@@ -438,6 +438,15 @@ test "the worlds reach the dates and routes that they're meant to" {
   })
 }
 
+fn draw_exchange_terms(edit rng: Rng) -> ExchangeTerms {
+  ExchangeTerms {
+    method: pick(edit rng, [RefundMethod.ten_days, :ten_days, :months, :round_trips]),
+    fee: rng.below(500),
+    grace_days: pick(edit rng, [0, 7]),
+    within_days: pick(edit rng, [1, 3, 7, 14, 31]),
+  }
+}
+
 // Leaves each operator one held pass, and gives most of them exchange terms. Some get a new leg on
 // a line of its own.
 fn draw_exchanges(seed: u32, terms_seed: u32) -> World {
@@ -448,12 +457,7 @@ fn draw_exchanges(seed: u32, terms_seed: u32) -> World {
     }
 
     if edit on_line.held is some(held) and rng.chance(0.8) {
-      held.section.operator.exchange = ExchangeTerms {
-        method: pick(edit rng, [RefundMethod.ten_days, :ten_days, :months, :round_trips]),
-        fee: rng.below(500),
-        grace_days: pick(edit rng, [0, 7]),
-        within_days: pick(edit rng, [1, 3, 7, 14, 31]),
-      }
+      held.section.operator.exchange = draw_exchange_terms(edit rng)
     }
   }
 
@@ -539,4 +543,110 @@ test "counters cost something in many of the worlds" {
   })
 
   expect dearer >= 30
+}
+
+const impossible = 1_000_000_000_000
+
+// The least that the trips over an old leg and a new one around it cost. A pass for the new leg may
+// start with a trip over either. If there's an `exchange`, a pass over the new leg's stops has to
+// start between those two days, with a trip over its own section.
+fn World.cheapest_across(self, inner: Travel, outer: Travel, exchange: (Int, Int)?) -> Int {
+  var from = List.filled(outer.trips.size + 1, 0), owing = List.filled(from.size, impossible)
+  for at in reverse 0..outer.trips.size {
+    day = @dates.starts + at
+    ridden = if day < @dates.moves { inner } else { outer }
+    fares = ridden.trips[at] * 2 * ridden.section.fare
+    from[at] = fares + from[at + 1]
+    owing[at] = fares + owing[at + 1]
+    if ridden.trips[at] == 0 or not ridden.can_buy[at] { continue }
+
+    for is_own in [true, false] {
+      section = if is_own { ridden.section } else { outer.section }
+      is_whole = section.name.size == outer.section.name.size
+      counts = is_own and is_whole and exchange is some((first, last)) and first <= day <= last
+      for offer in section.offers {
+        useful_until = if is_whole { @dates.renews } else { @dates.moves }
+        after = min(day_after_term(day, offer.months), useful_until) - @dates.starts
+        from[at] = min(from[at], offer.price + from[after])
+        owing[at] = min(owing[at], offer.price + if counts { from[after] } else { owing[after] })
+      }
+    }
+  }
+
+  if exchange is none { from[0] } else { owing[0] }
+}
+
+// For a line that's its operator's only one, with one leg on each route, the old inside the new.
+fn World.lowest_for_longer_ride(self, on_line: Line, may_exchange: Bool) -> Int {
+  var unpaid = [on_line.old_legs[0], on_line.new_legs[0]].map(leg => @travel(on_line, leg))
+  held = on_line.held else return @cheapest_across(unpaid[0], unpaid[1], none)
+
+  new_leg = on_line.new_legs[0]
+  serves = held.reaches(new_leg) and held.ends() > @dates.moves
+  may_go = not serves or may_exchange and held.ends() <= @dates.renews
+  is_over_new_stops = held.reaches(new_leg) and held.section.name.size == new_leg.name.size
+  is_reached = unpaid.map(travel => held.reaches(travel.section))
+  var lowest = impossible
+  for day in @dates.starts..held.ends() {
+    for at, reached in is_reached {
+      if reached and held.starts <= day < @dates.renews {
+        unpaid[at].trips[day - @dates.starts] = 0
+      }
+    }
+
+    if not may_go or day < @dates.settles or not @is_open(held.section, day) { continue }
+    if held.refund(day) > 0 {
+      lowest = min(lowest, @cheapest_across(unpaid[0], unpaid[1], none) - held.refund(day))
+    }
+
+    ExchangeTerms { method, fee, grace_days, within_days } =
+      held.section.operator.exchange else continue
+    refund = held.refund_by(RefundTerms { method, fee, grace_days }, day)
+    if may_exchange and refund > 0 and not is_over_new_stops {
+      cost = @cheapest_across(unpaid[0], unpaid[1], (day + 1, day + within_days))
+      lowest = min(lowest, cost - refund)
+    }
+  }
+
+  min(lowest, @cheapest_across(unpaid[0], unpaid[1], none))
+}
+
+// Each of two operators has a ride that gets longer, or else keeps its stops at other prices.
+fn draw_longer_rides(seed: u32) -> World {
+  var rng = random.new(seed), lines = List<Line>()
+  dates = draw_dates(edit rng)
+  for usual in rng.sample([rail, bus, tram], 2) {
+    operator = Operator { ..usual, exchange: draw_exchange_terms(edit rng) }
+    sections =
+      ["BC", "DCB", "ABCD", "DCBA", "ABCDE"].map(name => draw_section(edit rng, operator, name))
+    inner = rng.below(4)
+    (old_leg, new_leg) = (sections[inner], sections[rng.between(inner + 1, 4)])
+    held_for = if rng.chance(0.6) { old_leg } else { pick(edit rng, sections) }
+    held: Held? = if rng.chance(0.85) { draw_held(edit rng, dates, held_for) } else { none }
+    lines.push(Line { old_legs: [old_leg], new_legs: [new_leg], held })
+  }
+
+  old_work = draw_workplace(edit rng, dates)
+  world = World { dates, old_work, new_work: draw_workplace(edit rng, dates), lines }
+  if rng.chance(0.3) { with_counters(world, seed) } else { world }
+}
+
+test "a ride that gets longer has the lowest adjustment that the rules allow" (seed: u32) {
+  set_time_limit(120s)
+  world = draw_longer_rides(seed)
+  for may_exchange in [false, true] {
+    expect world.real_adjustment(may_exchange)
+      == world.lines.sum(on_line => world.lowest_for_longer_ride(on_line, may_exchange))
+  }
+}
+
+test "a pass that starts before the move saves something in many of the worlds" {
+  helped = List.filled_by(100, seed => draw_longer_rides(u32(seed))).count(world => {
+    world.lines.any(on_line => {
+      on_line.old_legs[0].name.size < on_line.new_legs[0].name.size
+        and world.lowest_for_longer_ride(on_line, false) < world.lowest_adjustment(on_line)
+    })
+  })
+
+  expect helped >= 20
 }
