@@ -23,7 +23,7 @@ None.
     pass counts for two.
 12. My adjustment is never higher with `--exchange` than without it.
 13. I'm never sent to a counter on a day when it's shut.
-14. If no operator has a `counter`, every answer is what it was before there were counters.
+14. An operator without a `counter` gives the same answers as one whose counter is always open.
 
 ## Other rules
 - A run has one move for each employee, and remembers no earlier run.
@@ -54,8 +54,13 @@ None.
 - A counter is open all day or not at all, and sells a pass any number of days ahead. One that never
   opens is accepted: its passes aren't handed in, and none is bought.
 - `"counter": null` is refused, and so is an undefined calendar for an operator that nobody uses.
-- The plan needn't be the very cheapest. A longer pass isn't bought early to cover a shorter old leg,
-  for instance.
+- A pass for a new leg may start before the move, with an old leg's ride that no other pass covers.
+  It has to save money, given what's done with the held passes. It can be bought for the old leg's
+  rides alone, and the two legs may have the same stops at different prices.
+- Where an operator has one leg on each route, the old inside the new, and at most one held pass, the
+  adjustment is the lowest that the rules allow.
+- Otherwise the plan needn't be the very cheapest. No pass starts early if a third leg lies inside or
+  around either of those two, for instance.
 - Each operator's held passes are decided one at a time, from the dearest down and from the cheapest
   up. The lower adjustment wins, and then the lower new costs. With three or more, some other order
   may be cheaper. The plan shows held passes in the order listed.
@@ -81,8 +86,8 @@ None.
   refund above zero. One that hasn't started can be exchanged too.
 - The new pass is the same operator's, for a leg of the new route, and not over the old pass's stops.
   It starts 1 to `within_days` days later, and may cost more than the fares that it replaces.
-- The new pass may start before the move, if the old route has a leg over the same stops. It's then
-  bought under that leg's name and prices.
+- The new pass may start before the move only if the old route has a leg over the same stops. It's
+  then bought under that leg's name and prices.
 - If the usual purchases would cover that new pass's first day, the exchange stands. The remaining
   rides are bought in the cheapest way that leaves that day uncovered.
 - An operator's only held pass gets the action, day and new pass with the lowest adjustment. Several

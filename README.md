@@ -26,6 +26,13 @@ command line or a file that can't be read, and 3 if the output couldn't be writt
 no earlier run. If someone moves twice, list only the passes that they still hold, and take off by
 hand any fares that the first run paid for the same days.
 
+## When a ride gets longer
+
+A pass for a new leg may start before the move, on a day with a ride that it covers and no other pass
+does, if that saves money. So someone who goes one stop further from 15 June can surrender their pass
+on 31 May, and use the longer one from 1 June. An exchange's own new pass doesn't start early in this
+way, and nor does any pass if a third leg lies inside or around the old leg or the new one.
+
 ## Exchanging a pass
 
 Both commands take `--exchange`. In [sample/exchange.json](sample/exchange.json), someone's ride gets
@@ -195,8 +202,9 @@ For every plan that the library returns, with or without the option:
 - **Order.** The plan has the held passes in the order listed. Any other order gives the same new
   costs, refunds and adjustment, and is refused only if this one is.
 - **Purchases.** Each new pass has a listed term and price, and starts on or after the settlement
-  and before the renewal. Its first day has a ride over its section that no other pass covers,
-  whether held or new.
+  and before the renewal. Its first day has a ride that it covers and no other pass does, whether
+  held or new. That ride is over its own section, unless it's a new leg's pass that starts before the
+  move and isn't for an exchange.
 - **Counters.** Each surrender and exchange is on a day when its operator's counter is open. Each new
   pass is bought at an exchange, or on its first day if the counter is open then, or else by the last
   open day before that, which is never before the settlement.
@@ -236,6 +244,10 @@ pass surrendered that still serves.
   that tries every date, on generated periods, calendars and tariffs, where no leg lies inside a
   longer one and at most one pass is held for each line. That pass may be for a longer or shorter
   section than the leg. Legs over the same stops may run either way, if they have the same prices.
+- That a ride which gets longer has the lowest adjustment, with or without the option. It matches a
+  model that tries every day, action and new pass, where an operator has one leg on each route, the
+  old inside the new, and at most one held pass. However legs overlap, a pass starts early only if
+  that saves money.
 - Otherwise a cheaper plan may exist. With legs inside each other, the tests are that the plan costs
   no more than they would apart, and the same in either order. With several passes, the test is that
   it costs no more than surrendering nothing. With two for each operator, it also costs no more than

@@ -165,17 +165,20 @@ class Audit:
         return Cover(name, starts, last), exchanged
 
     # With all the other passes in hand, this one is still needed on its first day. Unless it's for
-    # an exchange, it costs less than the fares that it saves on its own stretch.
-    def check_worth(self, cover, price, rides, others, is_for_exchange):
+    # an exchange, it costs less than the fares that it saves on its own stretch, or if it's a new
+    # leg's that starts early, on the legs that it covers.
+    def check_worth(self, employee, cover, price, rides, others, is_for_exchange):
         name, starts, last = cover
+        is_early = starts < day_of(employee["moves"]) and name not in employee["old_route"]["legs"]
+        assert not is_early or name in employee["new_route"]["legs"] and not is_for_exchange
         saved = [
             (leg, day)
             for leg, days in rides
-            if self.is_same_stretch(name, leg)
+            if (self.includes if is_early else self.is_same_stretch)(name, leg)
             for day in self.unpaid(leg, days, others)
             if starts <= day <= last
         ]
-        assert (name, starts) in saved
+        assert any(day == starts and (is_early or leg == name) for leg, day in saved)
         assert is_for_exchange or price < sum(2 * self.sections[leg]["fare"] for leg, _ in saved)
 
     def fare_row(self, leg, days):
@@ -198,7 +201,8 @@ class Audit:
 
         self.check_exchanges(employee, exchanged, list(for_exchanges.values()))
         for at, price in prices.items():
-            self.check_worth(covers[at], price, rides, covers[:at] + covers[at + 1 :], at in for_exchanges)
+            others = covers[:at] + covers[at + 1 :]
+            self.check_worth(employee, covers[at], price, rides, others, at in for_exchanges)
 
         fares = [(leg, self.unpaid(leg, days, covers)) for leg, days in rides]
         assert rows == [self.fare_row(leg, days) for leg, days in fares if days]

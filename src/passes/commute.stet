@@ -32,7 +32,7 @@ pub data Transfer {
 }
 
 // A round trip over one leg on each of these days.
-pub data Rides { section: Section, days: List<Date> }
+pub data Rides { section: Section, days: List<Date>, is_new_leg: Bool = false }
 
 pub fn Rides.single_fares(self) -> Int { @section.round_trip_fare() * @days.size }
 
@@ -57,6 +57,7 @@ pub spec fn Transfer.rides_on(self, leg: Int, day: Date) -> Bool {
 pub fn rides_to_cover(period: Period, transfer: Transfer) -> List<Rides> {
   claim result.size == transfer.legs().size
   claim every leg, rides in result { rides.section == transfer.legs()[leg] }
+  claim every leg, rides in result { rides.is_new_leg == (leg >= transfer.old_route.legs.size) }
   claim every rides in result { is_ascending(rides.days) }
   claim every leg, rides in result {
     every day: Date {
@@ -64,12 +65,12 @@ pub fn rides_to_cover(period: Period, transfer: Transfer) -> List<Rides> {
     }
   }
 
-  old_rides = transfer.old_route.rides(period.settles, min(transfer.moves, period.renews))
-  new_rides = transfer.new_route.rides(max(period.starts, transfer.moves), period.renews)
+  old_rides = transfer.old_route.rides(period.settles, min(transfer.moves, period.renews), false)
+  new_rides = transfer.new_route.rides(max(period.starts, transfer.moves), period.renews, true)
   old_rides + new_rides
 }
 
-fn Route.rides(self, first: Date, end: Date) -> List<Rides> {
+fn Route.rides(self, first: Date, end: Date, is_new_leg: Bool) -> List<Rides> {
   days = @calendar.working_days(first, end)
-  @legs.map(section => Rides { section, days })
+  @legs.map(section => Rides { section, days, is_new_leg })
 }

@@ -63,7 +63,7 @@ internal fn rides_left(
 
 fn without_pass(plan: Plan, leg: Rides) -> Rides {
   claim if is_ascending(leg.days) { is_ascending(result.days) }
-  claim result.section == leg.section
+  claim result.section == leg.section and result.is_new_leg == leg.is_new_leg
   claim result.days == leg.days.filter(day => not plan.has_pass_for(leg.section, day))
 
   // Comparing stops is slow, so it's done once for each pass, and not for each day.
@@ -77,6 +77,7 @@ fn without_pass(plan: Plan, leg: Rides) -> Rides {
   Rides {
     section: leg.section,
     days: leg.days.filter(day => not is_paid_for(plan, held, bought, day)),
+    is_new_leg: leg.is_new_leg,
   }
 }
 

@@ -5,11 +5,11 @@ import time { Date }
 import ./commute { Rides }
 import ./pass { Pass, is_in_term }
 import ./plan { Plan }
-import ./purchases { Ride, rides_over }
+import ./stretch { Ride, rides_over }
 import ./tariff { Offer, Section }
 
-// For the passes over one stretch. It's exact unless legs lie inside each other, or another pass is
-// promised.
+// For the passes over one stretch. It's exact unless another pass is promised, or legs lie inside
+// each other in any way but that of a longer ride.
 internal type Floor {
   days: List<Date>,   // of the stretch's rides, less any that longer passes cover
   before: List<Int>,  // the least for the rides before each position, with no pass past it
@@ -78,12 +78,11 @@ fn steps_over(rides: [Ride]) -> List<Step> {
   var steps = List<Step>(), first: Size = 0
   for at, ride in rides {
     if rides[first].day < ride.day { first = at }
-    steps.push(Step { first: at, next: at + 1, cost: ride.section.round_trip_fare() })
+    steps.push(Step { first: at, next: at + 1, cost: ride.fare() })
     if not ride.can_start_pass { continue }
 
     for offer in ride.section.offers {
-      covered =
-        rides[first..].partition_point(later => is_in_term(ride.day, offer.months, later.day))
+      covered = rides[first..].partition_point(later => ride.pass_lasts_for(offer, later))
       steps.push(Step { first, next: first + covered, cost: offer.price })
     }
   }

@@ -235,6 +235,17 @@ test "with one held pass, no action, day or new pass is better, however the legs
     == (plan.adjustment(), effort(plan.decisions[0].action))
 }
 
+// Without the marks, no pass can start early.
+test "passes start early only if that saves money, however the legs overlap" (seed: u32) {
+  (period, transfer) = draw_case(seed, 1)
+  legs = rides_to_cover(period, transfer)
+  unmarked = legs.map(leg => Rides { ..leg, is_new_leg: false })
+  decisions = resettle(period, transfer, each(false, true)).decisions
+  plan = cover(legs, decisions, period.settles, promised_by(decisions))
+  on_time = cover(unmarked, decisions, period.settles, promised_by(decisions))
+  expect plan.new_costs() < on_time.new_costs() or plan.purchases == on_time.purchases
+}
+
 test "with several, no pass is given up that's as cheap to hold" (seed: u32) {
   (period, transfer) = draw_case(seed, 3)
   legs = rides_to_cover(period, transfer)

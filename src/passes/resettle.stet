@@ -65,14 +65,31 @@ pub fn resettle(period: Period, transfer: Transfer, may_exchange: Bool = false) 
     }
   }
 
-  // Each is used on its first day, for a ride that no other pass covers, held or new.
+  // Each is used on its first day, for a ride that no other pass covers, held or new. The ride is
+  // over its own section, unless it's a new leg's pass that starts before the move.
   claim if succeeds {
     has_no_doubles(result.purchases) and every pass in result.purchases {
-      pass.covers(pass.section, pass.starts)
-        and (any leg, section in transfer.legs() {
+      any leg, section in transfer.legs() {
+        transfer.rides_on(leg, pass.starts)
+          and pass.covers(section, pass.starts)
+          and (section == pass.section
+            or pass.starts < transfer.moves and transfer.new_route.legs.has(pass.section))
+          and (every other in result.purchases {
+            other == pass or not other.covers(section, pass.starts)
+          })
+          and every decision in result.decisions { not decision.covers(section, pass.starts) }
+      }
+    }
+  }
+
+  // An exchange's new pass always starts with a ride over its own section.
+  claim if succeeds {
+    every decision in result.decisions {
+      if decision.action is :exchange(_, _, pass) {
+        any leg, section in transfer.legs() {
           section == pass.section and transfer.rides_on(leg, pass.starts)
-        })
-        and every decision in result.decisions { not decision.covers(pass.section, pass.starts) }
+        }
+      }
     }
   }
 
@@ -429,13 +446,15 @@ fn cheapest_way_out(period: Period, legs: [Rides], decisions: [Decision], at: Si
   pass = decisions[at].pass
   var best = Action.let_expire
   var lowest = adjustment_with(period, legs, decisions, at, best), later_refund = 0
+  tries_every_ride = covers_repriced_leg(pass, legs)
   for day in reverse days_to_surrender(pass, legs, period.settles) {
     invariant later_refund >= 0
       and best is :let_expire | :surrender(_, _)
       and is_honored(period, pass, best)
 
+    // With no more refund, the pass can be held for longer at no cost.
     refund = refund_on(pass, day)
-    if refund <= later_refund { continue }  // The pass can be held for longer at no cost.
+    if not (refund > later_refund or tries_every_ride and refund > 0) { continue }
     later_refund = refund
 
     action = Action.surrender(day, refund)
@@ -447,6 +466,18 @@ fn cheapest_way_out(period: Period, legs: [Rides], decisions: [Decision], at: Si
   }
 
   best
+}
+
+// If so, it may pay to give up a ride for no more refund, since a pass that's bought for it has the
+// old leg's price, and is good for the new leg too.
+fn covers_repriced_leg(pass: Pass, legs: [Rides]) -> Bool {
+  legs.any(leg => {
+    not leg.is_new_leg and pass.section.includes(leg.section) and legs.any(new => {
+      new.is_new_leg
+        and new.section.offers != leg.section.offers
+        and new.section.is_same_stretch(leg.section)
+    })
+  })
 }
 
 // Refunds only shrink, so the best day is the first open one from `first`, or from a day on which

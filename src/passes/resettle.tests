@@ -4,7 +4,7 @@ import ./samples {
   bus, bus_dx, line, on, pass_for, rail, rail_abcd, rail_bc, rail_de, settled_on, shut_on, tram,
   transfer_on, with_counter,
 }
-import ./tariff { Section }
+import ./tariff { Offer, Section }
 
 fn actions(plan: Plan) -> List<Action> { plan.decisions.map(decision => decision.action) }
 
@@ -65,6 +65,52 @@ test "no pass is bought for a leg that lies inside another, whichever comes firs
   plan = resettle(settled_on("05-20"), transfer_on("06-01", [], legs))
   expect plan.purchases == [pass_for(rail_abcd, "06-01", 1), pass_for(rail_abcd, "07-01", 3)]
   expect plan.adjustment() == 38_500
+}
+
+test "a longer ride's pass starts before the move to save one yen, and not at the same cost" {
+  (price, starts) = each((6_001, "06-01"), (6_000, "07-01"))
+  old_leg = line(rail, "BC", 200, [price, 17_100, 28_800])
+  new_leg = line(rail, "ABCD", 330, [6_000, 17_000, 48_000])
+  transfer = Transfer { ..transfer_on("07-01", [old_leg], [new_leg]), passes: [] }
+  expect resettle(settled_on("06-01"), transfer).purchases[0].starts == on(starts)
+}
+
+test "it may follow one for the old leg, and is listed first, even with no ride after the move" {
+  old_leg = line(rail, "BC", 200, [6_000, 18_000, 36_000])
+  new_leg = line(rail, "ABCD", 330, [10_000, 15_000, 48_000])
+  transfer = Transfer { ..transfer_on("10-01", [old_leg], [new_leg]), passes: [] }
+  plan = resettle(settled_on("06-01"), transfer)
+  expect plan.purchases == [pass_for(new_leg, "07-01", 3), pass_for(old_leg, "06-01", 1)]
+}
+
+test "a ride gets longer on each of two lines of one operator" {
+  rail_xy = line(rail, "XY", 200, [6_000, 17_100, 28_800])
+  rail_zyx = line(rail, "ZYX", 240, [7_000, 20_000, 34_000])
+  transfer = transfer_on("07-10", [rail_bc, rail_xy], [rail_abcd, rail_zyx])
+  plan = resettle(settled_on("06-20"), transfer)
+  expect plan.purchases.map(pass => (pass.section.name, pass.starts, pass.months))
+    == [("ABCD", on("07-01"), 3), ("ZYX", on("07-01"), 3)]
+}
+
+test "two old legs inside a new one cost no more than they would with no early pass" {
+  old_legs = [
+    line(rail, "CB", 170, [6_000, 10_710, 60_000]),
+    line(rail, "BC", 250, [9_000, 30_000, 60_000]),
+  ]
+  new_leg = line(rail, "ABCD", 340, [5_440, 30_000, 60_000])
+  transfer = Transfer { ..transfer_on("08-31", old_legs, [new_leg]), passes: [] }
+  expect resettle(settled_on("04-09"), transfer).adjustment() <= 2 * 10_710 + 5_440
+}
+
+// The last ride before a month off is the last chance to buy at the old leg's prices.
+test "a ride is given up for no more refund, if its pass is a cheaper one for the new leg" {
+  backward = line(rail, "DCBA", 330, [15_000, 40_000, 70_000])
+  var transfer = transfer_on("07-01", [rail_abcd], [backward])
+  transfer.old_route.calendar.holidays = on("06-01").through(on("06-30"))
+  transfer.passes = [pass_for(rail_abcd, "04-01", 3)]
+  transfer.old_route.legs[0].offers.push(Offer { months: 5, price: 35_000 })
+  plan = resettle(settled_on("05-20"), transfer)
+  expect actions(plan) == [:surrender(on("05-28"), 8_280)] and plan.new_costs() == 35_000
 }
 
 test "a pass that was bought ahead goes back at once" {

@@ -1,0 +1,84 @@
+// The rides that a pass over one stretch of line could start with.
+
+import time { Date }
+import ./commute { Rides }
+import ./pass { is_in_term }
+import ./tariff { Offer, Section, runs_like }
+
+internal type Role =
+  | own     // the leg is over the stretch
+  | inside  // the leg is an old one inside the stretch, so its own pass is no good after the move
+  | early   // an old leg's ride, listed again for a new leg's pass to start with
+
+// One round trip over `leg`. A pass for `section` can start with it only if there's an open day to
+// buy one on by then. The two are the same unless the role is `early`.
+internal data Ride {
+  leg: read Section,
+  section: read Section,
+  day: Date,
+  role: Role,
+  can_start_pass: Bool,
+}
+
+// An old leg, and a new one that includes it. That may be over the same stops, at other prices.
+data LongerRide { inner: read Rides, outer: read Rides }
+
+// A ride that's listed again is only paid for once.
+internal fn Ride.fare(self) -> Int {
+  if @role is :early { 0 } else { @leg.round_trip_fare() }
+}
+
+// Says whether a pass that starts with this ride is good for a later one.
+internal fn Ride.pass_lasts_for(self, offer: Offer, later: Ride) -> Bool {
+  is_in_term(@day, offer.months, later.day) and not (@role is :inside and later.role is :own)
+}
+
+// Those that are `early` come first, so that their passes cover the whole of their first day.
+internal fn rides_over(stretch: Section, legs: [Rides], first_sale: Date) -> List<Ride> {
+  var rides = List<Ride>()
+  longer = longer_ride(stretch, legs)
+  if longer is some(LongerRide { inner, outer }) {
+    rides.append(rides_of(inner, outer.section, :early, first_sale))
+  }
+
+  for leg in legs {
+    if leg.section.is_same_stretch(stretch) {
+      rides.append(rides_of(leg, leg.section, :own, first_sale))
+    } else if longer is not none and stretch.includes(leg.section) {
+      rides.append(rides_of(leg, leg.section, :inside, first_sale))
+    }
+  }
+
+  rides
+}
+
+// Finds a new leg over the stretch and an old leg inside it, if no other lies inside or around
+// either. The two can then be planned together, exactly. With more legs, an early pass could save
+// on one and lose more on another.
+fn longer_ride(stretch: Section, legs: [Rides]) -> LongerRide? {
+  outer = try legs.first_where(leg => leg.is_new_leg and leg.section.is_same_stretch(stretch))
+  inner = try legs.first_where(leg => not leg.is_new_leg and outer.section.includes(leg.section))
+  is_alone = legs.all(leg => {
+    leg.section == (if leg.is_new_leg { outer } else { inner }).section
+      or not (outer.section.includes(leg.section) or leg.section.includes(inner.section))
+  })
+
+  if is_alone and inner.section != outer.section { LongerRide { inner, outer } } else { none }
+}
+
+fn rides_of(leg: Rides, section: Section, role: Role, first_sale: Date) -> List<Ride> {
+  opens = section.operator.next_open_day(first_sale)
+  leg.days.map(day => Ride {
+    leg: leg.section,
+    section,
+    day,
+    role,
+    can_start_pass: opens is some(first_open) and first_open <= day,
+  })
+}
+
+internal spec fn is_in_order(rides: [Ride]) -> Bool {
+  every at, ride in rides {
+    every earlier in 0..at { rides[earlier].day <= ride.day }
+  }
+}
