@@ -7,7 +7,9 @@ import ./calendar { is_ascending }
 import ./commute { Rides }
 import ./pass { Pass, has_no_doubles }
 import ./plan { Decision, Plan }
-import ./purchases { all_purchases, is_bought_for }
+import ./purchases { all_purchases, can_be_bought }
+import ./stretch { may_start_on }
+import ./tariff { Section }
 
 // The fares are worked out last, from the passes, so a poor purchase can't leave a gap. The
 // passes that are `promised` for exchanges are bought whatever they cost.
@@ -32,18 +34,27 @@ internal fn cover(
   }
 
   claim every pass in promised { result.purchases.has(pass) }
-  claim every pass in result.purchases {
-    promised.has(pass)
-      or is_bought_for(legs, first_sale, pass)
-        and every decision in result.decisions { not decision.covers(pass.section, pass.starts) }
+  claim if has_no_doubles(promised) {
+    has_no_doubles(result.purchases) and every pass in result.purchases {
+      promised.has(pass)
+        or can_be_bought(pass, first_sale) and any leg in legs {
+          leg.days.has(pass.starts)
+            and may_start_on(legs, pass.section, leg)
+            and is_only_cover(result, pass, leg.section)
+        }
+    }
   }
-
-  claim if has_no_doubles(promised) { has_no_doubles(result.purchases) }
 
   var plan = Plan { decisions, purchases: promised, fares: [] }
   plan.purchases = all_purchases(legs.map(leg => without_pass(plan, leg)), first_sale, promised)
   plan.fares = legs.map(leg => without_pass(plan, leg))
   plan
+}
+
+// No other pass, held or new, covers a ride over the section on this one's first day.
+internal spec fn is_only_cover(plan: Plan, pass: Pass, section: Section) -> Bool {
+  (every other in plan.purchases { other == pass or not other.covers(section, pass.starts) })
+    and every decision in plan.decisions { not decision.covers(section, pass.starts) }
 }
 
 internal fn rides_left(

@@ -3,76 +3,61 @@
 import time { Date }
 import ./commute { Rides }
 import ./pass { Pass, has_no_doubles, is_in_term }
-import ./stretch { Ride, is_in_order, rides_over }
-import ./tariff { Months, Offer, Section, runs_like }
+import ./stretch { Ride, is_in_order, may_start, may_start_on, rides_over }
+import ./tariff { Months, Offer, Section, includes_is_transitive }
 
 // A pass to buy for a ride, and the position of the first ride that it doesn't last for.
 data Choice { offer: Offer, next_ride: Size }
 
-// The ride that a new pass starts with, which no other may cover.
-data FirstRide { leg: read Section, day: Date }
+// A new pass, and the leg of the ride that it starts with.
+data Purchase { pass: Pass, leg: Section }
 
 // Returns the `promised` passes and those to buy for the rides that they leave, in one order.
 internal fn all_purchases(legs: [Rides], first_sale: Date, promised: [Pass]) -> List<Pass> {
-  claim is_permutation(result, promised + passes_to_buy(legs, first_sale, promised))
-  claim if has_no_doubles(promised)
-      and (every pass in promised {
-        every leg in legs {
-          every day in leg.days { not pass.covers(leg.section, day) }
-        }
-      }) {
-    has_no_doubles(result)
-  }
+  claim is_permutation(result, passes_to_buy(legs, first_sale, promised))
+  claim if has_no_doubles(promised) { has_no_doubles(result) }
 
-  bought = passes_to_buy(legs, first_sale, promised)
-  if promised.is_empty() { return bought }
+  passes = passes_to_buy(legs, first_sale, promised)
+  if promised.is_empty() { return passes }
 
   longest_first = in_buying_order(legs)
-  (promised + bought).sorted_by(pass => {
+  passes.sorted_by(pass => {
     stretch = longest_first.find_where(leg => leg.section.is_same_stretch(pass.section))
     (stretch else panic("each pass is for a leg"), pass.starts)
   })
 }
 
-// Returns the passes to buy, if the other rides are paid by single fares. Each stretch of line in
-// turn gets its cheapest passes, which the legs over it share. None of them covers the first day of
-// a pass that's `promised` for an exchange, since that one couldn't then be bought.
+// Returns the passes to buy, if the other rides are paid by single fares. Those that are `promised`
+// for exchanges come first. Then each stretch of line in turn gets its cheapest passes, which the
+// legs over it share. None covers the ride that another starts with.
 fn passes_to_buy(legs: [Rides], first_sale: Date, promised: [Pass] = []) -> List<Pass> {
-  claim every pass in result { is_bought_for(legs, first_sale, pass) }
-  claim every pass in result {
-    every other in promised { not pass.covers(other.section, other.starts) }
+  claim every pass in promised { result.has(pass) }
+  claim if has_no_doubles(promised) {
+    has_no_doubles(result) and every pass in result {
+      promised.has(pass) or can_be_bought(pass, first_sale) and is_needed(legs, result, pass)
+    }
   }
 
-  claim has_no_doubles(result)
-
   longest_first = in_buying_order(legs)
-  var passes = List<Pass>()
-  var taken = promised.map(pass => FirstRide { leg: pass.section, day: pass.starts })
+  var purchases = promised.map(pass => Purchase { pass, leg: pass.section })
   for at, leg in longest_first {
-    invariant has_no_doubles(passes)
-    invariant every pass in passes {
-      any earlier in longest_first[..at] { runs_like(pass.section, earlier.section) }
+    invariant every pass in promised {
+      any purchase in purchases { purchase.pass == pass }
+    }
+
+    invariant if has_no_doubles(promised) { are_apart(purchases) }
+    invariant every purchase in purchases {
+      purchase.pass.section.includes(purchase.leg)
+        and (promised.has(purchase.pass) or is_for_a_ride(legs, first_sale, purchase))
     }
 
     if longest_first[..at].any(earlier => earlier.section.is_same_stretch(leg.section)) { continue }
-    var rides = rides_over(leg.section, longest_first, first_sale)
-    rides.retain(ride => {
-      ride.can_start_pass and not passes.any(pass => pass.covers(ride.leg, ride.day))
-    })
-
-    rides.sort_by(ride => ride.day)
-    bought = cheapest_passes(rides, taken)
-    proof no_cover_for_earlier(longest_first[..at], passes, leg.section, bought)
-    for ride in rides {
-      if ride.role is :early and bought.any(pass => pass.starts == ride.day) {
-        taken.push(FirstRide { leg: ride.leg, day: ride.day })
-      }
-    }
-
-    passes.append(bought)
+    rides = open_rides(leg.section, longest_first, first_sale, purchases)
+    purchases.append(cheapest_passes(rides, purchases))
   }
 
-  passes
+  proof no_doubles_if_apart(purchases)
+  purchases.map(purchase => purchase.pass)
 }
 
 // A pass is good for the legs inside its own, so those wait until it's bought. The names settle
@@ -81,63 +66,113 @@ fn in_buying_order(legs: [Rides]) -> List<Rides> {
   legs.sorted_by(leg => (-leg.section.stops.size, leg.section.name[..]))
 }
 
-// Says whether such a pass would leave each of these rides uncovered.
-fn leaves_room(section: Section, starts: Date, months: Months, taken: [FirstRide]) -> Bool {
-  not taken.any(ride => is_in_term(starts, months, ride.day) and section.includes(ride.leg))
+// Lists in order the rides that a pass for the stretch could still start with.
+fn open_rides(
+  stretch: Section,
+  legs: [Rides],
+  first_sale: Date,
+  earlier: [Purchase],
+) -> List<Ride> {
+  claim is_in_order(result)
+  claim every ride in result {
+    may_start(legs, ride.section, ride.leg, ride.day)
+      and ride.section.operator.opens_between(first_sale, ride.day)
+      and every purchase in earlier { not purchase.pass.covers(ride.leg, ride.day) }
+  }
+
+  var rides = rides_over(stretch, legs, first_sale)
+  rides.retain(ride => {
+    ride.can_start_pass and not earlier.any(purchase => purchase.pass.covers(ride.leg, ride.day))
+  })
+
+  rides.sort_by(ride => ride.day)
+  rides
 }
 
-// No pass that's bought for the next stretch is good for the section of one that was bought before.
-proof fn no_cover_for_earlier(done: [Rides], passes: [Pass], next: Section, bought: [Pass]) {
-  require every leg in done {
-    next.stops.size <= leg.section.stops.size and not runs_like(leg.section, next)
-  }
+// Says whether such a pass would leave uncovered the ride that each earlier one starts with.
+fn leaves_room(section: Section, starts: Date, months: Months, earlier: [Purchase]) -> Bool {
+  not earlier.any(purchase => {
+    is_in_term(starts, months, purchase.pass.starts) and section.includes(purchase.leg)
+  })
+}
 
-  require every pass in passes {
-    any leg in done { runs_like(pass.section, leg.section) }
+// No pass covers the ride that another starts with.
+spec fn are_apart(purchases: [Purchase]) -> Bool {
+  every at, purchase in purchases {
+    every other_at, other in purchases {
+      other_at == at or not other.pass.covers(purchase.leg, purchase.pass.starts)
+    }
   }
+}
 
-  require every pass in bought { runs_like(pass.section, next) }
-  claim every pass in bought {
-    every other in passes { not pass.section.includes(other.section) }
+proof fn no_doubles_if_apart(purchases: [Purchase]) {
+  require every purchase in purchases { purchase.pass.section.includes(purchase.leg) }
+  claim if are_apart(purchases) { has_no_doubles(purchases.map(purchase => purchase.pass)) }
+
+  prove every purchase in purchases {
+    every other in purchases {
+      if other.pass.section.includes(purchase.pass.section) {
+        other.pass.section.includes(purchase.leg)
+      }
+    }
+  } by {
+    includes_is_transitive(other.pass.section, purchase.pass.section, purchase.leg)
+  }
+}
+
+internal spec fn can_be_bought(pass: Pass, first_sale: Date) -> Bool {
+  pass.is_on_sale() and pass.section.operator.opens_between(first_sale, pass.starts)
+}
+
+spec fn is_for_a_ride(legs: [Rides], first_sale: Date, purchase: Purchase) -> Bool {
+  can_be_bought(purchase.pass, first_sale)
+    and may_start(legs, purchase.pass.section, purchase.leg, purchase.pass.starts)
+}
+
+// The pass starts with one of these rides, which none of the others covers.
+internal spec fn is_needed(legs: [Rides], passes: [Pass], pass: Pass) -> Bool {
+  any leg in legs {
+    leg.days.has(pass.starts)
+      and may_start_on(legs, pass.section, leg)
+      and every other in passes { other == pass or not other.covers(leg.section, pass.starts) }
   }
 }
 
 // The pass is on sale at a counter that opens in time, and starts on the day of one of these rides
 // over its own section.
 internal spec fn is_bought_for(legs: [Rides], first_sale: Date, pass: Pass) -> Bool {
-  pass.is_on_sale()
-    and pass.section.operator.opens_between(first_sale, pass.starts)
-    and has_ride(legs, pass.section, pass.starts)
-}
-
-spec fn has_ride(legs: [Rides], section: Section, day: Date) -> Bool {
-  any leg in legs { leg.section == section and leg.days.has(day) }
+  can_be_bought(pass, first_sale)
+    and any leg in legs { leg.section == pass.section and leg.days.has(pass.starts) }
 }
 
 // The rides are all over one stretch or inside it, so a pass for the stretch is good for them all.
-fn cheapest_passes(rides: [Ride], taken: [FirstRide]) -> List<Pass> {
+fn cheapest_passes(rides: [Ride], earlier: [Purchase]) -> List<Purchase> {
   proved require is_in_order(rides)
-  claim every pass in result {
+  claim every purchase in result {
+    Purchase { pass, leg } = purchase
     pass.is_on_sale()
-      and leaves_room(pass.section, pass.starts, pass.months, taken)
-      and any ride in rides { ride.section == pass.section and ride.day == pass.starts }
+      and leaves_room(pass.section, pass.starts, pass.months, earlier)
+      and any ride in rides {
+        ride.section == pass.section and ride.leg == leg and ride.day == pass.starts
+      }
   }
 
-  claim has_no_doubles(result)
+  claim are_apart(result)
 
-  choices = choose_for_each_ride(rides, taken)
-  var passes = List<Pass>(), at = 0
+  choices = choose_for_each_ride(rides, earlier)
+  var purchases = List<Purchase>(), at = 0
   while at < rides.size {
     // Every pass so far has run out, so the next one can't double it.
-    invariant every pass in passes {
-      every later in at..rides.size { not pass.is_valid_on(rides[later].day) }
+    invariant every purchase in purchases {
+      every later in at..rides.size { not purchase.pass.is_valid_on(rides[later].day) }
     }
 
     if choices[at] is some(Choice { offer, next_ride }) {
       // A pass for a leg inside the stretch is left for that leg's own turn.
-      Ride { section, day, role, .. } = rides[at]
+      Ride { leg, section, day, role, .. } = rides[at]
       if role is not :inside {
-        passes.push(Pass { section, starts: day, months: offer.months, price: offer.price })
+        pass = Pass { section, starts: day, months: offer.months, price: offer.price }
+        purchases.push(Purchase { pass, leg })
       }
 
       at = next_ride
@@ -146,17 +181,17 @@ fn cheapest_passes(rides: [Ride], taken: [FirstRide]) -> List<Pass> {
     }
   }
 
-  passes
+  purchases
 }
 
 // Works back from the last ride, to find what someone who reaches each ride with no pass should
 // buy. None means a single fare. A tie goes to the fare, and then to the shorter pass, since they
 // lose less if the employee moves again. Before either, it goes to whatever starts fewer passes
 // early, so each cost is paired with that count.
-fn choose_for_each_ride(rides: [Ride], taken: [FirstRide]) -> List<Choice?> {
+fn choose_for_each_ride(rides: [Ride], earlier: [Purchase]) -> List<Choice?> {
   proved require is_in_order(rides)
   claim result.size == rides.size
-  claim every at, choice in result { is_sound(rides, taken, at, choice) }
+  claim every at, choice in result { is_sound(rides, earlier, at, choice) }
 
   var cost_from = List.filled(rides.size + 1, (0, 0))
   var choices: List<Choice?> = List.filled(rides.size, none)
@@ -168,7 +203,7 @@ fn choose_for_each_ride(rides: [Ride], taken: [FirstRide]) -> List<Choice?> {
       next_ride = at + rides[at..].partition_point(later => ride.pass_lasts_for(offer, later))
       (yen, early) = cost_from[next_ride]
       cost = (offer.price + yen, early + if ride.role is :early { 1 } else { 0 })
-      if cost < cost_from[at] and leaves_room(ride.section, ride.day, offer.months, taken) {
+      if cost < cost_from[at] and leaves_room(ride.section, ride.day, offer.months, earlier) {
         cost_from[at] = cost
         choices[at] = Choice { offer, next_ride }
       }
@@ -179,11 +214,11 @@ fn choose_for_each_ride(rides: [Ride], taken: [FirstRide]) -> List<Choice?> {
 }
 
 // The pass is on sale, leaves room, and has run out by the ride that the choice goes on from.
-spec fn is_sound(rides: [Ride], taken: [FirstRide], at: Int, choice: Choice?) -> Bool {
+spec fn is_sound(rides: [Ride], earlier: [Purchase], at: Int, choice: Choice?) -> Bool {
   Choice { offer, next_ride } = choice else return true
   0 <= at < next_ride <= rides.size
     and rides[at].section.offers.has(offer)
-    and leaves_room(rides[at].section, rides[at].day, offer.months, taken)
+    and leaves_room(rides[at].section, rides[at].day, offer.months, earlier)
     and if rides[at].role is not :inside {
       every later in next_ride..rides.size {
         not is_in_term(rides[at].day, offer.months, rides[later].day)

@@ -2,6 +2,8 @@
 
 pub module
 
+part proofs/tariff
+
 import json { Json }
 import time { Date }
 import ./calendar { Calendar }
