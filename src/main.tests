@@ -632,3 +632,34 @@ test "the plan shows that pass under the new leg's name" with scenarios {
 
   expect_output("plan -", going_beyond([("G002", "2027-06-15")]), stdout)
 }
+
+// People who ride Aoba-Minato until September 21, with these passes.
+fn on_ten_days(holders: [(Str, List<Text>)]) -> Text {
+  intake(holders.map(((id, passes)) => walker(id, "Aoba-Minato", "2027-09-21", passes)))
+    .replace("2027-05-24", "2027-04-02")
+    .replace(`"method": "months"`, `"method": "ten_days"`)
+}
+
+const until_july = held("Aoba-Minato", "2027-04-01", 3, 28_500)
+const for_july = held("Aoba-Minato", "2027-07-01", 1, 10_000)
+
+test "a pass that a new one makes useless goes back at once, in either order" with scenarios {
+  expect_output(
+    each("payroll -", "payroll --exchange -"),
+    on_ten_days([("G002", [until_july, for_july]), ("G003", [for_july, until_july])]),
+    "employee,new_costs,refunds,adjustment\nG002,48000,36740,11260\nG003,48000,36740,11260\n",
+  )
+}
+
+test "the plan gives that day" with scenarios {
+  stdout = """
+    G002
+      surrender   Bay Rail Aoba-Minato  3-month pass from 2027-04-01, on 2027-04-02  -26,960
+      surrender   Bay Rail Aoba-Minato  1-month pass from 2027-07-01, on 2027-04-02   -9,780
+      buy         Bay Rail Aoba-Minato  6-month pass from 2027-04-05                  48,000
+      adjustment                                                                      11,260
+
+    """
+
+  expect_output("plan -", on_ten_days([("G002", [until_july, for_july])]), stdout)
+}
