@@ -181,6 +181,20 @@ class Audit:
         assert any(day == starts and (is_early or leg == name) for leg, day in saved)
         assert is_for_exchange or price < sum(2 * self.sections[leg]["fare"] for leg, _ in saved)
 
+    # Any open day that would refund more leaves a ride which only this pass covers.
+    def check_not_idle(self, held, cover, yen, rides, others):
+        section = self.sections[cover.section]
+        terms = self.document["operators"][section["operator"]]["refund"]
+        needed = [
+            day
+            for leg, days in rides
+            if self.includes(cover.section, leg)
+            for day in self.unpaid(leg, days, others)
+            if cover.first <= day <= cover.last
+        ]
+        for day in days_from(max([self.settles, *needed]), cover.last):
+            assert not self.is_open(cover.section, day) or refund(held, section, terms, day) <= yen
+
     def fare_row(self, leg, days):
         trips = f"{len(days)} round trip{'' if len(days) == 1 else 's'}, on"
         return Row("pay fares", self.labels[leg], trips, len(days) * 2 * self.sections[leg]["fare"], days)
@@ -188,7 +202,7 @@ class Audit:
     # `lines` is an employee's plan, without its heading and its total.
     def check(self, employee, lines):
         rows, rides = read_rows(lines), self.rides(employee)
-        verbs = [row.verb for row in rows]
+        verbs, refunds = [row.verb for row in rows], [-row.yen for row in rows]
         covers = [self.check_held(employee, held, rows.pop(0)) for held in employee["passes"]]
         exchanged = [cover for cover, verb in zip(covers, verbs) if verb == "exchange"]
         prices, for_exchanges = {}, {}
@@ -203,6 +217,10 @@ class Audit:
         for at, price in prices.items():
             others = covers[:at] + covers[at + 1 :]
             self.check_worth(employee, covers[at], price, rides, others, at in for_exchanges)
+
+        for at, held in enumerate(employee["passes"]):
+            if verbs[at] != "keep":
+                self.check_not_idle(held, covers[at], refunds[at], rides, covers[:at] + covers[at + 1 :])
 
         fares = [(leg, self.unpaid(leg, days, covers)) for leg, days in rides]
         assert rows == [self.fare_row(leg, days) for leg, days in fares if days]

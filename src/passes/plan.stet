@@ -98,6 +98,13 @@ pub fn Plan.has_pass_for(self, section: Section, day: Date) -> Bool {
     or @purchases.any(pass => pass.covers(section, day))
 }
 
+// Says whether a held pass is the only one that covers a ride.
+pub spec fn Plan.depends_on(self, decision: Decision, section: Section, day: Date) -> Bool {
+  decision.covers(section, day)
+    and (every other in @decisions { other.pass == decision.pass or not other.covers(section, day) })
+    and every pass in @purchases { not pass.covers(section, day) }
+}
+
 pub spec fn is_good_for(pass: Pass, section: Section, day: Date) -> Bool {
   is_in_term(pass.starts, pass.months, day) and pass.section.includes(section)
 }

@@ -200,6 +200,25 @@ pub fn resettle(period: Period, transfer: Transfer, may_exchange: Bool = false) 
     }
   }
 
+  // Nobody is told to hold a pass that isn't kept, if surrendering it sooner would refund more and
+  // leave every ride covered. So on each day that would bring more, it has a ride still to come.
+  claim if succeeds {
+    every decision in result.decisions {
+      every sooner: Date {
+        if decision.action is not :keep and would_refund_more(period, decision, sooner) {
+          any leg, section in transfer.legs() {
+            any day: Date {
+              day > sooner
+                and is_to_cover(period, transfer, day)
+                and transfer.rides_on(leg, day)
+                and result.depends_on(decision, section, day)
+            }
+          }
+        }
+      }
+    }
+  }
+
   // An earlier move belongs to the last advance. After a later one, the old passes might still be
   // needed on days that this plan doesn't look at.
   if not (period.starts <= transfer.moves <= period.renews) {
@@ -293,6 +312,14 @@ pub spec fn is_honored(period: Period, pass: Pass, action: Action) -> Bool {
       and 0 < refund <= pass.price - terms.fee
       and refund == exchange_refund_due(pass, day)
   }
+}
+
+// The pass could be surrendered on that day, before it's handed in, and for more.
+pub spec fn would_refund_more(period: Period, decision: Decision, sooner: Date) -> Bool {
+  sooner >= period.settles
+    and decision.pass.section.operator.is_open_on(sooner)
+    and (if decision.action is :surrender(day, _) | :exchange(day, _, _) { sooner < day })
+    and refund_due(decision.pass, sooner) > decision.refund()
 }
 
 fn still_serves(pass: Pass, transfer: Transfer) -> Bool {

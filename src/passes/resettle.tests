@@ -4,7 +4,7 @@ import ./samples {
   bus, bus_dx, line, on, pass_for, rail, rail_abcd, rail_bc, rail_de, settled_on, shut_on, tram,
   transfer_on, with_counter,
 }
-import ./tariff { Offer, Section }
+import ./tariff { ExchangeTerms, Offer, Section }
 
 fn actions(plan: Plan) -> List<Action> { plan.decisions.map(decision => decision.action) }
 
@@ -282,5 +282,69 @@ test "with two passes for each operator, no order of deciding them is cheaper" (
   adjustment = resettle(period, transfer).adjustment()
   for order in orders {
     expect adjustment <= decided_in_order(period, transfer, order)
+  }
+}
+
+// Passes of mixed terms that follow or overlap each other, on one line.
+fn draw_run_of_passes(seed: u32) -> (Period, Transfer) {
+  var rng = random.new(seed)
+  var operator = rng.choice([rail, bus, tram, tram]) else panic("there are some")
+  operator.exchange = ExchangeTerms { method: :ten_days, fee: rng.below(3_000), within_days: 7 }
+  if rng.chance(0.3) {
+    operator.counter = Frozen.of(Calendar { weekdays: [:wed, :sat] })
+  }
+
+  on_line = ["BC", "BC", "ABCD", "DE"].map(name => {
+    fare = 80 * name.size
+    line(operator, name, fare, [30 * fare, 86 * fare, rng.between(125, 160) * fare])
+  })
+
+  later = rng.sample(["05-01", "06-01", "06-15", "07-01", "08-01"], rng.between(1, 3))
+  transfer = Transfer {
+    ..transfer_on("04-01", [on_line[rng.below(3)]], rng.sample(on_line[2..], rng.below(2))),
+    moves: date_of(rng.between(150, 182)),
+    passes: [pass_for(on_line[rng.below(3)], "04-01", 3)] + later.map(
+      starts => pass_for(on_line[rng.below(3)], starts, if rng.chance(0.8) { 1 } else { 3 })
+    ),
+  }
+
+  (Period { ..settled_on("04-01"), settles: date_of(rng.below(10)) }, transfer)
+}
+
+// Says whether surrendering some pass on an earlier day, with nothing else changed, would refund
+// more and leave every ride covered.
+fn holds_useless_pass(period: Period, transfer: Transfer, plan: Plan) -> Bool {
+  legs = rides_to_cover(period, transfer)
+  for at, decision in plan.decisions {
+    if decision.action is :keep { continue }
+    for day in period.settles.through(period.renews) {
+      if decision.action is :surrender(last, _) | :exchange(last, _, _) and day >= last { break }
+      refund = refund_on(decision.pass, day)
+      if refund <= decision.refund() or not decision.pass.section.operator.is_open_on(day) {
+        continue
+      }
+
+      sooner = Plan { ..plan, decisions: with_action(plan.decisions, at, :surrender(day, refund)) }
+      is_covered = every position, leg in legs {
+        leg.days.all(
+          ride => sooner.has_pass_for(leg.section, ride) or plan.fares[position].days.has(ride)
+        )
+      }
+
+      if is_covered { return true }
+    }
+  }
+
+  false
+}
+
+// About one case in a hundred has a pass that another makes useless, so each run draws several.
+test "nobody holds a pass that could go sooner for more, however many are held" (seeds: [u32; 4]) {
+  set_time_limit(120s)
+  for seed in seeds {
+    (period, transfer) = draw_run_of_passes(seed)
+    for may_exchange in [false, true] {
+      expect not holds_useless_pass(period, transfer, resettle(period, transfer, may_exchange))
+    }
   }
 }
