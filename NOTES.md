@@ -24,6 +24,8 @@ None.
 12. My adjustment is never higher with `--exchange` than without it.
 13. I'm never sent to a counter on a day when it's shut.
 14. An operator without a `counter` gives the same answers as one whose counter is always open.
+15. Apart from passes kept for the new route, I'm never told to hold one when surrendering it sooner,
+    with nothing else changed, would refund more and leave every ride covered.
 
 ## Other rules
 - A run has one move for each employee, and remembers no earlier run.
@@ -64,6 +66,8 @@ None.
 - Each operator's held passes are decided one at a time, from the dearest down and from the cheapest
   up. The lower adjustment wins, and then the lower new costs. With three or more, some other order
   may be cheaper. The plan shows held passes in the order listed.
+- Then each pass that isn't kept goes sooner, if that refunds more and other passes, held or new,
+  cover its later rides. If either of two could go, the dearer one does.
 - At the same cost, a later surrender is chosen over one that gives up rides, a fare over a pass,
   and a shorter pass over a longer one.
 - One price list serves for new passes and for the charge in a refund. An operator has one set of
@@ -93,6 +97,8 @@ None.
 - An operator's only held pass gets the action, day and new pass with the lowest adjustment. Several
   start from the usual plan, and are reconsidered one at a time, from the dearest down, until no
   helpful change is found. A cheaper plan may change two at once, or use legs that overlap.
+- An exchange then becomes a sooner surrender, if that refunds more and leaves every ride covered. Its
+  new pass is still bought if that's cheaper than the fares that it replaces.
 - At the same cost, keeping beats giving up, and a surrender beats an exchange. Then the pass is held
   for as many rides as it can be.
 - Between exchanges that still tie, a new pass that would be bought anyway wins, and the earliest of

@@ -199,6 +199,8 @@ For every plan that the library returns, with or without the option:
 - **Held passes.** Nobody is docked two refunds for passes that start on one day over the same
   stops of one operator. No refund is more than twice any price that its section lists for that
   term. Every held pass is good on some day of the period.
+- **No useless pass.** Unless a held pass is kept, no earlier open day from the settlement would
+  bring a larger refund for surrendering it, and leave every ride covered with nothing else changed.
 - **Order.** The plan has the held passes in the order listed. Any other order gives the same new
   costs, refunds and adjustment, and is refused only if this one is.
 - **Purchases.** Each new pass has a listed term and price, and starts on or after the settlement
@@ -229,9 +231,12 @@ With it:
 - **Never dearer.** The adjustment is lower than without the option, or else the plan is the very
   same. The library works out both plans and compares them, on every call.
 
+Apart from plans, `refuse_unlikely_offers` fails just when a section has an offer of less than 6 or
+more than 150 fares for each month.
+
 The proofs start from the `Period` and `Transfer`s that the library is given, and end at the plans
-that it returns. They don't show that a plan is cheap, or that a pass which is no longer needed is
-cashed in. They say nothing of a call that panics, or of what an earlier run paid.
+that it returns. They don't show that a plan is cheap, or that a pass is cashed in where fares or a
+new pass would have to replace it. They say nothing of a call that panics, or of what an earlier run paid.
 
 They also take the input as true: the held passes, dates, calendars, stops and refund terms. So a
 holiday that's left out can send someone to a shut counter, and a stop that's misspelled can have a
@@ -239,8 +244,8 @@ pass surrendered that still serves.
 
 ## What's only tested
 
-- That a plan without the option is the cheapest, given the passes that are kept, and how ties are broken. That
-  includes cashing in a pass at all, and not leaving it to expire. The adjustment matches a model
+- That a plan without the option is the cheapest, given the passes that are kept, and how ties are broken. The
+  adjustment matches a model
   that tries every date, on generated periods, calendars and tariffs, where no leg lies inside a
   longer one and at most one pass is held for each line. That pass may be for a longer or shorter
   section than the leg. Legs over the same stops may run either way, if they have the same prices.
@@ -253,13 +258,12 @@ pass surrendered that still serves.
   it costs no more than surrendering nothing. With two for each operator, it also costs no more than
   deciding them one at a time, in any order.
 - That the option finds a saving at all, and how its ties are broken. Where an operator has one held
-  pass, the adjustment matches that model, and also a search of every action, day and new pass, in
-  which legs may overlap. With several, a cheaper plan may exist. The tests are that no pass is given
+  pass, the adjustment matches that model, and is no higher than a search of every action, day and
+  new pass, in which legs may overlap. With several, a cheaper plan may exist. The tests are that no pass is given
   up that's as cheap to hold, and that if no legs overlap, no change to one pass is cheaper.
-- That the best open day is chosen. With counters, the adjustment matches that model and that search,
-  where they apply. Files without a `counter` keep their earlier tests and answers, and a counter
-  that's always open prints the same plans as none.
-- Reading the JSON, refusing ids, and writing both outputs. Three scripts run 5,000 employees, and
+- That the best open day is chosen. With counters, the adjustment is held to those models and that search,
+  where they apply. A counter that's always open prints the same plans as none.
+- Reading the JSON, refusing ids, stops and offers, and writing both outputs. Three scripts run 5,000 employees, and
   1,000 more over a winter, with and without the option and counters. They check every printed
   section, date and amount against the input file, and that each new pass either qualifies for its
   exchange or costs less than the fares that it replaces.

@@ -165,8 +165,8 @@ class Audit:
         return Cover(name, starts, last), exchanged
 
     # With all the other passes in hand, this one is still needed on its first day. Unless it's for
-    # an exchange, it costs less than the fares that it saves on its own stretch, or if it's a new
-    # leg's that starts early, on the legs that it covers.
+    # an exchange, it costs less than the fares that it saves on its own stretch. The legs inside it
+    # count too if it starts early, or with the option, as it may have been chosen for an exchange.
     def check_worth(self, employee, cover, price, rides, others, is_for_exchange):
         name, starts, last = cover
         is_early = starts < day_of(employee["moves"]) and name not in employee["old_route"]["legs"]
@@ -174,7 +174,7 @@ class Audit:
         saved = [
             (leg, day)
             for leg, days in rides
-            if (self.includes if is_early else self.is_same_stretch)(name, leg)
+            if (self.includes if is_early or self.may_exchange else self.is_same_stretch)(name, leg)
             for day in self.unpaid(leg, days, others)
             if starts <= day <= last
         ]

@@ -9,10 +9,8 @@ import ./pass { Pass, has_no_doubles }
 import ./plan { Decision, Plan }
 import ./purchases { all_purchases, can_be_bought }
 import ./stretch { may_start_on }
-import ./tariff { Section }
 
-// The fares are worked out last, from the passes, so a poor purchase can't leave a gap. The
-// passes that are `promised` for exchanges are bought whatever they cost.
+// The passes that are `promised` for exchanges are bought whatever they cost.
 internal fn cover(
   legs: [Rides],
   take decisions: List<Decision>,
@@ -20,6 +18,25 @@ internal fn cover(
   promised: [Pass] = [],
 ) -> Plan {
   claim result.decisions == old decisions
+  claim every pass in promised { result.purchases.has(pass) }
+  claim if has_no_doubles(promised) {
+    has_no_doubles(result.purchases) and every pass in result.purchases {
+      promised.has(pass) or is_put_to_use(legs, first_sale, result, pass)
+    }
+  }
+
+  plan = Plan { decisions, purchases: promised, fares: [] }
+  purchases = all_purchases(legs.map(leg => without_pass(plan, leg)), first_sale, promised)
+  with_fares(legs, take plan.decisions, purchases)
+}
+
+// The fares are worked out last, from the passes, so a poor purchase can't leave a gap.
+internal fn with_fares(
+  legs: [Rides],
+  take decisions: List<Decision>,
+  take purchases: List<Pass>,
+) -> Plan {
+  claim result.decisions == old decisions and result.purchases == old purchases
   claim result.fares.size == legs.size
   claim every at, leg in legs { result.fares[at].section == leg.section }
   claim every at, leg in legs {
@@ -33,28 +50,21 @@ internal fn cover(
     }
   }
 
-  claim every pass in promised { result.purchases.has(pass) }
-  claim if has_no_doubles(promised) {
-    has_no_doubles(result.purchases) and every pass in result.purchases {
-      promised.has(pass)
-        or can_be_bought(pass, first_sale) and any leg in legs {
-          leg.days.has(pass.starts)
-            and may_start_on(legs, pass.section, leg)
-            and is_only_cover(result, pass, leg.section)
-        }
-    }
-  }
-
-  var plan = Plan { decisions, purchases: promised, fares: [] }
-  plan.purchases = all_purchases(legs.map(leg => without_pass(plan, leg)), first_sale, promised)
+  var plan = Plan { decisions, purchases, fares: [] }
   plan.fares = legs.map(leg => without_pass(plan, leg))
   plan
 }
 
-// No other pass, held or new, covers a ride over the section on this one's first day.
-internal spec fn is_only_cover(plan: Plan, pass: Pass, section: Section) -> Bool {
-  (every other in plan.purchases { other == pass or not other.covers(section, pass.starts) })
-    and every decision in plan.decisions { not decision.covers(section, pass.starts) }
+// The pass can be bought, and starts with a ride that no other covers, held or new.
+internal spec fn is_put_to_use(legs: [Rides], first_sale: Date, plan: Plan, pass: Pass) -> Bool {
+  can_be_bought(pass, first_sale) and any leg in legs {
+    leg.days.has(pass.starts)
+      and may_start_on(legs, pass.section, leg)
+      and (every other in plan.purchases {
+        other == pass or not other.covers(leg.section, pass.starts)
+      })
+      and every decision in plan.decisions { not decision.covers(leg.section, pass.starts) }
+  }
 }
 
 internal fn rides_left(

@@ -101,7 +101,9 @@ pub fn Plan.has_pass_for(self, section: Section, day: Date) -> Bool {
 // Says whether a held pass is the only one that covers a ride.
 pub spec fn Plan.depends_on(self, decision: Decision, section: Section, day: Date) -> Bool {
   decision.covers(section, day)
-    and (every other in @decisions { other.pass == decision.pass or not other.covers(section, day) })
+    and (every other in @decisions {
+      other.pass == decision.pass or not other.covers(section, day)
+    })
     and every pass in @purchases { not pass.covers(section, day) }
 }
 

@@ -225,14 +225,37 @@ fn best_of_all(period: Period, transfer: Transfer, decisions: [Decision], at: Si
   outcomes.min()
 }
 
+// A pass that goes sooner leaves the purchases as they were. Where legs overlap, those may be
+// better than any that the search would make, and only then does the plan come to less.
+fn expect_best_action(period: Period, transfer: Transfer) {
+  plan = resettle(period, transfer, may_exchange: true)
+  best = best_of_all(period, transfer, plan.decisions, 0) else panic("keeping it is one action")
+  legs = rides_to_cover(period, transfer)
+  if plan == cover(legs, plan.decisions, period.settles, promised_by(plan.decisions)) {
+    expect best == (plan.adjustment(), effort(plan.decisions[0].action))
+  } else {
+    expect plan.decisions[0].action is :surrender(_, _) and plan.adjustment() < best.0
+  }
+}
+
 test "with one held pass, no action, day or new pass is better, however the legs overlap" (
   seed: u32,
 ) {
   set_time_limit(120s)
   (period, transfer) = draw_case(seed, 1)
+  expect_best_action(period, transfer)
+}
+
+test "an exchange becomes a sooner surrender if that refunds more, and its pass may still be bought" {
+  (period, transfer) = draw_case(224, 1)
+  legs = rides_to_cover(period, transfer)
+  held = [Decision { pass: transfer.passes[0], action: :let_expire }]
+  :exchange(day, refund, new_pass) =
+    reconsider(period, transfer.new_route.legs, legs, held)[0].action else panic("it's exchanged")
   plan = resettle(period, transfer, may_exchange: true)
-  expect best_of_all(period, transfer, plan.decisions, 0)
-    == (plan.adjustment(), effort(plan.decisions[0].action))
+  expect plan.decisions[0].action is :surrender(sooner, more) and sooner < day and more > refund
+  expect plan.purchases.has(new_pass)
+  expect_best_action(period, transfer)
 }
 
 // Without the marks, no pass can start early.
@@ -334,9 +357,7 @@ fn draw_counter_case(seed: u32, passes: Size) -> (Period, Transfer) {
 test "with a counter and one held pass, no action, open day or new pass is better" (seed: u32) {
   set_time_limit(120s)
   (period, transfer) = draw_counter_case(seed, 1)
-  plan = resettle(period, transfer, may_exchange: true)
-  expect best_of_all(period, transfer, plan.decisions, 0)
-    == (plan.adjustment(), effort(plan.decisions[0].action))
+  expect_best_action(period, transfer)
 }
 
 test "with a counter, several passes and no legs that overlap, no change to one is cheaper" (

@@ -94,6 +94,41 @@ pub spec fn cheapest_price(pass: Pass, months: Int, choices: Int) -> Int {
   min(with_last, cheapest_price(pass, months, choices - 1))
 }
 
+// Waiting never brings more, so the first day on which a pass can go is the best.
+pub proof fn refunds_only_shrink(pass: Pass, day: Date, later: Date) {
+  claim if day <= later { refund_due(pass, later) <= refund_due(pass, day) }
+
+  if pass.starts <= day <= later {
+    more_months_cost_more(
+      pass,
+      month_of_term(pass.starts, day),
+      month_of_term(pass.starts, later),
+      pass.section.offers.size,
+    )
+    prove if month_of_term(pass.starts, later) <= pass.months {
+      due_by_months(pass, day) <= due_by_months(pass, later)
+    }
+
+    prove due_by_ten_days(pass, day) <= due_by_ten_days(pass, later)
+  }
+}
+
+proof fn more_months_cost_more(pass: Pass, months: Int, more: Int, choices: Int) {
+  require months <= more
+  decreases (more, choices)
+  claim cheapest_price(pass, months, choices) <= cheapest_price(pass, more, choices)
+
+  if months > 0 and pass.section.offers.get(choices - 1) is some(last) {
+    more_months_cost_more(pass, months, more, choices - 1)
+    more_months_cost_more(
+      pass,
+      max(months - last.months, 0),
+      max(more - last.months, 0),
+      pass.section.offers.size,
+    )
+  }
+}
+
 pub spec fn lasts_for(pass: Pass, basket: [Offer], months: Int) -> Bool {
   basket.sum(offer => offer.months) >= months
     and every offer in basket { pass.section.offers.has(offer) }

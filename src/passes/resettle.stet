@@ -7,8 +7,9 @@ part proofs/resettle
 import time { Date }
 import ./calendar { is_ascending }
 import ./commute { Period, Rides, Transfer, is_to_cover, rides_to_cover }
-import ./cover { cover, cover_ignores_order }
+import ./cover { cover, fares_ignore_order, is_put_to_use, with_fares }
 import ./exchange { are_compatible, promised_by, qualifies }
+import ./idle { cash_in_idle, is_not_idle, is_same_or_sooner, without_leftovers }
 import ./pass { Pass, has_no_doubles }
 import ./plan { Action, Decision, Plan, with_action }
 import ./purchases { is_bought_for }
@@ -233,7 +234,7 @@ pub fn resettle(period: Period, transfer: Transfer, may_exchange: Bool = false) 
 
   refuse_slips(period, transfer)
   legs = rides_to_cover(period, transfer)
-  plan_for(period, legs, decide(period, transfer, legs, may_exchange), transfer.passes)
+  as_listed(legs, decide(period, transfer, legs, may_exchange), transfer.passes)
 }
 
 // A new pass is bought at an exchange, on its first day, or by the day that the plan gives. The
@@ -276,13 +277,7 @@ pub proof fn order_is_ignored(period: Period, one: Transfer, other: Transfer, ma
     legs = rides_to_cover(period, one)
     one_deciding_order(one.passes, other.passes)
     same_decisions(period, one, other, legs, may_exchange)
-    listing_is_ignored(
-      period,
-      legs,
-      decide(period, one, legs, may_exchange),
-      one.passes,
-      other.passes,
-    )
+    listing_is_ignored(legs, decide(period, one, legs, may_exchange), one.passes, other.passes)
   }
 }
 
@@ -327,18 +322,21 @@ fn still_serves(pass: Pass, transfer: Transfer) -> Bool {
     and transfer.new_route.legs.any(leg => pass.section.includes(leg))
 }
 
-// Returns the decisions in the order that the passes are listed, which has no other effect.
-// Returns the decisions in an order of their own, whatever order the passes are listed in.
-fn decide(period: Period, transfer: Transfer, legs: [Rides], may_exchange: Bool) -> List<Decision> {
-  claim are_compatible(result)
-  claim every decision in result { is_open(period, transfer, legs, may_exchange, decision) }
+// Returns a plan whose decisions are in an order of their own, whatever order the passes are listed
+// in.
+fn decide(period: Period, transfer: Transfer, legs: [Rides], may_exchange: Bool) -> Plan {
+  claim is_sound(period, legs, result)
+  claim every decision in result.decisions {
+    is_open(period, transfer, legs, may_exchange, decision)
+  }
 
-  usual = decide_by_operator(period, legs, undecided(transfer))
+  usual = plan_for(period, legs, decide_by_operator(period, legs, undecided(transfer)))
   if not may_exchange { return usual }
 
-  revised = reconsider(period, transfer.new_route.legs, legs, usual)
-  saves = plan_for(period, legs, revised, transfer.passes).adjustment()
-    < plan_for(period, legs, usual, transfer.passes).adjustment()
+  revised =
+    plan_for(period, legs, reconsider(period, transfer.new_route.legs, legs, usual.decisions))
+  saves = as_listed(legs, revised, transfer.passes).adjustment()
+    < as_listed(legs, usual, transfer.passes).adjustment()
   if saves { revised } else { usual }
 }
 
@@ -364,11 +362,36 @@ spec fn is_open(
   }
 }
 
-fn plan_for(period: Period, legs: [Rides], decided: [Decision], passes: [Pass]) -> Plan {
-  cover(legs, as_listed(decided, passes), period.settles, promised_by(decided))
+fn plan_for(period: Period, legs: [Rides], decided: [Decision]) -> Plan {
+  proved require are_compatible(decided) and every decision in decided {
+    if decision.action is :exchange(_, _, pass) { is_bought_for(legs, period.settles, pass) }
+  }
+
+  claim is_sound(period, legs, result)
+  claim result.decisions.size == decided.size
+    and every at, decision in result.decisions { is_same_or_sooner(period, decided[at], decision) }
+
+  promised = promised_by(decided)
+  plan = cash_in_idle(period, legs, cover(legs, decided, period.settles, promised))
+  without_leftovers(legs, plan, promised)
 }
 
-fn as_listed(decided: [Decision], passes: [Pass]) -> List<Decision> {
+// Every pass, held or new, has its use, and every exchange has a new pass of its own.
+spec fn is_sound(period: Period, legs: [Rides], plan: Plan) -> Bool {
+  are_compatible(plan.decisions)
+    and has_no_doubles(plan.purchases)
+    and (every pass in plan.purchases { is_put_to_use(legs, period.settles, plan, pass) })
+    and every decision in plan.decisions {
+      is_not_idle(period, legs, plan, decision)
+        and if decision.action is :exchange(_, _, pass) { plan.purchases.has(pass) }
+    }
+}
+
+fn as_listed(legs: [Rides], plan: Plan, passes: [Pass]) -> Plan {
+  with_fares(legs, in_listed_order(plan.decisions, passes), plan.purchases)
+}
+
+fn in_listed_order(decided: [Decision], passes: [Pass]) -> List<Decision> {
   claim result == passes.map(pass => decision_in(decided, pass))
   claim every at, decision in result { decision.pass == passes[at] and decided.has(decision) }
 

@@ -2,33 +2,22 @@
 
 part of cover
 
-internal proof fn cover_ignores_order(
+internal proof fn fares_ignore_order(
   legs: [Rides],
   a: List<Decision>,
   b: List<Decision>,
-  first_sale: Date,
-  promised: [Pass],
+  purchases: List<Pass>,
 ) {
   require is_permutation(a, b)
-  claim if cover(legs, a, first_sale, promised) returns x
-      and cover(legs, b, first_sale, promised) returns y {
+  claim if with_fares(legs, a, purchases) returns x and with_fares(legs, b, purchases) returns y {
     x.purchases == y.purchases and x.fares == y.fares and x.refunds() == y.refunds()
   }
 
-  if cover(legs, a, first_sale, promised) returns x
-      and cover(legs, b, first_sale, promised) returns y {
-    same_rides_left(
-      legs,
-      Plan { decisions: a, purchases: promised, fares: [] },
-      Plan { decisions: b, purchases: promised, fares: [] },
-    )
-    prove x.purchases == y.purchases
-    same_rides_left(
-      legs,
-      Plan { decisions: a, purchases: x.purchases, fares: [] },
-      Plan { decisions: b, purchases: x.purchases, fares: [] },
-    )
-  }
+  same_rides_left(
+    legs,
+    Plan { decisions: a, purchases, fares: [] },
+    Plan { decisions: b, purchases, fares: [] },
+  )
 }
 
 proof fn same_rides_left(legs: [Rides], a: Plan, b: Plan) {

@@ -38,29 +38,23 @@ proof fn same_decisions(
   prove undecided(one) == undecided(other)
 
   if decide(period, one, legs, may_exchange) returns _ and may_exchange {
-    usual = decide_by_operator(period, legs, undecided(one))
-    revised = reconsider(period, one.new_route.legs, legs, usual)
-    listing_is_ignored(period, legs, usual, one.passes, other.passes)
-    listing_is_ignored(period, legs, revised, one.passes, other.passes)
+    usual = plan_for(period, legs, decide_by_operator(period, legs, undecided(one)))
+    revised = plan_for(period, legs, reconsider(period, one.new_route.legs, legs, usual.decisions))
+    listing_is_ignored(legs, usual, one.passes, other.passes)
+    listing_is_ignored(legs, revised, one.passes, other.passes)
   }
 }
 
 // Each pass gets the same decision in either list, so the plans come to the same.
-proof fn listing_is_ignored(
-  period: Period,
-  legs: [Rides],
-  decided: [Decision],
-  one: [Pass],
-  other: [Pass],
-) {
+proof fn listing_is_ignored(legs: [Rides], plan: Plan, one: [Pass], other: [Pass]) {
   require is_permutation(one, other)
-  claim if plan_for(period, legs, decided, one) returns a
-      and plan_for(period, legs, decided, other) returns b {
+  claim if as_listed(legs, plan, one) returns a and as_listed(legs, plan, other) returns b {
     a.new_costs() == b.new_costs() and a.refunds() == b.refunds()
   }
 
-  if as_listed(decided, one) returns a and as_listed(decided, other) returns b {
-    cover_ignores_order(legs, a, b, period.settles, promised_by(decided))
+  if in_listed_order(plan.decisions, one) returns a
+      and in_listed_order(plan.decisions, other) returns b {
+    fares_ignore_order(legs, a, b, plan.purchases)
   }
 }
 
