@@ -3,7 +3,7 @@
 
 import time { Date }
 import ./commute { Period, Rides }
-import ./cover { rides_left, with_fares }
+import ./cover { with_fares }
 import ./pass { Pass, has_no_doubles }
 import ./plan { Action, Decision, Plan }
 import ./refund { refund_on }
@@ -78,9 +78,16 @@ fn soonest_action(period: Period, legs: [Rides], plan: Plan, decision: Decision)
   if refund <= decision.refund() or not is_held_past(action, soonest) { return action }
 
   // As for any surrender, the pass is held for the rides that cost none of that refund.
-  latest = days_to_surrender(pass, legs, soonest)
-    .last_where(day => refund_on(pass, day) == refund and is_held_past(action, day))
-  :surrender(latest else soonest, refund)
+  var last = soonest
+  for day in days_to_surrender(pass, legs, soonest) {
+    invariant last >= soonest and is_held_past(action, last)
+    invariant is_honored(period, pass, :surrender(last, refund))
+
+    if refund_on(pass, day) != refund or not is_held_past(action, day) { break }
+    last = day
+  }
+
+  :surrender(last, refund)
 }
 
 fn is_held_past(action: Action, day: Date) -> Bool {
@@ -95,11 +102,32 @@ fn last_ride_on(legs: [Rides], plan: Plan, decision: Decision) -> Date? {
     }
   }
 
-  others = plan.decisions.filter(other => other.pass != decision.pass)
-  rides_left(legs, others, plan.purchases)
-    .filter(leg => decision.pass.section.includes(leg.section))
-    .flat_map(leg => leg.days.filter(day => decision.is_in_hand(day)))
-    .max()
+  others = Plan {
+    decisions: plan.decisions.filter(other => other.pass != decision.pass),
+    purchases: plan.purchases,
+    fares: [],
+  }
+
+  var latest: Date? = none
+  for leg in legs {
+    invariant if latest is some(day) { is_needed_on(legs, plan, decision, day) }
+
+    if not decision.pass.section.includes(leg.section) { continue }
+    day = leg.days.last_where(day => {
+      decision.is_in_hand(day) and not others.has_pass_for(leg.section, day)
+    }) else continue
+
+    prove plan.depends_on(decision, leg.section, day)
+    latest = max(day, latest else day)
+  }
+
+  latest
+}
+
+spec fn is_needed_on(legs: [Rides], plan: Plan, decision: Decision, day: Date) -> Bool {
+  any leg in legs {
+    leg.days.has(day) and plan.depends_on(decision, leg.section, day)
+  }
 }
 
 internal spec fn is_same_or_sooner(period: Period, before: Decision, after: Decision) -> Bool {
@@ -122,6 +150,24 @@ internal spec fn is_not_idle(
     if decision.action is not :keep and would_refund_more(period, decision, sooner) {
       any leg in legs {
         any day in leg.days { day > sooner and plan.depends_on(decision, leg.section, day) }
+      }
+    }
+  }
+}
+
+// With fewer passes to stand in for it, a pass is needed no less.
+internal proof fn stays_needed(period: Period, legs: [Rides], plan: Plan, fewer: Plan) {
+  require every decision in plan.decisions { is_not_idle(period, legs, plan, decision) }
+  require every decision in fewer.decisions { plan.decisions.has(decision) }
+  require every pass in fewer.purchases { plan.purchases.has(pass) }
+  claim every decision in fewer.decisions { is_not_idle(period, legs, fewer, decision) }
+
+  prove every decision in fewer.decisions {
+    every leg in legs {
+      every day in leg.days {
+        if plan.depends_on(decision, leg.section, day) {
+          fewer.depends_on(decision, leg.section, day)
+        }
       }
     }
   }

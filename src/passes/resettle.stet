@@ -9,7 +9,7 @@ import ./calendar { is_ascending }
 import ./commute { Period, Rides, Transfer, is_to_cover, rides_to_cover }
 import ./cover { cover, fares_ignore_order, is_put_to_use, with_fares }
 import ./exchange { are_compatible, promised_by, qualifies }
-import ./idle { cash_in_idle, is_not_idle, is_same_or_sooner, without_leftovers }
+import ./idle { cash_in_idle, is_not_idle, is_same_or_sooner, stays_needed, without_leftovers }
 import ./pass { Pass, has_no_doubles }
 import ./plan { Action, Decision, Plan, with_action }
 import ./purchases { is_bought_for }
@@ -207,14 +207,7 @@ pub fn resettle(period: Period, transfer: Transfer, may_exchange: Bool = false) 
     every decision in result.decisions {
       every sooner: Date {
         if decision.action is not :keep and would_refund_more(period, decision, sooner) {
-          any leg, section in transfer.legs() {
-            any day: Date {
-              day > sooner
-                and is_to_cover(period, transfer, day)
-                and transfer.rides_on(leg, day)
-                and result.depends_on(decision, section, day)
-            }
-          }
+          is_needed_after(period, transfer, result, decision, sooner)
         }
       }
     }
@@ -234,7 +227,11 @@ pub fn resettle(period: Period, transfer: Transfer, may_exchange: Bool = false) 
 
   refuse_slips(period, transfer)
   legs = rides_to_cover(period, transfer)
-  as_listed(legs, decide(period, transfer, legs, may_exchange), transfer.passes)
+  decided = decide(period, transfer, legs, may_exchange)
+  plan = as_listed(legs, decided, transfer.passes)
+  proof stays_needed(period, legs, decided, plan)
+  proof needed_for_commute(period, transfer, legs, plan)
+  plan
 }
 
 // A new pass is bought at an exchange, on its first day, or by the day that the plan gives. The
@@ -317,6 +314,24 @@ pub spec fn would_refund_more(period: Period, decision: Decision, sooner: Date) 
     and refund_due(decision.pass, sooner) > decision.refund()
 }
 
+// The commute has a later ride that only this held pass covers.
+pub spec fn is_needed_after(
+  period: Period,
+  transfer: Transfer,
+  plan: Plan,
+  decision: Decision,
+  sooner: Date,
+) -> Bool {
+  any leg, section in transfer.legs() {
+    any day: Date {
+      day > sooner
+        and is_to_cover(period, transfer, day)
+        and transfer.rides_on(leg, day)
+        and plan.depends_on(decision, section, day)
+    }
+  }
+}
+
 fn still_serves(pass: Pass, transfer: Transfer) -> Bool {
   not pass.has_expired_by(transfer.moves)
     and transfer.new_route.legs.any(leg => pass.section.includes(leg))
@@ -372,8 +387,22 @@ fn plan_for(period: Period, legs: [Rides], decided: [Decision]) -> Plan {
     and every at, decision in result.decisions { is_same_or_sooner(period, decided[at], decision) }
 
   promised = promised_by(decided)
-  plan = cash_in_idle(period, legs, cover(legs, decided, period.settles, promised))
-  without_leftovers(legs, plan, promised)
+  covered = cover(legs, decided, period.settles, promised)
+  prove every pass in covered.purchases { is_put_to_use(legs, period.settles, covered, pass) }
+
+  cashed = cash_in_idle(period, legs, covered)
+  prove are_compatible(cashed.decisions)
+  prove every pass in cashed.purchases { is_put_to_use(legs, period.settles, cashed, pass) }
+
+  spec before = cashed
+  plan = without_leftovers(legs, cashed, promised)
+  proof stays_needed(period, legs, before, plan)
+  prove every pass in plan.purchases { is_put_to_use(legs, period.settles, plan, pass) }
+  prove every decision in plan.decisions {
+    if decision.action is :exchange(_, _, pass) { plan.purchases.has(pass) }
+  }
+
+  plan
 }
 
 // Every pass, held or new, has its use, and every exchange has a new pass of its own.

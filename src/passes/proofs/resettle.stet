@@ -1,4 +1,5 @@
-// Shows that the order of the held passes makes no difference to their decisions.
+// Shows that the order of the held passes makes no difference to their decisions, and that none is
+// held for nothing.
 
 part of resettle
 
@@ -60,4 +61,22 @@ proof fn listing_is_ignored(legs: [Rides], plan: Plan, one: [Pass], other: [Pass
 
 spec fn decision_in(decisions: [Decision], pass: Pass) -> Decision {
   decisions.first_where(decision => decision.pass == pass) else Decision { pass, action: :keep }
+}
+
+// A ride that a pass is needed for is one of the commute's.
+proof fn needed_for_commute(period: Period, transfer: Transfer, legs: [Rides], plan: Plan) {
+  require legs.size == transfer.legs().size and every at, leg in legs {
+    leg.section == transfer.legs()[at] and every day in leg.days {
+      is_to_cover(period, transfer, day) and transfer.rides_on(at, day)
+    }
+  }
+
+  require every decision in plan.decisions { is_not_idle(period, legs, plan, decision) }
+  claim every decision in plan.decisions {
+    every sooner: Date {
+      if decision.action is not :keep and would_refund_more(period, decision, sooner) {
+        is_needed_after(period, transfer, plan, decision, sooner)
+      }
+    }
+  }
 }
