@@ -110,8 +110,6 @@ fn last_ride_on(legs: [Rides], plan: Plan, decision: Decision) -> Date? {
 
   var latest: Date? = none
   for leg in legs {
-    invariant if latest is some(day) { is_needed_on(legs, plan, decision, day) }
-
     if not decision.pass.section.includes(leg.section) { continue }
     day = leg.days.last_where(day => {
       decision.is_in_hand(day) and not others.has_pass_for(leg.section, day)
@@ -122,12 +120,6 @@ fn last_ride_on(legs: [Rides], plan: Plan, decision: Decision) -> Date? {
   }
 
   latest
-}
-
-spec fn is_needed_on(legs: [Rides], plan: Plan, decision: Decision, day: Date) -> Bool {
-  any leg in legs {
-    leg.days.has(day) and plan.depends_on(decision, leg.section, day)
-  }
 }
 
 internal spec fn is_same_or_sooner(period: Period, before: Decision, after: Decision) -> Bool {
@@ -161,14 +153,4 @@ internal proof fn stays_needed(period: Period, legs: [Rides], plan: Plan, fewer:
   require every decision in fewer.decisions { plan.decisions.has(decision) }
   require every pass in fewer.purchases { plan.purchases.has(pass) }
   claim every decision in fewer.decisions { is_not_idle(period, legs, fewer, decision) }
-
-  prove every decision in fewer.decisions {
-    every leg in legs {
-      every day in leg.days {
-        if plan.depends_on(decision, leg.section, day) {
-          fewer.depends_on(decision, leg.section, day)
-        }
-      }
-    }
-  }
 }

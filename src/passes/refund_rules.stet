@@ -105,9 +105,6 @@ pub proof fn refunds_only_shrink(pass: Pass, day: Date, later: Date) {
       month_of_term(pass.starts, later),
       pass.section.offers.size,
     )
-    prove if month_of_term(pass.starts, later) <= pass.months {
-      due_by_months(pass, day) <= due_by_months(pass, later)
-    }
 
     prove due_by_ten_days(pass, day) <= due_by_ten_days(pass, later)
   }

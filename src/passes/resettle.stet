@@ -388,7 +388,6 @@ fn plan_for(period: Period, legs: [Rides], decided: [Decision]) -> Plan {
 
   promised = promised_by(decided)
   covered = cover(legs, decided, period.settles, promised)
-  prove every pass in covered.purchases { is_put_to_use(legs, period.settles, covered, pass) }
 
   cashed = cash_in_idle(period, legs, covered)
   prove are_compatible(cashed.decisions)

@@ -5,6 +5,7 @@ part of tariff
 internal proof fn includes_is_transitive(outer: Section, middle: Section, inner: Section) {
   claim if outer.includes(middle) and middle.includes(inner) { outer.includes(inner) }
 
+  // Each of the shorter two may run either way.
   stretch_of_stretch(outer.stops, middle.stops, inner.stops)
   stretch_of_stretch(outer.stops, middle.stops, inner.stops.reversed())
   stretch_of_stretch(outer.stops, middle.stops.reversed(), inner.stops)
