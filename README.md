@@ -214,7 +214,7 @@ For every plan that the library returns, with or without the option:
   `Adjustment` for payroll has the right costs and refunds too.
 - **One plan each.** Each id gets exactly one. The library refuses a list just when it has the very
   same id twice, a move outside the period, a held pass that starts after the period, or one of the
-  three slips above. To the library, `"G002"` and `"G002 "` are two people.
+  three slips in held passes. To the library, `"G002"` and `"G002 "` are two people.
 
 Without the option:
 
@@ -236,7 +236,8 @@ more than 150 fares for each month.
 
 The proofs start from the `Period` and `Transfer`s that the library is given, and end at the plans
 that it returns. They don't show that a plan is cheap, or that a pass is cashed in where fares or a
-new pass would have to replace it. They say nothing of a call that panics, or of what an earlier run paid.
+new pass would have to replace it. They say nothing of a call that panics, or of what an earlier run
+paid.
 
 They also take the input as true: the held passes, dates, calendars, stops and refund terms. So a
 holiday that's left out can send someone to a shut counter, and a stop that's misspelled can have a
@@ -244,33 +245,34 @@ pass surrendered that still serves.
 
 ## What's only tested
 
-- That a plan without the option is the cheapest, given the passes that are kept, and how ties are broken. The
-  adjustment matches a model
-  that tries every date, on generated periods, calendars and tariffs, where no leg lies inside a
-  longer one and at most one pass is held for each line. That pass may be for a longer or shorter
-  section than the leg. Legs over the same stops may run either way, if they have the same prices.
+- That a plan without the option is the cheapest, given the passes that are kept, and how ties are
+  broken. The adjustment matches a model that tries every date, on generated periods, calendars and
+  tariffs, where no leg lies inside a longer one and at most one pass is held for each line. That pass
+  may be for a longer or shorter section than the leg. Legs over the same stops may run either way, if
+  they have the same prices.
 - That a ride which gets longer has the lowest adjustment, with or without the option. It matches a
   model that tries every day, action and new pass, where an operator has one leg on each route, the
   old inside the new, and at most one held pass. However legs overlap, a pass starts early only if
   that saves money.
-- Otherwise a cheaper plan may exist. With legs inside each other, the tests are that the plan costs
-  no more than they would apart, and the same in either order. With several passes, the test is that
-  it costs no more than surrendering nothing. With two for each operator, it also costs no more than
-  deciding them one at a time, in any order.
+- Otherwise a cheaper plan may exist. With other legs inside each other, the tests are that the plan
+  costs no more than they would apart, and the same in either order. With several passes, the test is
+  that it costs no more than surrendering nothing. With two for each operator, it also costs no more
+  than deciding them one at a time, in any order.
 - That the option finds a saving at all, and how its ties are broken. Where an operator has one held
-  pass, the adjustment matches that model, and is no higher than a search of every action, day and
-  new pass, in which legs may overlap. With several, a cheaper plan may exist. The tests are that no pass is given
-  up that's as cheap to hold, and that if no legs overlap, no change to one pass is cheaper.
-- That the best open day is chosen. With counters, the adjustment is held to those models and that search,
-  where they apply. A counter that's always open prints the same plans as none.
-- Reading the JSON, refusing ids, stops and offers, and writing both outputs. Three scripts run 5,000 employees, and
-  1,000 more over a winter, with and without the option and counters. They check every printed
-  section, date and amount against the input file, and that each new pass either qualifies for its
-  exchange or costs less than the fares that it replaces.
-- Speed, which was measured by hand. The 5,000 take two to four seconds for each command. With the
-  option and ten-day exchange terms for every operator, they take 9 to 17 seconds if `within_days` is
-  7, and 15 to 28 if it's 31. Counters with 20 holidays a year add little, and ones that list every
-  open day add about half.
+  pass, the adjustment matches the first model, and is no higher than a search of every action, day
+  and new pass, in which legs may overlap. With several, a cheaper plan may exist. The tests are that
+  no pass is given up that's as cheap to hold, and that if no legs overlap, no change to one pass is
+  cheaper.
+- That the best open day is chosen. With counters, the adjustment is held to those models and that
+  search, where they apply. A counter that's always open prints the same plans as none.
+- Reading the JSON, refusing ids, stops and offers, and writing both outputs. Three scripts run 5,000
+  employees, and 1,000 more over a winter, with and without the option and counters. They check every
+  printed section, date and amount against the input file, and that each new pass either qualifies for
+  its exchange or costs less than the fares that it replaces.
+- Speed, which was measured by hand. The 5,000 take two to five seconds for each command. With the
+  option and ten-day exchange terms for every operator, they take 9 to 20 seconds if `within_days` is
+  7, and 15 to 31 if it's 31. If everyone has three rides that get longer, it's 6, 16 and 24 seconds.
+  Counters with 20 holidays a year add little, and ones that list every open day add about half.
 
 ## What's checked at run time
 

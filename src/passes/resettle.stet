@@ -377,6 +377,7 @@ spec fn is_open(
   }
 }
 
+// Chooses what to buy, and then gives up whatever that leaves with no use.
 fn plan_for(period: Period, legs: [Rides], decided: [Decision]) -> Plan {
   proved require are_compatible(decided) and every decision in decided {
     if decision.action is :exchange(_, _, pass) { is_bought_for(legs, period.settles, pass) }
@@ -388,7 +389,6 @@ fn plan_for(period: Period, legs: [Rides], decided: [Decision]) -> Plan {
 
   promised = promised_by(decided)
   covered = cover(legs, decided, period.settles, promised)
-
   cashed = cash_in_idle(period, legs, covered)
   prove are_compatible(cashed.decisions)
   prove every pass in cashed.purchases { is_put_to_use(legs, period.settles, cashed, pass) }
@@ -415,6 +415,7 @@ spec fn is_sound(period: Period, legs: [Rides], plan: Plan) -> Bool {
     }
 }
 
+// The fares are worked out again, so that the claims about them needn't rest on any earlier step.
 fn as_listed(legs: [Rides], plan: Plan, passes: [Pass]) -> Plan {
   with_fares(legs, in_listed_order(plan.decisions, passes), plan.purchases)
 }
