@@ -2,15 +2,43 @@
 import csv
 import json
 import server/scenarios { CommandResult, run_command }
+import ./intakes {
+  employee, from_minato, held, intake, like_g002, sample, section, to_kawabe, to_minato,
+  with_counter, with_exchange, with_sections, with_settlement,
+}
 
-const sample: Str = embed "../sample/spring.json"
 const sample_plan: Str = embed "../sample/spring-plan.txt"
+const exchange_sample: Str = embed "../sample/exchange.json"
+const readme: Str = embed "../README.md"
 
-const sample_rows =
-  "employee,new_costs,refunds,adjustment\nG001,38540,22560,15980\nG002,1320,27780,-26460\n"
+const sample_rows = payroll(["G001,38540,22560,15980", "G002,1320,27780,-26460"])
+const tuesday_to_saturday = `{"weekdays": ["tue", "wed", "thu", "fri", "sat"]}`
 
 fn with_tool(scene: fn()) {
   scenarios.run(main, autostart: false, files: [("spring.json", sample)], scene)
+}
+
+fn payroll(rows: [Str]) -> Text { "employee,new_costs,refunds,adjustment\n{rows.join("\n")}\n" }
+
+fn expect_output(command: Str, input: Str, stdout: Str) {
+  with_tool(() => {
+    expect run_command(command, input: input) == CommandResult { stdout }
+  })
+}
+
+// Both commands refuse the file and print nothing, with or without the option.
+fn expect_refusal(input: Str, message: Str) {
+  with_tool(() => {
+    for command in ["payroll -", "plan -", "payroll --exchange -", "plan --exchange -"] {
+      expect run_command(command, input: input)
+        == CommandResult { exit_code: 1, stderr: "passes: {message}\n" }
+    }
+  })
+}
+
+// The employee is listed after one who has no mistakes, and who gets no row either.
+fn expect_employee_refused(entry: Str, message: Str) {
+  expect_refusal(intake([like_g002("G001"), entry]), message)
 }
 
 test "payroll gets a row for each employee, from a file or standard input" with scenarios {
@@ -32,10 +60,7 @@ test "a mistake in the input prints nothing for payroll" with scenarios {
     ("2027-10-01", "2027-05-01", `"period": must start and settle before it renews`),
   )
 
-  with_tool(() => {
-    expect run_command("payroll -", input: sample.replace(right, wrong))
-      == CommandResult { exit_code: 1, stderr: "passes: {message}\n" }
-  })
+  expect_refusal(sample.replace(right, wrong), message)
 }
 
 test "a missing file or a wrong command exits with 2" with scenarios {
@@ -60,89 +85,37 @@ test "a pass with no refund left is shown as left to expire" with scenarios {
 }
 
 test "nobody is docked for a surrender in a mistyped year" with scenarios {
-  mistyped = sample.replace("2027-05-24", "2026-05-24").replace("2027-06-03", "2027-04-01")
-  stderr = "passes: \"period\": can't settle before it starts\n"
-  with_tool(() => {
-    expect run_command("payroll -", input: mistyped) == CommandResult { exit_code: 1, stderr }
-  })
-}
-
-// The sample, with these employees in place of its own, and Aoba-Minato written backward too.
-fn intake(employees: [Text]) -> Text {
-  backward = `
-    "Minato-Aoba": {
-      "operator": "Bay Rail", "stops": ["Minato", "Kawabe", "Sakura", "Aoba"], "fare": 330,
-      "offers": [{"months": 3, "price": 28500}]
-    },
-    `
-
-  tariffs = sample.cut_text(`"employees"`).0.replace(`"sections": {`, `"sections": {` + backward)
-  "{tariffs}\"employees\": [{employees.join(", ")}]}"
-}
-
-// Someone who rides one leg until the move, and walks from then on.
-fn walker(id: Str, leg: Str, moves: Str, passes: [Text]) -> Text {
-  """
-    \{"id": "{id}", "moves": "{moves}", "passes": [{passes.join(", ")}],
-    "old_route": \{"calendar": "training", "legs": ["{leg}"]},
-    "new_route": \{"calendar": "plant", "legs": []}}
-    """
-}
-
-fn held(section: Str, starts: Str, months: Int, price: Int) -> Text {
-  "\{\"section\": \"{section}\", \"starts\": \"{starts}\", \"months\": {months}, \"price\": {price}}"
-}
-
-fn g002_with(passes: [Text]) -> Text { walker("G002", "Aoba-Minato", "2027-06-03", passes) }
-
-const to_minato = held("Aoba-Minato", "2027-04-01", 6, 48_000)
-const to_kawabe = held("Aoba-Kawabe", "2027-04-01", 6, 34_000)
-
-// The employee is listed after one who has no mistakes, and who gets no row either.
-fn expect_refusal(employee: Str, message: Str) {
-  input = intake([walker("G001", "Aoba-Minato", "2027-06-03", [to_minato]), employee])
-  expect_file_refused(input, message)
-}
-
-fn expect_file_refused(input: Str, message: Str) {
-  with_tool(() => {
-    for command in ["payroll -", "plan -", "payroll --exchange -", "plan --exchange -"] {
-      expect run_command(command, input: input)
-        == CommandResult { exit_code: 1, stderr: "passes: {message}\n" }
-    }
-  })
-}
-
-fn expect_rows(employees: [Text], rows: [Str]) {
-  stdout = "employee,new_costs,refunds,adjustment\n{rows.join("\n")}\n"
-  with_tool(() => {
-    expect run_command("payroll -", input: intake(employees)) == CommandResult { stdout }
-  })
+  mistyped = with_settlement(sample, "2026-05-24").replace("2027-06-03", "2027-04-01")
+  expect_refusal(mistyped, `"period": can't settle before it starts`)
 }
 
 test "a pass that's listed twice is refused" with scenarios {
-  expect_refusal(
-    g002_with([to_minato, to_minato]),
+  expect_employee_refused(
+    like_g002(passes: [to_minato, to_minato]),
     "employee G002 holds two passes from 2027-04-01 over the same stops: Aoba-Minato and Aoba-Minato",
   )
 }
 
 test "so is one that's listed again backward, with another term and price" with scenarios {
-  expect_refusal(
-    g002_with([to_minato, to_kawabe, held("Minato-Aoba", "2027-04-01", 3, 28_500)]),
+  expect_employee_refused(
+    like_g002(passes: [to_minato, to_kawabe, held("Minato-Aoba", "2027-04-01", 3, 28_500)]),
     "employee G002 holds two passes from 2027-04-01 over the same stops: Aoba-Minato and Minato-Aoba",
   )
 }
 
 test "passes for one section that start on different days are accepted" with scenarios {
   passes = ["2027-04-01", "2027-07-01"].map(starts => held("Aoba-Minato", starts, 3, 28_500))
-  expect_rows([g002_with(passes)], ["G002,1320,36560,-35240"])
+  expect_output(
+    "payroll -",
+    intake([like_g002(passes: passes)]),
+    payroll(["G002,1320,36560,-35240"]),
+  )
 }
 
 test "a price that's far from the listed one is refused" with scenarios {
   (price, shown) = each((480_000, "480,000"), (23_999, "23,999"))
-  expect_refusal(
-    g002_with([held("Aoba-Minato", "2027-04-01", 6, price)]),
+  expect_employee_refused(
+    like_g002(passes: [held("Aoba-Minato", "2027-04-01", 6, price)]),
     "employee G002 holds a pass for Aoba-Minato at {shown} yen, "
       + "which isn't between half and double the listed price of 48,000",
   )
@@ -150,51 +123,55 @@ test "a price that's far from the listed one is refused" with scenarios {
 
 test "double or half the listed price is accepted, and any price for an unlisted term"
     with scenarios {
-  expect_rows(
-    [
-      walker("G-1", "Aoba-Minato", "2027-06-03", [held("Aoba-Minato", "2027-04-01", 6, 96_000)]),
-      walker("G-2", "Aoba-Minato", "2027-06-03", [held("Aoba-Minato", "2027-04-01", 6, 24_000)]),
-      walker("G-4", "Kawabe-Plant", "2027-05-25", [held("Kawabe-Plant", "2027-04-01", 6, 130_000)]),
-    ],
-    ["G-1,1320,75780,-74460", "G-2,1320,3780,-2460", "G-4,0,102480,-102480"],
-  )
+  input = intake([
+    like_g002("G-1", [held("Aoba-Minato", "2027-04-01", 6, 96_000)]),
+    like_g002("G-2", [held("Aoba-Minato", "2027-04-01", 6, 24_000)]),
+    employee(
+      "G-4",
+      "2027-05-25",
+      ["Kawabe-Plant"],
+      [],
+      [held("Kawabe-Plant", "2027-04-01", 6, 130_000)],
+    ),
+  ])
+
+  expect_output("payroll -", input, payroll([
+    "G-1,1320,75780,-74460", "G-2,1320,3780,-2460", "G-4,0,102480,-102480",
+  ]))
 }
 
 test "a pass that ran out before the period is refused" with scenarios {
   starts = each("2026-04-01", "2026-10-01")
-  expect_refusal(
-    g002_with([held("Aoba-Minato", starts, 6, 48_000)]),
+  expect_employee_refused(
+    like_g002(passes: [held("Aoba-Minato", starts, 6, 48_000)]),
     "employee G002 holds a pass for Aoba-Minato from {starts}, which ran out before the period",
   )
 }
 
 test "a pass whose last day is the period's first is accepted" with scenarios {
-  expect_rows([g002_with([held("Aoba-Minato", "2026-10-02", 6, 48_000)])], ["G002,5280,0,5280"])
+  input = intake([like_g002(passes: [held("Aoba-Minato", "2026-10-02", 6, 48_000)])])
+  expect_output("payroll -", input, payroll(["G002,5280,0,5280"]))
 }
 
 test "two passes on one line give the same pay in either order" with scenarios {
-  expect_rows(
-    [
-      walker("G003", "Aoba-Kawabe", "2027-09-29", [to_minato, to_kawabe]),
-      walker("G004", "Aoba-Kawabe", "2027-09-29", [to_kawabe, to_minato]),
-    ],
-    ["G003,0,27780,-27780", "G004,0,27780,-27780"],
-  )
+  input = intake([
+    employee("G003", "2027-09-29", ["Aoba-Kawabe"], [], [to_minato, to_kawabe]),
+    employee("G004", "2027-09-29", ["Aoba-Kawabe"], [], [to_kawabe, to_minato]),
+  ])
+
+  expect_output("payroll -", input, payroll(["G003,0,27780,-27780", "G004,0,27780,-27780"]))
 }
 
 test "an id that a spreadsheet would run is refused" with scenarios {
   id = each("=1+1", "+1", "-G002", "@SUM(A1)")
-  expect_refusal(
-    walker(id, "Aoba-Minato", "2027-06-03", [to_minato]),
+  expect_employee_refused(
+    like_g002(id),
     "the id \"{id}\" can't start with =, +, - or @, which a spreadsheet takes for a formula",
   )
 }
 
 test "those characters are accepted later in an id" with scenarios {
-  expect_rows(
-    [walker("G-1=+@", "Aoba-Minato", "2027-06-03", [to_minato])],
-    ["G-1=+@,1320,27780,-26460"],
-  )
+  expect_output("payroll -", intake([like_g002("G-1=+@")]), payroll(["G-1=+@,1320,27780,-26460"]))
 }
 
 data PayrollRow is csv.Csv { employee: Text, new_costs: Int, refunds: Int, adjustment: Int }
@@ -215,64 +192,23 @@ test "whatever an id starts with, it reaches payroll unchanged and harmless, or 
   })
 }
 
-// Someone who was advanced these passes for the old route.
-fn mover(id: Str, moves: Str, old_legs: [Text], new_leg: Str, passes: [Text]) -> Text {
-  """
-    \{"id": "{id}", "moves": "{moves}", "passes": [{passes.join(", ")}],
-    "old_route": \{"calendar": "training", "legs": {json.encode(copy old_legs)}},
-    "new_route": \{"calendar": "plant", "legs": ["{new_leg}"]}}
-    """
-}
-
-fn from_minato(id: Str, moves: Str, new_leg: Str) -> Text {
-  mover(id, moves, ["Aoba-Minato"], new_leg, [to_minato])
-}
-
-fn expect_rows_with_option(input: Str, rows: [Str]) {
-  stdout = "employee,new_costs,refunds,adjustment\n{rows.join("\n")}\n"
-  with_tool(() => {
-    expect run_command("payroll --exchange -", input: input) == CommandResult { stdout }
-  })
-}
-
 test "with the option and no exchange terms, a pass that serves goes if that's cheaper"
     with scenarios {
-  expect_rows_with_option(
-    intake([
-      from_minato("G006", "2027-06-01", "Aoba-Kawabe"),
-      from_minato("G007", "2027-07-01", "Aoba-Kawabe"),
-    ]),
-    ["G006,27000,27780,-780", "G007,0,0,0"],
-  )
+  input = intake([
+    from_minato("G006", "2027-06-01", ["Aoba-Kawabe"]),
+    from_minato("G007", "2027-07-01", ["Aoba-Kawabe"]),
+  ])
+
+  expect_output("payroll --exchange -", input, payroll(["G006,27000,27780,-780", "G007,0,0,0"]))
 }
 
 test "an id may start with a full-width equals sign" with scenarios {
-  expect_rows([walker("＝1", "Aoba-Minato", "2027-06-03", [to_minato])], ["＝1,1320,27780,-26460"])
-}
-
-const more_sections = `
-  "Minato-Hama": {
-    "operator": "Bay Rail", "stops": ["Minato", "Iso", "Hama"], "fare": 260,
-    "offers": [{"months": 1, "price": 7800}, {"months": 3, "price": 22200}, {"months": 6, "price": 37400}]
-  },
-  "Yama-Mori": {
-    "operator": "Bay Rail", "stops": ["Yama", "Mori"], "fare": 200,
-    "offers": [{"months": 1, "price": 6000}, {"months": 3, "price": 17100}, {"months": 6, "price": 28800}]
-  },
-  `
-
-// Gives Bay Rail two more sections, and exchange terms.
-fn with_exchange(input: Str, within_days: Int) -> Text {
-  terms =
-    "\"exchange\": \{\"method\": \"ten_days\", \"fee\": 220, \"within_days\": {within_days}}, "
-  input
-    .replace(`"Bay Rail": {`, `"Bay Rail": {` + terms)
-    .replace(`"sections": {`, `"sections": {` + more_sections)
+  expect_output("payroll -", intake([like_g002("＝1")]), payroll(["＝1,1320,27780,-26460"]))
 }
 
 test "an exchange's refund counts under refunds, and only with the option" with scenarios {
   input = with_exchange(sample, 7)
-  stdout = "employee,new_costs,refunds,adjustment\nG001,65540,54320,11220\nG002,1320,27780,-26460\n"
+  stdout = payroll(["G001,65540,54320,11220", "G002,1320,27780,-26460"])
   with_tool(() => {
     expect run_command("payroll --exchange -", input: input) == CommandResult { stdout }
     expect run_command("payroll -", input: input) == run_command("payroll spring.json")
@@ -282,9 +218,9 @@ test "an exchange's refund counts under refunds, and only with the option" with 
 
 test "the plan shows each exchange, and the pass to buy at the same visit" with scenarios {
   employees = [
-    from_minato("G003", "2027-07-01", "Aoba-Kawabe"),
-    from_minato("G004", "2027-09-14", "Minato-Hama"),
-    from_minato("G005", "2027-07-01", "Aoba-Minato"),
+    from_minato("G003", "2027-07-01", ["Aoba-Kawabe"]),
+    from_minato("G004", "2027-09-14", ["Minato-Hama"]),
+    from_minato("G005", "2027-07-01", ["Aoba-Minato"]),
   ]
 
   stdout = """
@@ -306,44 +242,59 @@ test "the plan shows each exchange, and the pass to buy at the same visit" with 
 
     """
 
-  with_tool(() => {
-    expect run_command("plan --exchange -", input: with_exchange(intake(employees), 7))
-      == CommandResult { stdout }
-  })
+  expect_output("plan --exchange -", with_exchange(intake(employees), 7), stdout)
 }
 
 test "the new pass has to start within the operator's days" with scenarios {
   employees = [
-    from_minato("G008", "2027-06-03", "Minato-Hama"),
-    from_minato("G009", "2027-06-04", "Minato-Hama"),
+    from_minato("G008", "2027-06-03", ["Minato-Hama"]),
+    from_minato("G009", "2027-06-04", ["Minato-Hama"]),
   ]
-  expect_rows_with_option(with_exchange(intake(employees), 3), [
-    "G008,31320,31760,-440", "G009,29640,29090,550",
-  ])
+  expect_output(
+    "payroll --exchange -",
+    with_exchange(intake(employees), 3),
+    payroll(["G008,31320,31760,-440", "G009,29640,29090,550"]),
+  )
 }
 
 test "a pass that's good on the renewal date is exchanged only if it doesn't serve" with scenarios {
   passes = [held("Aoba-Minato", "2027-04-02", 6, 48_000)]
   employees = [
-    mover("G010", "2027-07-01", ["Aoba-Minato"], "Aoba-Kawabe", passes),
-    mover("G011", "2027-07-02", ["Aoba-Minato"], "Minato-Hama", passes),
+    employee("G010", "2027-07-01", ["Aoba-Minato"], ["Aoba-Kawabe"], passes),
+    employee("G011", "2027-07-02", ["Aoba-Minato"], ["Minato-Hama"], passes),
   ]
 
-  expect_rows_with_option(with_exchange(intake(employees), 7), [
-    "G010,0,0,0", "G011,22200,23750,-1550",
-  ])
+  expect_output(
+    "payroll --exchange -",
+    with_exchange(intake(employees), 7),
+    payroll(["G010,0,0,0", "G011,22200,23750,-1550"]),
+  )
 }
 
 test "one new pass counts for one exchange, in either order" with scenarios {
   to_mori = held("Yama-Mori", "2027-04-01", 6, 28_800)
   employees = [
-    mover("G012", "2027-07-01", ["Yama-Mori", "Aoba-Minato"], "Minato-Hama", [to_mori, to_minato]),
-    mover("G013", "2027-07-01", ["Aoba-Minato", "Yama-Mori"], "Minato-Hama", [to_minato, to_mori]),
+    employee(
+      "G012",
+      "2027-07-01",
+      ["Yama-Mori", "Aoba-Minato"],
+      ["Minato-Hama"],
+      [to_mori, to_minato],
+    ),
+    employee(
+      "G013",
+      "2027-07-01",
+      ["Aoba-Minato", "Yama-Mori"],
+      ["Minato-Hama"],
+      [to_minato, to_mori],
+    ),
   ]
 
-  expect_rows_with_option(with_exchange(intake(employees), 7), [
-    "G012,22200,35230,-13030", "G013,22200,35230,-13030",
-  ])
+  expect_output(
+    "payroll --exchange -",
+    with_exchange(intake(employees), 7),
+    payroll(["G012,22200,35230,-13030", "G013,22200,35230,-13030"]),
+  )
 }
 
 test "bad exchange terms refuse the file, with or without the option" with scenarios {
@@ -355,9 +306,6 @@ test "bad exchange terms refuse the file, with or without the option" with scena
   })
 }
 
-const exchange_sample: Str = embed "../sample/exchange.json"
-const readme: Str = embed "../README.md"
-
 test "README.md shows what the option prints for its sample" with scenarios {
   with_tool(() => {
     lines = run_command("plan --exchange -", input: exchange_sample).stdout
@@ -368,25 +316,8 @@ test "README.md shows what the option prints for its sample" with scenarios {
 }
 
 test "a counter whose calendar isn't defined refuses the file" with scenarios {
-  command = each("payroll -", "payroll --exchange -", "plan -", "plan --exchange -")
   input = sample.replace(`"Bay Rail": {`, `"Bay Rail": {"counter": "kiosk", `)
-  stderr = "passes: operator Bay Rail: there's no calendar named \"kiosk\"\n"
-  with_tool(() => {
-    expect run_command(command, input: input) == CommandResult { exit_code: 1, stderr }
-  })
-}
-
-// Gives an operator a counter that keeps this calendar.
-fn with_counter(input: Str, operator: Str, calendar: Str) -> Text {
-  input
-    .replace("\"{operator}\": \{", "\"{operator}\": \{\"counter\": \"counter\", ")
-    .replace(`"calendars": {`, `"calendars": {"counter": ` + calendar + ", ")
-}
-
-fn expect_output(command: Str, input: Str, stdout: Str) {
-  with_tool(() => {
-    expect run_command(command, input: input) == CommandResult { stdout }
-  })
+  expect_refusal(input, `operator Bay Rail: there's no calendar named "kiosk"`)
 }
 
 test "a pass goes back early, even on a day off, if waiting for the counter would cost more"
@@ -405,15 +336,11 @@ test "a pass goes back early, even on a day off, if waiting for the counter woul
 
     """
 
-  expect_output(
-    "plan -",
-    with_counter(intake([g002_with([to_minato])]), "Bay Rail", calendar),
-    stdout,
-  )
+  expect_output("plan -", with_counter(intake([like_g002()]), "Bay Rail", calendar), stdout)
 }
 
 test "it goes back after its last ride if waiting costs nothing" with scenarios {
-  input = intake([walker("G002", "Aoba-Minato", "2027-06-30", [to_minato])])
+  input = intake([from_minato("G002", "2027-06-30", [])])
   stdout = """
     G002
       surrender   Bay Rail Aoba-Minato  6-month pass from 2027-04-01, on 2027-06-30  -19,280
@@ -425,8 +352,7 @@ test "it goes back after its last ride if waiting costs nothing" with scenarios 
 }
 
 test "it's left to expire if no open day would save anything" with scenarios {
-  input = intake([walker("G002", "Aoba-Minato", "2027-08-02", [to_minato])])
-    .replace("2027-05-24", "2027-07-01")
+  input = with_settlement(intake([from_minato("G002", "2027-08-02", [])]), "2027-07-01")
   calendar = `{"weekdays": [], "extra_days": ["2027-07-01", "2027-08-02"]}`
   stdout = """
     G002
@@ -442,7 +368,7 @@ test "payroll pays for the rides that a shut counter costs" with scenarios {
   expect_output(
     "payroll -",
     with_counter(sample, "Bay Rail", `{"holidays": ["2027-05-28", "2027-05-31"]}`),
-    "employee,new_costs,refunds,adjustment\nG001,38540,22560,15980\nG002,2640,27780,-25140\n",
+    payroll(["G001,38540,22560,15980", "G002,2640,27780,-25140"]),
   )
 }
 
@@ -461,10 +387,8 @@ test "an exchange is on an open day, and its new pass may start on a shut one" w
   expect_output("plan --exchange -", input, stdout)
 }
 
-const tuesday_to_saturday = `{"weekdays": ["tue", "wed", "thu", "fri", "sat"]}`
-
 test "a pass that starts on a shut day is bought ahead" with scenarios {
-  input = with_counter(sample.replace("2027-05-24", "2027-05-25"), "City Bus", tuesday_to_saturday)
+  input = with_counter(with_settlement(sample, "2027-05-25"), "City Bus", tuesday_to_saturday)
   g001 = """
     G001
       keep        Bay Rail Aoba-Minato       6-month pass from 2027-04-01                           0
@@ -489,7 +413,7 @@ test "a pass that starts on a shut day is bought ahead" with scenarios {
 test "nobody is told to buy a pass by a day before the settlement" with scenarios {
   command = each("plan -", "plan --exchange -")
   input =
-    intake([mover("G014", "2027-09-06", [], "Aoba-Minato", [])]).replace("2027-05-24", "2027-09-06")
+    with_settlement(intake([employee("G014", "2027-09-06", [], ["Aoba-Minato"], [])]), "2027-09-06")
   stdout = """
     G014
       buy         Bay Rail Aoba-Minato  1-month pass from 2027-09-07  10,000
@@ -500,17 +424,6 @@ test "nobody is told to buy a pass by a day before the settlement" with scenario
     """
 
   expect_output(command, with_counter(input, "Bay Rail", tuesday_to_saturday), stdout)
-}
-
-// Adds a section that nobody uses to the sample.
-fn with_bus_section(name: Str, stops: [Text], fare: Int, offers: [(Int, Int)]) -> Text {
-  listed = offers.map(((months, price)) => "\{\"months\": {months}, \"price\": {price}}")
-  section = """
-    "{name}": \{"operator": "City Bus", "stops": {json.encode(copy stops)}, "fare": {fare},
-    "offers": [{listed.join(", ")}]},
-    """
-
-  sample.replace(`"sections": {`, `"sections": {` + section)
 }
 
 test "a dropped zero in a fare or an offer is refused" with scenarios {
@@ -529,46 +442,46 @@ test "a dropped zero in a fare or an offer is refused" with scenarios {
     ),
   )
 
-  expect_file_refused(sample.replace(right, wrong), message)
+  expect_refusal(sample.replace(right, wrong), message)
 }
 
 test "so is an unlikely offer in a section that nobody uses" with scenarios {
-  expect_file_refused(
-    with_bus_section("Plant-Dorm", ["Plant", "Dorm"], 200, [(1, 8_000), (3, 3_599)]),
+  unused = section("Plant-Dorm", "City Bus", ["Plant", "Dorm"], 200, [(1, 8_000), (3, 3_599)])
+  expect_refusal(
+    with_sections(sample, [unused]),
     "section Plant-Dorm offers a 3-month pass at 3,599 yen, "
       + "which isn't 6 to 150 fares of 200 yen for each month",
   )
 }
 
 test "exactly 6 or 150 fares a month is accepted, and any fare with no offers" with scenarios {
-  input = each(
-    with_bus_section("Plant-Dorm", ["Plant", "North Dorm"], 200, [(1, 30_000), (3, 3_600)]),
-    with_bus_section("Plant-Gate", ["Plant", "正門"], 1, []),
-    with_bus_section("Shuttle", ["Plant", "Gate"], 0, [(1, 0)]),
+  unused = each(
+    section("Plant-Dorm", "City Bus", ["Plant", "North Dorm"], 200, [(1, 30_000), (3, 3_600)]),
+    section("Plant-Gate", "City Bus", ["Plant", "正門"], 1, []),
+    section("Shuttle", "City Bus", ["Plant", "Gate"], 0, [(1, 0)]),
   )
 
-  expect_output("payroll -", input, sample_rows)
+  expect_output("payroll -", with_sections(sample, [unused]), sample_rows)
 }
 
 test "an id that's listed again with a zero-width space is refused" with scenarios {
-  expect_file_refused(
+  expect_refusal(
     sample.replace(`"G002"`, `"G001\u200b"`),
     "the id \"G001<U+200B>\" can't have a control or format character",
   )
 }
 
 test "so is one that's listed again in full-width forms" with scenarios {
-  expect_file_refused(
-    sample.replace("G002", "Ｇ００１"),
-    "employee Ｇ００１ is listed more than once",
-  )
+  expect_refusal(sample.replace("G002", "Ｇ００１"), "employee Ｇ００１ is listed more than once")
 }
 
 test "an id's case matters, and a full-width one is printed as written" with scenarios {
   ids = ["G002", "g002", "Ｇ００３"]
-  expect_rows(ids.map(id => walker(id, "Aoba-Minato", "2027-06-03", [to_minato])), [
-    "G002,1320,27780,-26460", "g002,1320,27780,-26460", "Ｇ００３,1320,27780,-26460",
-  ])
+  expect_output(
+    "payroll -",
+    intake(ids.map(id => like_g002(id))),
+    payroll(["G002,1320,27780,-26460", "g002,1320,27780,-26460", "Ｇ００３,1320,27780,-26460"]),
+  )
 }
 
 test "a plan's heading is the id as written too" with scenarios {
@@ -580,42 +493,22 @@ test "a stop with a stray space is refused" with scenarios {
   input = sample
     .replace(`"Sakura", "Kawabe", "Minato"`, `"Sakura ", "Kawabe", "Minato"`)
     .replace("2027-06-01", "2027-07-15")
-  expect_file_refused(
+  expect_refusal(
     input,
     "section Aoba-Minato: the stop \"Sakura \" can't be empty, start or end with a space, "
       + "or have a control or format character",
   )
 }
 
-const to_beyond = `
-  "Aoba-Beyond": {
-    "operator": "Bay Rail", "stops": ["Aoba", "Sakura", "Kawabe", "Minato", "Beyond"], "fare": 360,
-    "offers": [{"months": 1, "price": 10800}, {"months": 3, "price": 30800}]
-  },
-  `
-
-// People who ride Aoba-Minato until these days, and one stop further from then on.
-fn going_beyond(moves: [(Str, Str)]) -> Text {
-  intake(moves.map(((id, day)) => from_minato(id, day, "Aoba-Beyond")))
-    .replace(`"sections": {`, `"sections": {` + to_beyond)
-}
-
 test "a pass for a longer ride starts before the move, if that saves money" with scenarios {
-  input = going_beyond([
-    ("G002", "2027-06-15"),
-    ("G003", "2027-07-01"),
-    ("G004", "2027-08-20"),
-    ("G005", "2027-09-15"),
+  moves = [("G002", "06-15"), ("G003", "07-01"), ("G004", "08-20"), ("G005", "09-15")]
+  input = intake(moves.map(((id, day)) => from_minato(id, "2027-{day}", ["Aoba-Beyond"])))
+  stdout = payroll([
+    "G002,41600,27780,13820",
+    "G003,30800,19280,11520",
+    "G004,30800,19280,11520",
+    "G005,9360,0,9360",
   ])
-
-  stdout = """
-    employee,new_costs,refunds,adjustment
-    G002,41600,27780,13820
-    G003,30800,19280,11520
-    G004,30800,19280,11520
-    G005,9360,0,9360
-
-    """
 
   expect_output(each("payroll -", "payroll --exchange -"), input, stdout)
 }
@@ -630,13 +523,13 @@ test "the plan shows that pass under the new leg's name" with scenarios {
 
     """
 
-  expect_output("plan -", going_beyond([("G002", "2027-06-15")]), stdout)
+  expect_output("plan -", intake([from_minato("G002", "2027-06-15", ["Aoba-Beyond"])]), stdout)
 }
 
 // People who ride Aoba-Minato until September 21, with these passes.
 fn on_ten_days(holders: [(Str, List<Text>)]) -> Text {
-  intake(holders.map(((id, passes)) => walker(id, "Aoba-Minato", "2027-09-21", passes)))
-    .replace("2027-05-24", "2027-04-02")
+  employees = holders.map(((id, passes)) => employee(id, "2027-09-21", ["Aoba-Minato"], [], passes))
+  with_settlement(intake(employees), "2027-04-02")
     .replace(`"method": "months"`, `"method": "ten_days"`)
 }
 
@@ -647,7 +540,7 @@ test "a pass that a new one makes useless goes back at once, in either order" wi
   expect_output(
     each("payroll -", "payroll --exchange -"),
     on_ten_days([("G002", [until_july, for_july]), ("G003", [for_july, until_july])]),
-    "employee,new_costs,refunds,adjustment\nG002,48000,36740,11260\nG003,48000,36740,11260\n",
+    payroll(["G002,48000,36740,11260", "G003,48000,36740,11260"]),
   )
 }
 
