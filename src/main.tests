@@ -41,26 +41,13 @@ fn expect_employee_refused(entry: Str, message: Str) {
   expect_refusal(intake([like_g002("G001"), entry]), message)
 }
 
+// --- The command line, and ordinary plans ---
+
 test "payroll gets a row for each employee, from a file or standard input" with scenarios {
   with_tool(() => {
     expect run_command("payroll spring.json") == CommandResult { stdout: sample_rows }
     expect run_command("payroll -", input: sample) == CommandResult { stdout: sample_rows }
   })
-}
-
-test "a mistake in the input prints nothing for payroll" with scenarios {
-  (right, wrong, message) = each(
-    ("G002", "G001", "employee G001 is listed more than once"),
-    ("2027-06-03", "2017-06-03", "employee G002 moves on 2017-06-03, which is outside the period"),
-    (
-      `"2027-04-01", "months"`,
-      `"2028-04-01", "months"`,
-      "employee G001 holds a pass from 2028-04-01, which is after the period",
-    ),
-    ("2027-10-01", "2027-05-01", `"period": must start and settle before it renews`),
-  )
-
-  expect_refusal(sample.replace(right, wrong), message)
 }
 
 test "a missing file or a wrong command exits with 2" with scenarios {
@@ -84,75 +71,6 @@ test "a pass with no refund left is shown as left to expire" with scenarios {
   })
 }
 
-test "nobody is docked for a surrender in a mistyped year" with scenarios {
-  mistyped = with_settlement(sample, "2026-05-24").replace("2027-06-03", "2027-04-01")
-  expect_refusal(mistyped, `"period": can't settle before it starts`)
-}
-
-test "a pass that's listed twice is refused" with scenarios {
-  expect_employee_refused(
-    like_g002(passes: [to_minato, to_minato]),
-    "employee G002 holds two passes from 2027-04-01 over the same stops: Aoba-Minato and Aoba-Minato",
-  )
-}
-
-test "so is one that's listed again backward, with another term and price" with scenarios {
-  expect_employee_refused(
-    like_g002(passes: [to_minato, to_kawabe, held("Minato-Aoba", "2027-04-01", 3, 28_500)]),
-    "employee G002 holds two passes from 2027-04-01 over the same stops: Aoba-Minato and Minato-Aoba",
-  )
-}
-
-test "passes for one section that start on different days are accepted" with scenarios {
-  passes = ["2027-04-01", "2027-07-01"].map(starts => held("Aoba-Minato", starts, 3, 28_500))
-  expect_output(
-    "payroll -",
-    intake([like_g002(passes: passes)]),
-    payroll(["G002,1320,36560,-35240"]),
-  )
-}
-
-test "a price that's far from the listed one is refused" with scenarios {
-  (price, shown) = each((480_000, "480,000"), (23_999, "23,999"))
-  expect_employee_refused(
-    like_g002(passes: [held("Aoba-Minato", "2027-04-01", 6, price)]),
-    "employee G002 holds a pass for Aoba-Minato at {shown} yen, "
-      + "which isn't between half and double the listed price of 48,000",
-  )
-}
-
-test "double or half the listed price is accepted, and any price for an unlisted term"
-    with scenarios {
-  input = intake([
-    like_g002("G-1", [held("Aoba-Minato", "2027-04-01", 6, 96_000)]),
-    like_g002("G-2", [held("Aoba-Minato", "2027-04-01", 6, 24_000)]),
-    employee(
-      "G-4",
-      "2027-05-25",
-      ["Kawabe-Plant"],
-      [],
-      [held("Kawabe-Plant", "2027-04-01", 6, 130_000)],
-    ),
-  ])
-
-  expect_output("payroll -", input, payroll([
-    "G-1,1320,75780,-74460", "G-2,1320,3780,-2460", "G-4,0,102480,-102480",
-  ]))
-}
-
-test "a pass that ran out before the period is refused" with scenarios {
-  starts = each("2026-04-01", "2026-10-01")
-  expect_employee_refused(
-    like_g002(passes: [held("Aoba-Minato", starts, 6, 48_000)]),
-    "employee G002 holds a pass for Aoba-Minato from {starts}, which ran out before the period",
-  )
-}
-
-test "a pass whose last day is the period's first is accepted" with scenarios {
-  input = intake([like_g002(passes: [held("Aoba-Minato", "2026-10-02", 6, 48_000)])])
-  expect_output("payroll -", input, payroll(["G002,5280,0,5280"]))
-}
-
 test "two passes on one line give the same pay in either order" with scenarios {
   input = intake([
     employee("G003", "2027-09-29", ["Aoba-Kawabe"], [], [to_minato, to_kawabe]),
@@ -162,35 +80,66 @@ test "two passes on one line give the same pay in either order" with scenarios {
   expect_output("payroll -", input, payroll(["G003,0,27780,-27780", "G004,0,27780,-27780"]))
 }
 
-test "an id that a spreadsheet would run is refused" with scenarios {
-  id = each("=1+1", "+1", "-G002", "@SUM(A1)")
-  expect_employee_refused(
-    like_g002(id),
-    "the id \"{id}\" can't start with =, +, - or @, which a spreadsheet takes for a formula",
+// People who ride Aoba-Minato until September 21, with these passes.
+fn on_ten_days(holders: [(Str, List<Text>)]) -> Text {
+  employees = holders.map(((id, passes)) => employee(id, "2027-09-21", ["Aoba-Minato"], [], passes))
+  with_settlement(intake(employees), "2027-04-02")
+    .replace(`"method": "months"`, `"method": "ten_days"`)
+}
+
+const until_july = held("Aoba-Minato", "2027-04-01", 3, 28_500)
+const for_july = held("Aoba-Minato", "2027-07-01", 1, 10_000)
+
+test "a pass that a new one makes useless goes back at once, in either order" with scenarios {
+  expect_output(
+    each("payroll -", "payroll --exchange -"),
+    on_ten_days([("G002", [until_july, for_july]), ("G003", [for_july, until_july])]),
+    payroll(["G002,48000,36740,11260", "G003,48000,36740,11260"]),
   )
 }
 
-test "those characters are accepted later in an id" with scenarios {
-  expect_output("payroll -", intake([like_g002("G-1=+@")]), payroll(["G-1=+@,1320,27780,-26460"]))
+test "the plan shows the day on which a useless pass goes back" with scenarios {
+  stdout = """
+    G002
+      surrender   Bay Rail Aoba-Minato  3-month pass from 2027-04-01, on 2027-04-02  -26,960
+      surrender   Bay Rail Aoba-Minato  1-month pass from 2027-07-01, on 2027-04-02   -9,780
+      buy         Bay Rail Aoba-Minato  6-month pass from 2027-04-05                  48,000
+      adjustment                                                                      11,260
+
+    """
+
+  expect_output("plan -", on_ten_days([("G002", [until_july, for_july])]), stdout)
 }
 
-data PayrollRow is csv.Csv { employee: Text, new_costs: Int, refunds: Int, adjustment: Int }
+// --- Rides that get longer ---
 
-// Reads the CSV back, since quotes round a cell don't stop a spreadsheet from running it.
-test "whatever an id starts with, it reaches payroll unchanged and harmless, or is refused"
-    with scenarios {
-  id = "{Char(u8(each(0..128)))}1,+1"
-  is_safe = id[0] is '!'..='~' and not "=+-@".contains(id[..1])
-  with_tool(() => {
-    result = run_command("payroll -", input: sample.replace(`"G002"`, json.quote(id)))
-    if is_safe {
-      expect result.exit_code == 0
-      expect csv.decode<PayrollRow>(result.stdout, ',').map(row => row.employee) == ["G001", id]
-    } else {
-      expect result.exit_code == 1 and result.stdout.is_empty()
-    }
-  })
+test "a pass for a longer ride starts before the move, if that saves money" with scenarios {
+  moves = [("G002", "06-15"), ("G003", "07-01"), ("G004", "08-20"), ("G005", "09-15")]
+  input = intake(moves.map(((id, day)) => from_minato(id, "2027-{day}", ["Aoba-Beyond"])))
+  stdout = payroll([
+    "G002,41600,27780,13820",
+    "G003,30800,19280,11520",
+    "G004,30800,19280,11520",
+    "G005,9360,0,9360",
+  ])
+
+  expect_output(each("payroll -", "payroll --exchange -"), input, stdout)
 }
+
+test "the plan shows a pass that starts before the move under the new leg's name" with scenarios {
+  stdout = """
+    G002
+      surrender   Bay Rail Aoba-Minato  6-month pass from 2027-04-01, on 2027-05-31  -27,780
+      buy         Bay Rail Aoba-Beyond  1-month pass from 2027-06-01                  10,800
+      buy         Bay Rail Aoba-Beyond  3-month pass from 2027-07-01                  30,800
+      adjustment                                                                      13,820
+
+    """
+
+  expect_output("plan -", intake([from_minato("G002", "2027-06-15", ["Aoba-Beyond"])]), stdout)
+}
+
+// --- Exchanges ---
 
 test "with the option and no exchange terms, a pass that serves goes if that's cheaper"
     with scenarios {
@@ -200,10 +149,6 @@ test "with the option and no exchange terms, a pass that serves goes if that's c
   ])
 
   expect_output("payroll --exchange -", input, payroll(["G006,27000,27780,-780", "G007,0,0,0"]))
-}
-
-test "an id may start with a full-width equals sign" with scenarios {
-  expect_output("payroll -", intake([like_g002("＝1")]), payroll(["＝1,1320,27780,-26460"]))
 }
 
 test "an exchange's refund counts under refunds, and only with the option" with scenarios {
@@ -245,7 +190,7 @@ test "the plan shows each exchange, and the pass to buy at the same visit" with 
   expect_output("plan --exchange -", with_exchange(intake(employees), 7), stdout)
 }
 
-test "the new pass has to start within the operator's days" with scenarios {
+test "an exchange's new pass has to start within the operator's days" with scenarios {
   employees = [
     from_minato("G008", "2027-06-03", ["Minato-Hama"]),
     from_minato("G009", "2027-06-04", ["Minato-Hama"]),
@@ -297,15 +242,6 @@ test "one new pass counts for one exchange, in either order" with scenarios {
   )
 }
 
-test "bad exchange terms refuse the file, with or without the option" with scenarios {
-  command = each("payroll -", "payroll --exchange -", "plan -", "plan --exchange -")
-  with_tool(() => {
-    result = run_command(command, input: with_exchange(sample, 0))
-    expect result.exit_code == 1 and result.stdout.is_empty()
-    expect result.stderr.contains("within_days")
-  })
-}
-
 test "README.md shows what the option prints for its sample" with scenarios {
   with_tool(() => {
     lines = run_command("plan --exchange -", input: exchange_sample).stdout
@@ -315,10 +251,7 @@ test "README.md shows what the option prints for its sample" with scenarios {
   })
 }
 
-test "a counter whose calendar isn't defined refuses the file" with scenarios {
-  input = sample.replace(`"Bay Rail": {`, `"Bay Rail": {"counter": "kiosk", `)
-  expect_refusal(input, `operator Bay Rail: there's no calendar named "kiosk"`)
-}
+// --- Counters ---
 
 test "a pass goes back early, even on a day off, if waiting for the counter would cost more"
     with scenarios {
@@ -339,7 +272,8 @@ test "a pass goes back early, even on a day off, if waiting for the counter woul
   expect_output("plan -", with_counter(intake([like_g002()]), "Bay Rail", calendar), stdout)
 }
 
-test "it goes back after its last ride if waiting costs nothing" with scenarios {
+test "a pass goes back after its last ride if waiting for the counter costs nothing"
+    with scenarios {
   input = intake([from_minato("G002", "2027-06-30", [])])
   stdout = """
     G002
@@ -351,7 +285,7 @@ test "it goes back after its last ride if waiting costs nothing" with scenarios 
   expect_output("plan -", with_counter(input, "Bay Rail", `{"holidays": ["2027-06-29"]}`), stdout)
 }
 
-test "it's left to expire if no open day would save anything" with scenarios {
+test "a pass is left to expire if no open day would save anything" with scenarios {
   input = with_settlement(intake([from_minato("G002", "2027-08-02", [])]), "2027-07-01")
   calendar = `{"weekdays": [], "extra_days": ["2027-07-01", "2027-08-02"]}`
   stdout = """
@@ -426,6 +360,110 @@ test "nobody is told to buy a pass by a day before the settlement" with scenario
   expect_output(command, with_counter(input, "Bay Rail", tuesday_to_saturday), stdout)
 }
 
+// --- Mistakes in the file ---
+
+test "a mistake in the input prints nothing for payroll" with scenarios {
+  (right, wrong, message) = each(
+    ("G002", "G001", "employee G001 is listed more than once"),
+    ("2027-06-03", "2017-06-03", "employee G002 moves on 2017-06-03, which is outside the period"),
+    (
+      `"2027-04-01", "months"`,
+      `"2028-04-01", "months"`,
+      "employee G001 holds a pass from 2028-04-01, which is after the period",
+    ),
+    ("2027-10-01", "2027-05-01", `"period": must start and settle before it renews`),
+  )
+
+  expect_refusal(sample.replace(right, wrong), message)
+}
+
+test "nobody is docked for a surrender in a mistyped year" with scenarios {
+  mistyped = with_settlement(sample, "2026-05-24").replace("2027-06-03", "2027-04-01")
+  expect_refusal(mistyped, `"period": can't settle before it starts`)
+}
+
+test "bad exchange terms refuse the file, with or without the option" with scenarios {
+  command = each("payroll -", "payroll --exchange -", "plan -", "plan --exchange -")
+  with_tool(() => {
+    result = run_command(command, input: with_exchange(sample, 0))
+    expect result.exit_code == 1 and result.stdout.is_empty()
+    expect result.stderr.contains("within_days")
+  })
+}
+
+test "a counter whose calendar isn't defined refuses the file" with scenarios {
+  input = sample.replace(`"Bay Rail": {`, `"Bay Rail": {"counter": "kiosk", `)
+  expect_refusal(input, `operator Bay Rail: there's no calendar named "kiosk"`)
+}
+
+// --- Slips in held passes ---
+
+test "a pass that's listed twice is refused" with scenarios {
+  expect_employee_refused(
+    like_g002(passes: [to_minato, to_minato]),
+    "employee G002 holds two passes from 2027-04-01 over the same stops: Aoba-Minato and Aoba-Minato",
+  )
+}
+
+test "a pass that's listed again backward, with another term and price, is refused" with scenarios {
+  expect_employee_refused(
+    like_g002(passes: [to_minato, to_kawabe, held("Minato-Aoba", "2027-04-01", 3, 28_500)]),
+    "employee G002 holds two passes from 2027-04-01 over the same stops: Aoba-Minato and Minato-Aoba",
+  )
+}
+
+test "passes for one section that start on different days are accepted" with scenarios {
+  passes = ["2027-04-01", "2027-07-01"].map(starts => held("Aoba-Minato", starts, 3, 28_500))
+  expect_output(
+    "payroll -",
+    intake([like_g002(passes: passes)]),
+    payroll(["G002,1320,36560,-35240"]),
+  )
+}
+
+test "a held pass whose price is far from the listed one is refused" with scenarios {
+  (price, shown) = each((480_000, "480,000"), (23_999, "23,999"))
+  expect_employee_refused(
+    like_g002(passes: [held("Aoba-Minato", "2027-04-01", 6, price)]),
+    "employee G002 holds a pass for Aoba-Minato at {shown} yen, "
+      + "which isn't between half and double the listed price of 48,000",
+  )
+}
+
+test "double or half the listed price is accepted, and any price for an unlisted term"
+    with scenarios {
+  input = intake([
+    like_g002("G-1", [held("Aoba-Minato", "2027-04-01", 6, 96_000)]),
+    like_g002("G-2", [held("Aoba-Minato", "2027-04-01", 6, 24_000)]),
+    employee(
+      "G-4",
+      "2027-05-25",
+      ["Kawabe-Plant"],
+      [],
+      [held("Kawabe-Plant", "2027-04-01", 6, 130_000)],
+    ),
+  ])
+
+  expect_output("payroll -", input, payroll([
+    "G-1,1320,75780,-74460", "G-2,1320,3780,-2460", "G-4,0,102480,-102480",
+  ]))
+}
+
+test "a pass that ran out before the period is refused" with scenarios {
+  starts = each("2026-04-01", "2026-10-01")
+  expect_employee_refused(
+    like_g002(passes: [held("Aoba-Minato", starts, 6, 48_000)]),
+    "employee G002 holds a pass for Aoba-Minato from {starts}, which ran out before the period",
+  )
+}
+
+test "a pass whose last day is the period's first is accepted" with scenarios {
+  input = intake([like_g002(passes: [held("Aoba-Minato", "2026-10-02", 6, 48_000)])])
+  expect_output("payroll -", input, payroll(["G002,5280,0,5280"]))
+}
+
+// --- Slips in prices and stops ---
+
 test "a dropped zero in a fare or an offer is refused" with scenarios {
   (right, wrong, message) = each(
     (
@@ -445,7 +483,7 @@ test "a dropped zero in a fare or an offer is refused" with scenarios {
   expect_refusal(sample.replace(right, wrong), message)
 }
 
-test "so is an unlikely offer in a section that nobody uses" with scenarios {
+test "an unlikely offer is refused even in a section that nobody uses" with scenarios {
   unused = section("Plant-Dorm", "City Bus", ["Plant", "Dorm"], 200, [(1, 8_000), (3, 3_599)])
   expect_refusal(
     with_sections(sample, [unused]),
@@ -464,6 +502,53 @@ test "exactly 6 or 150 fares a month is accepted, and any fare with no offers" w
   expect_output("payroll -", with_sections(sample, [unused]), sample_rows)
 }
 
+test "a stop with a stray space is refused" with scenarios {
+  input = sample
+    .replace(`"Sakura", "Kawabe", "Minato"`, `"Sakura ", "Kawabe", "Minato"`)
+    .replace("2027-06-01", "2027-07-15")
+  expect_refusal(
+    input,
+    "section Aoba-Minato: the stop \"Sakura \" can't be empty, start or end with a space, "
+      + "or have a control or format character",
+  )
+}
+
+// --- Slips in ids ---
+
+test "an id that a spreadsheet would run is refused" with scenarios {
+  id = each("=1+1", "+1", "-G002", "@SUM(A1)")
+  expect_employee_refused(
+    like_g002(id),
+    "the id \"{id}\" can't start with =, +, - or @, which a spreadsheet takes for a formula",
+  )
+}
+
+test "an id may have =, +, - or @ after its first character" with scenarios {
+  expect_output("payroll -", intake([like_g002("G-1=+@")]), payroll(["G-1=+@,1320,27780,-26460"]))
+}
+
+test "an id may start with a full-width equals sign" with scenarios {
+  expect_output("payroll -", intake([like_g002("＝1")]), payroll(["＝1,1320,27780,-26460"]))
+}
+
+data PayrollRow is csv.Csv { employee: Text, new_costs: Int, refunds: Int, adjustment: Int }
+
+// Reads the CSV back, since quotes round a cell don't stop a spreadsheet from running it.
+test "whatever an id starts with, it reaches payroll unchanged and harmless, or is refused"
+    with scenarios {
+  id = "{Char(u8(each(0..128)))}1,+1"
+  is_safe = id[0] is '!'..='~' and not "=+-@".contains(id[..1])
+  with_tool(() => {
+    result = run_command("payroll -", input: sample.replace(`"G002"`, json.quote(id)))
+    if is_safe {
+      expect result.exit_code == 0
+      expect csv.decode<PayrollRow>(result.stdout, ',').map(row => row.employee) == ["G001", id]
+    } else {
+      expect result.exit_code == 1 and result.stdout.is_empty()
+    }
+  })
+}
+
 test "an id that's listed again with a zero-width space is refused" with scenarios {
   expect_refusal(
     sample.replace(`"G002"`, `"G001\u200b"`),
@@ -471,7 +556,7 @@ test "an id that's listed again with a zero-width space is refused" with scenari
   )
 }
 
-test "so is one that's listed again in full-width forms" with scenarios {
+test "an id that's listed again in full-width forms is refused" with scenarios {
   expect_refusal(sample.replace("G002", "Ｇ００１"), "employee Ｇ００１ is listed more than once")
 }
 
@@ -484,75 +569,7 @@ test "an id's case matters, and a full-width one is printed as written" with sce
   )
 }
 
-test "a plan's heading is the id as written too" with scenarios {
+test "a plan's heading is the id as written" with scenarios {
   id = each("Ｇ００２", "G\u{2028}2")
   expect_output("plan -", sample.replace("G002", id), sample_plan.replace("G002", id))
-}
-
-test "a stop with a stray space is refused" with scenarios {
-  input = sample
-    .replace(`"Sakura", "Kawabe", "Minato"`, `"Sakura ", "Kawabe", "Minato"`)
-    .replace("2027-06-01", "2027-07-15")
-  expect_refusal(
-    input,
-    "section Aoba-Minato: the stop \"Sakura \" can't be empty, start or end with a space, "
-      + "or have a control or format character",
-  )
-}
-
-test "a pass for a longer ride starts before the move, if that saves money" with scenarios {
-  moves = [("G002", "06-15"), ("G003", "07-01"), ("G004", "08-20"), ("G005", "09-15")]
-  input = intake(moves.map(((id, day)) => from_minato(id, "2027-{day}", ["Aoba-Beyond"])))
-  stdout = payroll([
-    "G002,41600,27780,13820",
-    "G003,30800,19280,11520",
-    "G004,30800,19280,11520",
-    "G005,9360,0,9360",
-  ])
-
-  expect_output(each("payroll -", "payroll --exchange -"), input, stdout)
-}
-
-test "the plan shows that pass under the new leg's name" with scenarios {
-  stdout = """
-    G002
-      surrender   Bay Rail Aoba-Minato  6-month pass from 2027-04-01, on 2027-05-31  -27,780
-      buy         Bay Rail Aoba-Beyond  1-month pass from 2027-06-01                  10,800
-      buy         Bay Rail Aoba-Beyond  3-month pass from 2027-07-01                  30,800
-      adjustment                                                                      13,820
-
-    """
-
-  expect_output("plan -", intake([from_minato("G002", "2027-06-15", ["Aoba-Beyond"])]), stdout)
-}
-
-// People who ride Aoba-Minato until September 21, with these passes.
-fn on_ten_days(holders: [(Str, List<Text>)]) -> Text {
-  employees = holders.map(((id, passes)) => employee(id, "2027-09-21", ["Aoba-Minato"], [], passes))
-  with_settlement(intake(employees), "2027-04-02")
-    .replace(`"method": "months"`, `"method": "ten_days"`)
-}
-
-const until_july = held("Aoba-Minato", "2027-04-01", 3, 28_500)
-const for_july = held("Aoba-Minato", "2027-07-01", 1, 10_000)
-
-test "a pass that a new one makes useless goes back at once, in either order" with scenarios {
-  expect_output(
-    each("payroll -", "payroll --exchange -"),
-    on_ten_days([("G002", [until_july, for_july]), ("G003", [for_july, until_july])]),
-    payroll(["G002,48000,36740,11260", "G003,48000,36740,11260"]),
-  )
-}
-
-test "the plan gives that day" with scenarios {
-  stdout = """
-    G002
-      surrender   Bay Rail Aoba-Minato  3-month pass from 2027-04-01, on 2027-04-02  -26,960
-      surrender   Bay Rail Aoba-Minato  1-month pass from 2027-07-01, on 2027-04-02   -9,780
-      buy         Bay Rail Aoba-Minato  6-month pass from 2027-04-05                  48,000
-      adjustment                                                                      11,260
-
-    """
-
-  expect_output("plan -", on_ten_days([("G002", [until_july, for_july])]), stdout)
 }
