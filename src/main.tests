@@ -71,6 +71,104 @@ test "a pass with no refund left is shown as left to expire" with scenarios {
   })
 }
 
+test "a late settlement pays the fares since the move, and backdates no surrender" with scenarios {
+  input =
+    with_settlement(intake([from_minato("G020", "2027-06-29", ["Kawabe-Plant"])]), "2027-07-01")
+  stdout = """
+    G020
+      surrender   Bay Rail Aoba-Minato   6-month pass from 2027-04-01, on 2027-07-01  -9,280
+      buy         City Bus Kawabe-Plant  1-month pass from 2027-07-07                 10,200
+      buy         City Bus Kawabe-Plant  1-month pass from 2027-08-31                 10,200
+      pay fares   City Bus Kawabe-Plant  17 round trips, on                            8,500
+                                         2027-06-29 2027-06-30 2027-07-01 2027-07-02
+                                         2027-07-05 2027-07-06 2027-08-16 2027-08-17
+                                         2027-08-18 2027-08-19 2027-08-20 2027-08-23
+                                         2027-08-24 2027-08-25 2027-08-26 2027-08-27
+                                         2027-08-30
+      adjustment                                                                      19,620
+
+    """
+
+  expect_output("plan -", input, stdout)
+}
+
+test "a pass goes back in its days of grace if that pays for the rides it gives up" with scenarios {
+  moves = [("G021", "04-01"), ("G022", "04-08"), ("G023", "04-09"), ("G024", "04-26")]
+  input = intake(moves.map(((id, day)) => from_minato(id, "2027-{day}", [])))
+  stdout = payroll([
+    "G021,0,47120,-47120", "G022,1980,46460,-44480", "G023,2640,46460,-43820",
+    "G024,0,37780,-37780",
+  ])
+
+  expect_output("payroll -", with_settlement(input, "2027-04-01"), stdout)
+}
+
+test "a month's pass from January 31 lasts through a leap February" with scenarios {
+  passes = [held("Aoba-Minato", "2028-01-31", 1, 10_000)]
+  input = intake([employee("G025", "2028-01-31", ["Aoba-Minato"], ["Aoba-Kawabe"], passes)])
+    .replace(`"renews": "2027-10-01"`, `"renews": "2028-04-01"`)
+    .replace(`"starts": "2027-04-01"`, `"starts": "2027-10-01"`)
+  stdout = """
+    G025
+      keep        Bay Rail Aoba-Minato  1-month pass from 2028-01-31      0
+      buy         Bay Rail Aoba-Kawabe  1-month pass from 2028-03-01  7,000
+      adjustment                                                      7,000
+
+    """
+
+  expect_output("plan -", with_settlement(input, "2028-01-31"), stdout)
+}
+
+test "a section that's listed twice in a route is ridden twice, on one pass" with scenarios {
+  input = intake([
+    employee("G026", "2027-09-13", [], ["Kawabe-Plant"], []),
+    employee("G027", "2027-09-13", [], ["Kawabe-Plant", "Kawabe-Plant"], []),
+  ])
+
+  stdout = """
+    G026
+      pay fares   City Bus Kawabe-Plant  15 round trips, on                           7,500
+                                         2027-09-13 2027-09-14 2027-09-15 2027-09-16
+                                         2027-09-17 2027-09-20 2027-09-21 2027-09-22
+                                         2027-09-23 2027-09-24 2027-09-25 2027-09-27
+                                         2027-09-28 2027-09-29 2027-09-30
+      adjustment                                                                      7,500
+
+    G027
+      buy         City Bus Kawabe-Plant  1-month pass from 2027-09-13  10,200
+      adjustment                                                       10,200
+
+    """
+
+  expect_output("plan -", input, stdout)
+}
+
+test "with no offers, a pass refunds nothing by months, and as usual by round trips"
+    with scenarios {
+  legs: List<Text> = ["Aoba-Minato", "Minato-Institute"]
+  passes = [to_minato, held("Minato-Institute", "2027-04-01", 6, 48_600)]
+  input = intake([employee("G030", "2027-06-01", legs, [], passes)])
+    .replace(
+      `{"months": 1, "price": 10000}, {"months": 3, "price": 28500}, {"months": 6, "price": 48000}`,
+      "",
+    )
+    .replace(
+      `{"months": 1, "price": 9000}, {"months": 3, "price": 25600}, {"months": 6, "price": 48600}`,
+      "",
+    )
+  stdout = """
+    G030
+      let expire  Bay Rail Aoba-Minato       6-month pass from 2027-04-01                       0
+      surrender   City Bus Minato-Institute  6-month pass from 2027-04-01, on 2027-05-28  -22,560
+      pay fares   City Bus Minato-Institute  1 round trip, on                                 440
+                                             2027-05-31
+      adjustment                                                                          -22,120
+
+    """
+
+  expect_output("plan -", input, stdout)
+}
+
 test "two passes on one line give the same pay in either order" with scenarios {
   input = intake([
     employee("G003", "2027-09-29", ["Aoba-Kawabe"], [], [to_minato, to_kawabe]),
@@ -298,6 +396,20 @@ test "a pass is left to expire if no open day would save anything" with scenario
   expect_output("plan -", with_counter(input, "Bay Rail", calendar), stdout)
 }
 
+test "a pass goes back after the renewal if the counter is shut until then" with scenarios {
+  passes = [held("Aoba-Minato", "2027-04-15", 12, 96_000)]
+  input = intake([employee("G028", "2027-10-01", ["Aoba-Minato"], [], passes)])
+  calendar = `{"holidays": ["2027-09-30", "2027-10-01"]}`
+  stdout = """
+    G028
+      surrender   Bay Rail Aoba-Minato  12-month pass from 2027-04-15, on 2027-10-04  -47,780
+      adjustment                                                                      -47,780
+
+    """
+
+  expect_output("plan -", with_counter(input, "Bay Rail", calendar), stdout)
+}
+
 test "payroll pays for the rides that a shut counter costs" with scenarios {
   expect_output(
     "payroll -",
@@ -342,6 +454,21 @@ test "a pass that starts on a shut day is bought ahead" with scenarios {
 
   g002 = sample_plan.cut_text("15,980").1 else panic("G001's total is in the sample")
   expect_output("plan -", input, g001 + g002)
+}
+
+test "a pass that starts before the move, on a shut day, is bought ahead" with scenarios {
+  input = intake([from_minato("G029", "2027-06-15", ["Aoba-Beyond"])])
+  calendar = `{"holidays": ["2027-06-01"]}`
+  stdout = """
+    G029
+      surrender   Bay Rail Aoba-Minato  6-month pass from 2027-04-01, on 2027-05-31      -27,780
+      buy         Bay Rail Aoba-Beyond  1-month pass from 2027-06-01, buy by 2027-05-31   10,800
+      buy         Bay Rail Aoba-Beyond  3-month pass from 2027-07-01                      30,800
+      adjustment                                                                          13,820
+
+    """
+
+  expect_output("plan --exchange -", with_counter(input, "Bay Rail", calendar), stdout)
 }
 
 test "nobody is told to buy a pass by a day before the settlement" with scenarios {
@@ -394,6 +521,14 @@ test "bad exchange terms refuse the file, with or without the option" with scena
 test "a counter whose calendar isn't defined refuses the file" with scenarios {
   input = sample.replace(`"Bay Rail": {`, `"Bay Rail": {"counter": "kiosk", `)
   expect_refusal(input, `operator Bay Rail: there's no calendar named "kiosk"`)
+}
+
+test "an unlikely offer is reported before a bad id" with scenarios {
+  expect_refusal(
+    intake([like_g002("=G031")]).replace(`"fare": 220`, `"fare": 22`),
+    "section Minato-Institute offers a 1-month pass at 9,000 yen, "
+      + "which isn't 6 to 150 fares of 22 yen for each month",
+  )
 }
 
 // --- Slips in held passes ---
