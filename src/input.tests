@@ -177,7 +177,7 @@ test "no id has a control or format character, wherever it's put" {
   }
 }
 
-test "any other character is accepted inside an id" (char: Char) {
+test "an id may have any character inside it that isn't a control or format one" (char: Char) {
   if not hidden_chars().has(char) { expect refusal_of_ids("G001", "G0{char}01") == "accepted" }
 }
 
@@ -209,7 +209,7 @@ test "no stop is empty, or differs from another by what can't be seen" {
   }
 }
 
-test "any other character is accepted inside a stop" (drawn: Char) {
+test "a stop may have any character inside it that isn't a control or format one" (drawn: Char) {
   for char in [drawn] + spaces {
     if not hidden_chars().has(char) {
       expect refusal_of_section(["Plant", "North{char}Dorm"], 200, []) == "accepted"

@@ -20,13 +20,13 @@ test "the next working day may be the day itself, after a holiday, or an extra d
   expect calendar.next_working_day(on(first)) == on(found)
 }
 
-test "with no weekdays, it's the nearest extra day, if one is left" {
+test "with no weekdays, the next working day is the nearest extra day, if one is left" {
   calendar = Calendar { weekdays: [], extra_days: [on("09-01"), on("07-01"), on("08-02")] }
   expect calendar.next_working_day(on(each("07-02", "08-02"))) == on("08-02")
   expect calendar.next_working_day(on("09-02")) is none
 }
 
-test "the last working day is found in the same way" {
+test "the last working day may be the day itself, before a holiday, or an extra day" {
   calendar = Calendar { holidays: [on("05-31")], extra_days: [on("06-05")] }
   (last, found) = each(("06-01", "06-01"), ("05-31", "05-28"), ("06-06", "06-05"))
   expect calendar.last_working_day(on(last)) == on(found)

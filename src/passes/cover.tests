@@ -1,11 +1,9 @@
-import ./calendar { Calendar }
 import ./plan { Action }
-import ./samples { on, pass_for, rail_abcd, rail_bc }
-import ./tariff { Section }
+import ./samples { on, pass_for, rail_abcd, rail_bc, weekdays }
 
 // Covers the weekdays from June 1, for someone who holds a pass for all of them.
 fn plan_until(end: Str, action: Action) -> Plan {
-  leg = Rides { section: rail_abcd, days: Calendar {}.working_days(on("06-01"), on(end)) }
+  leg = weekdays(rail_abcd, "06-01", end)
   cover([leg], [Decision { pass: pass_for(rail_abcd, "04-01", 6), action }], on("06-01"))
 }
 
@@ -26,10 +24,6 @@ test "a longer gap is covered by a new pass and fares together" {
   expect plan.purchases == [pass_for(rail_abcd, "06-03", 1)]
   expect plan.fares[0].days == [on("06-02")]
   expect plan.new_costs() == 10_660
-}
-
-fn weekdays(section: Section, first: Str, end: Str) -> Rides {
-  Rides { section, days: Calendar {}.working_days(on(first), on(end)) }
 }
 
 test "a promised pass is bought even if fares are cheaper" {

@@ -1,21 +1,14 @@
-import ./calendar { Calendar }
 import ./cover { cover }
-import ./samples { on, pass_for, rail_abcd, rail_bc, rail_de, settled_on }
-import ./tariff { Section }
+import ./samples { actions, on, pass_for, rail_abcd, rail_bc, rail_de, settled_on, weekdays }
 
 const period = settled_on("05-20")
 
-fn weekdays(section: Section, first: Str, end: Str) -> List<Rides> {
-  [Rides { section, days: Calendar {}.working_days(on(first), on(end)) }]
-}
-
 fn actions_after(legs: [Rides], decisions: List<Decision>) -> List<Action> {
-  cash_in_idle(period, legs, cover(legs, decisions, period.settles)).decisions
-    .map(decision => decision.action)
+  actions(cash_in_idle(period, legs, cover(legs, decisions, period.settles)))
 }
 
 test "of two passes that cover the same rides, only the first goes, and a kept one never does" {
-  legs = weekdays(rail_bc, "05-20", "10-01")
+  legs = [weekdays(rail_bc, "05-20", "10-01")]
   longer = Decision { pass: pass_for(rail_abcd, "04-01", 6), action: :let_expire }
   shorter = Decision { pass: pass_for(rail_bc, "04-01", 6), action: :let_expire }
 
@@ -26,7 +19,7 @@ test "of two passes that cover the same rides, only the first goes, and a kept o
 }
 
 test "a pass goes after the last ride that no other covers" {
-  legs = weekdays(rail_abcd, "05-20", "10-01")
+  legs = [weekdays(rail_abcd, "05-20", "10-01")]
   first = Decision { pass: pass_for(rail_abcd, "04-01", 6), action: :let_expire }
   (starts, day, refund) = each(("07-01", "06-30", 19_280), ("07-02", "07-30", 9_280))
   second = Decision { pass: pass_for(rail_abcd, starts, 3), action: :keep }
@@ -36,7 +29,7 @@ test "a pass goes after the last ride that no other covers" {
 // Fifteen round trips cost 7,200, and fourteen cost 6,720.
 test "the pass for an exchange that isn't made is bought only if it's cheaper than fares" {
   (starts, is_bought) = each(("09-10", true), ("09-13", false))
-  legs = weekdays(rail_de, starts, "10-01")
+  legs = [weekdays(rail_de, starts, "10-01")]
   promised = [pass_for(rail_de, starts, 1)]
   plan = without_leftovers(legs, cover(legs, [], period.settles, promised), promised)
   expect plan.purchases.has(promised[0]) == is_bought

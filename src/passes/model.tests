@@ -530,7 +530,11 @@ test "with counters, the adjustment is the lowest that any open days would give"
   expect world.real_adjustment() == world.model_adjustment()
 }
 
-test "so it is with counters and the option" (seed: u32, terms_seed: u32, counter_seed: u32) {
+test "with counters and the option, the adjustment is the lowest that any open days would give" (
+  seed: u32,
+  terms_seed: u32,
+  counter_seed: u32,
+) {
   world = with_counters(draw_exchanges(seed, terms_seed), counter_seed)
   expect world.real_adjustment(may_exchange: true)
     == world.model_adjustment() - world.lines.sum(on_line => world.saving_with_option(on_line))

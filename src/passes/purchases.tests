@@ -1,9 +1,5 @@
 import ./calendar { Calendar }
-import ./samples { bus_dx, line, on, pass_for, rail, rail_abcd, rail_bc, shut_on }
-
-fn weekdays(section: Section, first: Str, end: Str) -> Rides {
-  Rides { section, days: Calendar {}.working_days(on(first), on(end)) }
-}
+import ./samples { bus_dx, line, on, pass_for, rail, rail_abcd, rail_bc, shut_on, weekdays }
 
 fn buy(legs: [Rides]) -> List<Pass> { passes_to_buy(legs, on("01-01")) }
 

@@ -8,16 +8,14 @@ import ./refund { exchange_refund_on, refund_on }
 import ./plan { Plan }
 import ./resettle { resettle }
 import ./samples {
-  bus_dx, line, on, pass_for, rail, rail_abcd, rail_bc, rail_de, settled_on, shut_on, transfer_on,
-  with_counter,
+  actions, bus_dx, line, on, pass_for, rail, rail_abcd, rail_bc, rail_de, settled_on, shut_on,
+  transfer_on, with_counter,
 }
 import ./tariff { ExchangeTerms, Offer, Operator, RefundMethod, RefundTerms }
 
 fn plan_for(transfer: Transfer) -> Plan {
   resettle(settled_on("05-24"), transfer, may_exchange: true)
 }
-
-fn actions(plan: Plan) -> List<Action> { plan.decisions.map(decision => decision.action) }
 
 test "a pass for a much longer ride is surrendered, and new passes replace it" {
   plan = plan_for(transfer_on("06-01", [rail_abcd], [rail_bc]))
@@ -26,7 +24,7 @@ test "a pass for a much longer ride is surrendered, and new passes replace it" {
   expect plan.adjustment() == 23_100 - 27_780
 }
 
-test "it's surrendered to save one yen, and kept at the same cost" {
+test "a pass that serves is surrendered to save one yen, and kept at the same cost" {
   (price, action) = each((19_279, Action.surrender(on("06-30"), 19_280)), (19_280, Action.keep))
   shorter = line(rail, "BC", 200, [7_000, price, 34_000])
   expect actions(plan_for(transfer_on("07-01", [rail_abcd], [shorter]))) == [action]
@@ -69,7 +67,7 @@ test "a pass isn't exchanged for one over its own stops, or another operator's" 
   expect actions(plan)[0] is :keep | :surrender(_, _)
 }
 
-test "the new pass may start before the move, but only for a leg of the new route" {
+test "an exchange's new pass may start before the move, but only for a leg of the new route" {
   var transfer = on_terms(
     ten_days,
     transfer_on("09-01", [rail_abcd], [line(rail, "ED", 240, [7_000, 20_000, 34_000])]),
@@ -180,7 +178,7 @@ fn draw_case(seed: u32, passes: Size) -> (Period, Transfer) {
   (Period { ..settled_on("04-01"), settles: draw_day(edit rng, "07-20", "08-20") }, transfer)
 }
 
-// Lists all that the ticket allows for a pass, on every calendar day, whatever it would cost.
+// Lists all that README.md allows for a pass, on every calendar day, whatever it would cost.
 fn every_action(period: Period, transfer: Transfer, pass: Pass) -> List<Action> {
   var found: List<Action> = [:keep]
   new_legs = transfer.new_route.legs
@@ -246,15 +244,30 @@ test "with one held pass, no action, day or new pass is better, however the legs
   expect_best_action(period, transfer)
 }
 
+// The usual purchases would pay fares over DCBA from September 9, as those cost no more than its
+// pass, and so would need a pass for CD too. The exchange finds that DCBA's pass is the better buy.
 test "an exchange becomes a sooner surrender if that refunds more, and its pass may still be bought" {
-  (period, transfer) = draw_case(224, 1)
+  operator = Operator {
+    name: "Rail",
+    refund: RefundTerms { method: :months, fee: 600 },
+    exchange: ExchangeTerms { method: :months, fee: 200, within_days: 3 },
+  }
+
+  outer = line(operator, "DCBA", 280, [8_960, 27_720, 60_000])
+  inner = line(operator, "CD", 130, [1_950, 7_410, 20_000])
+  pass = pass_for(line(operator, "CB", 100, [3_300, 4_800, 21_600]), "05-01", 6)
+  period = settled_on("08-08")
+  transfer = Transfer { ..transfer_on("08-09", [outer], [outer, inner]), passes: [pass] }
+
   legs = rides_to_cover(period, transfer)
-  held = [Decision { pass: transfer.passes[0], action: :let_expire }]
-  :exchange(day, refund, new_pass) =
-    reconsider(period, transfer.new_route.legs, legs, held)[0].action else panic("it's exchanged")
+  held = [Decision { pass, action: :let_expire }]
+  new_pass = pass_for(outer, "09-09", 1)
+  expect reconsider(period, transfer.new_route.legs, legs, held)[0].action
+    == :exchange(on("09-06"), 11_800, new_pass)
+
   plan = resettle(period, transfer, may_exchange: true)
-  expect plan.decisions[0].action is :surrender(sooner, more) and sooner < day and more > refund
-  expect plan.purchases.has(new_pass)
+  expect actions(plan) == [:surrender(on("08-08"), 12_900)]
+  expect plan.purchases == [pass_for(outer, "08-09", 1), new_pass]
   expect_best_action(period, transfer)
 }
 
@@ -269,7 +282,7 @@ test "passes start early only if that saves money, however the legs overlap" (se
   expect plan.new_costs() < on_time.new_costs() or plan.purchases == on_time.purchases
 }
 
-test "with several, no pass is given up that's as cheap to hold" (seed: u32) {
+test "with several held passes, none is given up that's as cheap to hold" (seed: u32) {
   (period, transfer) = draw_case(seed, 3)
   legs = rides_to_cover(period, transfer)
   plan = resettle(period, transfer, may_exchange: true)
@@ -296,7 +309,7 @@ fn without_overlaps(take transfer: Transfer) -> Transfer {
   transfer
 }
 
-test "with several, and no legs that overlap, no change to one of them is cheaper" (seed: u32) {
+test "with several passes and no legs that overlap, no change to one is cheaper" (seed: u32) {
   set_time_limit(120s)
   (period, drawn) = draw_case(seed, 3)
   transfer = without_overlaps(drawn)
@@ -331,7 +344,7 @@ test "the option saves something or changes nothing, in any order of passes and 
   expect other.decisions == plan.decisions.reversed() and other.purchases == plan.purchases
 }
 
-test "the cases reach every action, and two exchanges in one plan" {
+test "the drawn cases reach every action, and two exchanges in one plan" {
   plans = List.filled_by(60, seed => {
     (period, transfer) = draw_case(u32(seed), 3)
     actions(resettle(period, transfer, may_exchange: true)).map(action => effort(action))

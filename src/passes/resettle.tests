@@ -1,12 +1,10 @@
 import random { Rng }
 import ./calendar { Calendar }
 import ./samples {
-  bus, bus_dx, line, on, pass_for, rail, rail_abcd, rail_bc, rail_de, settled_on, shut_on, tram,
-  transfer_on, with_counter,
+  actions, bus, bus_dx, line, on, pass_for, rail, rail_abcd, rail_bc, rail_de, settled_on, shut_on,
+  tram, transfer_on, with_counter,
 }
 import ./tariff { ExchangeTerms, Offer, Section }
-
-fn actions(plan: Plan) -> List<Action> { plan.decisions.map(decision => decision.action) }
 
 test "a pass that still serves is kept, and the other is cashed in after its last ride" {
   transfer = transfer_on("07-01", [rail_abcd, bus_dx], [rail_abcd, rail_de])
@@ -75,7 +73,7 @@ test "a longer ride's pass starts before the move to save one yen, and not at th
   expect resettle(settled_on("06-01"), transfer).purchases[0].starts == on(starts)
 }
 
-test "it may follow one for the old leg, and is listed first, even with no ride after the move" {
+test "an early pass may follow the old leg's, and is listed first, even with no ride after the move" {
   old_leg = line(rail, "BC", 200, [6_000, 18_000, 36_000])
   new_leg = line(rail, "ABCD", 330, [10_000, 15_000, 48_000])
   transfer = Transfer { ..transfer_on("10-01", [old_leg], [new_leg]), passes: [] }

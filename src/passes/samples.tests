@@ -1,8 +1,9 @@
-// A small network that the library's tests share.
+// A small network, and the helpers that the library's tests share.
 import time { Date }
 import ./calendar { Calendar }
-import ./commute { Period, Route, Transfer }
+import ./commute { Period, Rides, Route, Transfer }
 import ./pass { Pass }
+import ./plan { Action, Plan }
 import ./tariff { Months, Offer, Operator, RefundTerms, Section, Stops, Yen }
 
 // Reads a date in 2027, such as "04-01".
@@ -56,6 +57,13 @@ pub fn transfer_on(moves: Str, old_legs: [Section], new_legs: [Section]) -> Tran
     passes: old_legs.map(leg => pass_for(leg, "04-01", 6)),
   }
 }
+
+// The rides on each weekday, from `first` up to the day before `end`.
+pub fn weekdays(section: Section, first: Str, end: Str) -> Rides {
+  Rides { section, days: Calendar {}.working_days(on(first), on(end)) }
+}
+
+pub fn actions(plan: Plan) -> List<Action> { plan.decisions.map(decision => decision.action) }
 
 // A counter that's open on weekdays, other than these.
 pub fn shut_on(days: [Str]) -> Calendar { Calendar { holidays: days.map(day => on(day)) } }
