@@ -5,6 +5,7 @@ from collections import namedtuple
 from datetime import date, timedelta
 from functools import cache
 from itertools import permutations
+from math import inf
 
 WEEKDAYS = ["mon", "tue", "wed", "thu", "fri", "sat", "sun"]
 Row = namedtuple("Row", "verb label detail yen days")
@@ -37,10 +38,12 @@ def day_after_term(starts, months):
         return date(year, month + 2, 1)
 
 
+# With no offers, no amount would have been enough.
 def cheapest_passes(offers, months):
     if months <= 0:
         return 0
-    return min(offer["price"] + cheapest_passes(offers, months - offer["months"]) for offer in offers)
+    prices = (offer["price"] + cheapest_passes(offers, months - offer["months"]) for offer in offers)
+    return min(prices, default=inf)
 
 
 def refund(held, section, terms, day):
