@@ -531,6 +531,41 @@ test "an unlikely offer is reported before a bad id" with scenarios {
   )
 }
 
+// Each is some right text, its wrong form, and the start of the message.
+const mistakes_in_order: List<(Text, Text, Text)> = [
+  (`"E4"`, `"E4 "`, `"employees[3].id": can't be empty`),
+  (`"City Bus": {`, `"City Bus": {"counter": "kiosk", `, "operator City Bus: there's no calendar"),
+  (`Rail", "stops": ["Yama"`, `Ferry", "stops": ["Yama"`, "section Yama-Mori: there's no operator"),
+  (`"Mori"`, `"Mori "`, "section Yama-Mori: the stop"),
+  (`"fare": 200`, `"fare": 20`, "section Yama-Mori offers"),
+  (`"Institute"`, `""`, "section Minato-Institute: the stop"),
+  (`"E1`, `"=E1`, "the id \"=E1"),
+  (`E1"`, `E1\u200b"`, `the id "E1<U+200B>" can't have`),
+  (`["Minato-Hama"]`, `["Ferry"]`, "employee E1: there's no section"),
+  (`"E2"`, `"@E2"`, `the id "@E2" can't start with`),
+  (`"E3"`, `"Ｅ２"`, "employee Ｅ２ is listed more than once"),
+  ("2027-06-15", "2017-06-15", "employee E1 moves on 2017-06-15"),
+  ("2027-04-03", "2028-04-03", "employee E1 holds a pass from 2028-04-03"),
+  ("47000", "470000", "employee E1 holds a pass for Aoba-Minato at 470,000 yen"),
+  ("2027-04-02", "2026-04-02", "employee E1 holds a pass for Aoba-Minato from 2026-04-02"),
+]
+
+test "of several mistakes, the first in a fixed order is reported" with scenarios {
+  passes = [
+    held("Aoba-Minato", "2027-04-02", 6, 47_000),
+    held("Aoba-Kawabe", "2027-04-03", 1, 7_000),
+  ]
+  e1 = employee("E1", "2027-06-15", ["Aoba-Minato"], ["Minato-Hama"], passes)
+  var input = intake([e1, like_g002("E2"), like_g002("E3"), like_g002("E4")])
+  mistakes = mistakes_in_order[each(0..mistakes_in_order.size)..]
+  for (right, wrong, _) in mistakes { input = input.replace(right, wrong) }
+
+  with_tool(() => {
+    result = run_command("payroll -", input: input)
+    expect result.exit_code == 1 and result.stderr.starts_with("passes: {mistakes[0].2}")
+  })
+}
+
 // --- Slips in held passes ---
 
 test "a pass that's listed twice is refused" with scenarios {
