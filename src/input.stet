@@ -1,14 +1,13 @@
-// Reads the command's JSON file, and replaces the names in it with what they stand for.
+// Reads the command's JSON file, replaces the names in it with what they stand for, and puts each
+// section and id through the checks in checks.stet.
 
 import json { Json }
 import time { Date }
+import ./checks { EmployeeId }
 import ./passes/calendar { Calendar }
 import ./passes/commute { Period, Route, Transfer }
 import ./passes/pass { Pass }
-import ./passes/payroll { RepeatedEmployee }
-import ./passes/slips { refuse_unlikely_offers }
 import ./passes/tariff { ExchangeTerms, Months, Offer, Operator, RefundTerms, Section, Stops, Yen }
-import ./spelling { has_hidden_char, is_blank_or_padded, quote_visibly, without_full_width }
 
 pub data Input { period: Period, transfers: List<Transfer> }
 
@@ -16,31 +15,6 @@ pub data UnknownName { used_by: Text, kind: Text, name: Text }
 
 pub UnknownName is Shown {
   fn text(self) -> Text { "{@used_by}: there's no {@kind} named {json.quote(@name)}" }
-}
-
-pub data FormulaId { id: Text }
-
-pub FormulaId is Shown {
-  fn text(self) -> Text {
-    "the id {json.quote(@id)} can't start with =, +, - or @, which a spreadsheet takes for a formula"
-  }
-}
-
-pub data HiddenCharInId { id: Text }
-
-pub HiddenCharInId is Shown {
-  fn text(self) -> Text {
-    "the id {quote_visibly(@id)} can't have a control or format character"
-  }
-}
-
-pub data MisspelledStop { section: Text, stop: Text }
-
-pub MisspelledStop is Shown {
-  fn text(self) -> Text {
-    "section {@section}: the stop {quote_visibly(@stop)} can't be empty, start or end with a space, "
-      + "or have a control or format character"
-  }
 }
 
 data Document is Json {
@@ -66,24 +40,25 @@ data EmployeeEntry {
   passes: List<PassEntry>,
 }
 
-// A stray space would hide that someone is listed twice.
-type EmployeeId = Text
-  where not is_blank_or_padded(it), "can't be empty, or start or end with a space"
-
+// Only the first mistake is reported, so the order of these steps shows in the message.
 pub fn parse(source: [u8]) -> Input {
   document = json.decode_strict<Document>(source)
-  sections = document.resolve_sections()
-  transfers = document.employees.map(employee => employee.resolve(sections, document.calendars))
-  refuse_repeated_ids(document.employees)
-  Input { period: document.period, transfers }
-}
+  operators = document.resolve_operators()
 
-// The library only refuses the very same id twice.
-fn refuse_repeated_ids(employees: [EmployeeEntry]) {
-  var seen = Set<Text>()
-  for EmployeeEntry { id, .. } in employees {
-    if not seen.add(without_full_width(id)) { fail RepeatedEmployee { employee: id } }
+  var sections = Map<Text, Section>()
+  for name, entry in document.sections {
+    section = entry.resolve(name, operators)
+    checks.refuse_section_slips(section)
+    sections[name] = section
   }
+
+  transfers = document.employees.map(employee => {
+    checks.refuse_unsafe_id(employee.id)
+    employee.resolve(sections, document.calendars)
+  })
+
+  checks.refuse_repeated_ids(transfers)
+  Input { period: document.period, transfers }
 }
 
 fn Document.resolve_operators(self) -> Map<Text, Operator> {
@@ -98,25 +73,9 @@ fn Document.resolve_operators(self) -> Map<Text, Operator> {
   operators
 }
 
-fn Document.resolve_sections(self) -> Map<Text, Section> {
-  operators = @resolve_operators()
-  var sections = Map<Text, Section>()
-  for name, entry in @sections {
-    operator = look_up(operators, entry.operator, "operator", "section {name}")
-
-    // Such a stop wouldn't match another section's, so a pass that still serves would be given up.
-    for stop in entry.stops {
-      if is_blank_or_padded(stop) or has_hidden_char(stop) {
-        fail MisspelledStop { section: name, stop }
-      }
-    }
-
-    section = Section { name, operator, stops: entry.stops, fare: entry.fare, offers: entry.offers }
-    refuse_unlikely_offers(section)
-    sections[name] = section
-  }
-
-  sections
+fn SectionEntry.resolve(self, name: Str, operators: Map<Text, Operator>) -> Section {
+  operator = look_up(operators, @operator, "operator", "section {name}")
+  Section { name, operator, stops: @stops, fare: @fare, offers: @offers }
 }
 
 fn EmployeeEntry.resolve(
@@ -124,10 +83,6 @@ fn EmployeeEntry.resolve(
   sections: Map<Text, Section>,
   calendars: Map<Text, Calendar>,
 ) -> Transfer {
-  // The id goes into payroll's CSV as it is. A `where` couldn't quote it in the message.
-  if @id[0] is '=' | '+' | '-' | '@' { fail FormulaId { id: @id } }
-  if has_hidden_char(@id) { fail HiddenCharInId { id: @id } }
-
   used_by = "employee {@id}"
   Transfer {
     employee: @id,
