@@ -4,8 +4,10 @@ pub module
 
 import ./commute { Period, Transfer }
 import ./plan { Plan }
-import ./resettle { MoveOutsidePeriod, PassAfterPeriod, is_acceptable, resettle }
-import ./slips { PassBeforePeriod, RepeatedPass, UnlikelyPrice }
+import ./resettle { resettle }
+import ./slips {
+  MoveOutsidePeriod, PassAfterPeriod, PassBeforePeriod, RepeatedPass, UnlikelyPrice, is_acceptable,
+}
 
 pub data Settlement { employee: Text, plan: Plan }
 

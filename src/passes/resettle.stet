@@ -17,25 +17,10 @@ import ./reconsider { reconsider }
 import ./refund { refund_on }
 import ./refund_rules { exchange_refund_due, refund_due }
 import ./slips {
-  PassBeforePeriod, RepeatedPass, UnlikelyPrice, has_no_repeated_pass, has_no_slips, refuse_slips,
+  MoveOutsidePeriod, PassAfterPeriod, PassBeforePeriod, RepeatedPass, UnlikelyPrice,
+  has_no_repeated_pass, is_acceptable, refuse_slips,
 }
 import ./tariff { runs_like }
-
-pub data MoveOutsidePeriod { employee: Text, moves: Date }
-
-pub MoveOutsidePeriod is Shown {
-  fn text(self) -> Text {
-    "employee {@employee} moves on {@moves}, which is outside the period"
-  }
-}
-
-pub data PassAfterPeriod { employee: Text, starts: Date }
-
-pub PassAfterPeriod is Shown {
-  fn text(self) -> Text {
-    "employee {@employee} holds a pass from {@starts}, which is after the period"
-  }
-}
 
 // With `may_exchange`, a pass may be exchanged, and one that still serves may go if that's cheaper.
 pub fn resettle(period: Period, transfer: Transfer, may_exchange: Bool = false) -> Plan
@@ -213,18 +198,6 @@ pub fn resettle(period: Period, transfer: Transfer, may_exchange: Bool = false) 
     }
   }
 
-  // An earlier move belongs to the last advance. After a later one, the old passes might still be
-  // needed on days that this plan doesn't look at.
-  if not (period.starts <= transfer.moves <= period.renews) {
-    fail MoveOutsidePeriod { employee: transfer.employee, moves: transfer.moves }
-  }
-
-  // This advance didn't pay for such a pass. If its year is mistyped, it would count as unused, and
-  // the employee would be docked nearly all of its price.
-  if transfer.passes.first_where(pass => pass.starts >= period.renews) is some(pass) {
-    fail PassAfterPeriod { employee: transfer.employee, starts: pass.starts }
-  }
-
   refuse_slips(period, transfer)
   legs = rides_to_cover(period, transfer)
   decided = decide(period, transfer, legs, may_exchange)
@@ -276,15 +249,6 @@ pub proof fn order_is_ignored(period: Period, one: Transfer, other: Transfer, ma
     same_decisions(period, one, other, legs, may_exchange)
     listing_is_ignored(legs, decide(period, one, legs, may_exchange), one.passes, other.passes)
   }
-}
-
-pub spec fn is_acceptable(period: Period, transfer: Transfer) -> Bool {
-  belongs_to(period, transfer) and has_no_slips(period, transfer.passes)
-}
-
-pub spec fn belongs_to(period: Period, transfer: Transfer) -> Bool {
-  period.starts <= transfer.moves <= period.renews
-    and every pass in transfer.passes { pass.starts < period.renews }
 }
 
 // A pass is handed in at an open counter, neither in the past nor too late, and brings just the

@@ -1,4 +1,4 @@
-// Catches slips in the price list and the held passes, before they reach anyone's pay.
+// Catches slips in the price list and in each transfer, before they reach anyone's pay.
 
 pub module
 
@@ -6,6 +6,22 @@ import time { Date }
 import ./commute { Period, Transfer }
 import ./pass { Pass }
 import ./tariff { Offer, Section, Yen, runs_like }
+
+pub data MoveOutsidePeriod { employee: Text, moves: Date }
+
+pub MoveOutsidePeriod is Shown {
+  fn text(self) -> Text {
+    "employee {@employee} moves on {@moves}, which is outside the period"
+  }
+}
+
+pub data PassAfterPeriod { employee: Text, starts: Date }
+
+pub PassAfterPeriod is Shown {
+  fn text(self) -> Text {
+    "employee {@employee} holds a pass from {@starts}, which is after the period"
+  }
+}
 
 // The two sections may have the same name.
 pub data RepeatedPass { employee: Text, starts: Date, section: Text, other_section: Text }
@@ -59,7 +75,27 @@ pub fn refuse_unlikely_offers(section: Section) fails UnlikelyOffer {
   }
 }
 
+// These are all of the reasons for which `resettle` refuses a transfer, in the order they're tried.
 internal fn refuse_slips(period: Period, transfer: Transfer)
+    fails MoveOutsidePeriod | PassAfterPeriod | RepeatedPass | UnlikelyPrice | PassBeforePeriod {
+  claim succeeds == is_acceptable(period, transfer)
+
+  // An earlier move belongs to the last advance. After a later one, the old passes might still be
+  // needed on days that this plan doesn't look at.
+  if not (period.starts <= transfer.moves <= period.renews) {
+    fail MoveOutsidePeriod { employee: transfer.employee, moves: transfer.moves }
+  }
+
+  // This advance didn't pay for such a pass. If its year is mistyped, it would count as unused, and
+  // the employee would be docked nearly all of its price.
+  if transfer.passes.first_where(pass => pass.starts >= period.renews) is some(pass) {
+    fail PassAfterPeriod { employee: transfer.employee, starts: pass.starts }
+  }
+
+  refuse_slips_in_passes(period, transfer)
+}
+
+fn refuse_slips_in_passes(period: Period, transfer: Transfer)
     fails RepeatedPass | UnlikelyPrice | PassBeforePeriod {
   claim succeeds == has_no_slips(period, transfer.passes)
 
@@ -85,6 +121,15 @@ internal fn refuse_slips(period: Period, transfer: Transfer)
       fail PassBeforePeriod { employee, section: pass.section.name, starts: pass.starts }
     }
   }
+}
+
+pub spec fn is_acceptable(period: Period, transfer: Transfer) -> Bool {
+  belongs_to(period, transfer) and has_no_slips(period, transfer.passes)
+}
+
+pub spec fn belongs_to(period: Period, transfer: Transfer) -> Bool {
+  period.starts <= transfer.moves <= period.renews
+    and every pass in transfer.passes { pass.starts < period.renews }
 }
 
 pub spec fn has_no_slips(period: Period, passes: [Pass]) -> Bool {
