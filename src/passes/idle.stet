@@ -2,13 +2,14 @@
 // own turn, and what's bought or held in the end may cover rides that it was being held for.
 
 import time { Date }
+import ./action_rules { is_honored, would_refund_more }
 import ./commute { Period, Rides }
 import ./cover { with_fares }
 import ./pass { Pass, has_no_doubles }
 import ./plan { Action, Decision, Plan }
 import ./refund { refund_on }
 import ./refund_rules { refund_due, refunds_only_shrink }
-import ./resettle { days_to_surrender, is_honored, would_refund_more }
+import ./surrenders { days_to_surrender }
 
 // Nothing else changes, so no ride loses its cover. One round is enough, since a pass that goes
 // sooner can only leave the others more needed.

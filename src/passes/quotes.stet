@@ -1,6 +1,7 @@
 // Lists what could be done with one held pass, and the least that each choice could come to.
 
 import time { Date }
+import ./action_rules { is_honored }
 import ./commute { Period, Rides }
 import ./cover { cover, rides_left }
 import ./exchange { promised_by, qualifies }
@@ -9,7 +10,7 @@ import ./pass { Pass }
 import ./plan { Action, Decision, Plan }
 import ./purchases { is_bought_for }
 import ./refund { exchange_refund_on, refund_on }
-import ./resettle { days_to_surrender, is_honored }
+import ./surrenders { days_to_surrender }
 import ./tariff { Section, Yen }
 
 // All that matters to the choice, once the other held passes are decided.

@@ -1,11 +1,11 @@
 // Improves on the usual decisions, when passes may be exchanged and those that still serve may go.
 
+import ./action_rules { is_honored }
 import ./commute { Period, Rides }
 import ./cover { rides_left }
 import ./exchange { are_compatible, has_no_clash, promised_by }
 import ./plan { Action, Decision, with_action }
 import ./quotes { Outlook, Quote, is_way_out }
-import ./resettle { is_honored }
 import ./tariff { Section }
 
 // Changes one decision at a time, until it finds none that helps. That ends, since each change

@@ -5,21 +5,21 @@ pub module
 part proofs/resettle
 
 import time { Date }
+import ./action_rules { is_honored, needs_held_pass_after, would_refund_more }
 import ./calendar { is_ascending }
 import ./commute { Period, Rides, Transfer, is_to_cover, rides_to_cover }
 import ./cover { cover, fares_ignore_order, is_put_to_use, with_fares }
 import ./exchange { are_compatible, promised_by, qualifies }
 import ./idle { cash_in_idle, is_not_idle, is_same_or_sooner, stays_needed, without_leftovers }
 import ./pass { Pass, has_no_doubles }
-import ./plan { Action, Decision, Plan, with_action }
+import ./plan { Decision, Plan }
 import ./purchases { is_bought_for }
 import ./reconsider { reconsider }
-import ./refund { refund_on }
-import ./refund_rules { exchange_refund_due, refund_due }
 import ./slips {
   MoveOutsidePeriod, PassAfterPeriod, PassBeforePeriod, RepeatedPass, UnlikelyPrice,
   has_no_repeated_pass, is_acceptable, refuse_slips,
 }
+import ./surrenders { choose_surrenders }
 import ./tariff { runs_like }
 
 // With `may_exchange`, a pass may be exchanged, and one that still serves may go if that's cheaper.
@@ -192,7 +192,7 @@ pub fn resettle(period: Period, transfer: Transfer, may_exchange: Bool = false) 
     every decision in result.decisions {
       every sooner: Date {
         if decision.action is not :keep and would_refund_more(period, decision, sooner) {
-          is_needed_after(period, transfer, result, decision, sooner)
+          needs_held_pass_after(period, transfer, result, decision, sooner)
         }
       }
     }
@@ -251,51 +251,6 @@ pub proof fn order_is_ignored(period: Period, one: Transfer, other: Transfer, ma
   }
 }
 
-// A pass is handed in at an open counter, neither in the past nor too late, and brings just the
-// refund that's due that day.
-pub spec fn is_honored(period: Period, pass: Pass, action: Action) -> Bool {
-  match action {
-    :keep | :let_expire => true
-    :surrender(day, refund) => day >= period.settles
-      and pass.section.operator.is_open_on(day)
-      and not pass.has_expired_by(day)
-      and 0 < refund <= pass.price - pass.section.operator.refund.fee
-      and refund == refund_due(pass, day)
-    :exchange(day, refund, _) => day >= period.settles
-      and pass.section.operator.is_open_on(day)
-      and not pass.has_expired_by(day)
-      and pass.section.operator.exchange is some(terms)
-      and 0 < refund <= pass.price - terms.fee
-      and refund == exchange_refund_due(pass, day)
-  }
-}
-
-// The pass could be surrendered on that day, before it's handed in, and for more.
-pub spec fn would_refund_more(period: Period, decision: Decision, sooner: Date) -> Bool {
-  sooner >= period.settles
-    and decision.pass.section.operator.is_open_on(sooner)
-    and (if decision.action is :surrender(day, _) | :exchange(day, _, _) { sooner < day })
-    and refund_due(decision.pass, sooner) > decision.refund()
-}
-
-// The commute has a later ride that only this held pass covers.
-pub spec fn is_needed_after(
-  period: Period,
-  transfer: Transfer,
-  plan: Plan,
-  decision: Decision,
-  sooner: Date,
-) -> Bool {
-  any leg, section in transfer.legs() {
-    any day: Date {
-      day > sooner
-        and is_to_cover(period, transfer, day)
-        and transfer.rides_on(leg, day)
-        and plan.depends_on(decision, section, day)
-    }
-  }
-}
-
 fn still_serves(pass: Pass, transfer: Transfer) -> Bool {
   not pass.has_expired_by(transfer.moves)
     and transfer.new_route.legs.any(leg => pass.section.includes(leg))
@@ -309,7 +264,7 @@ fn decide(period: Period, transfer: Transfer, legs: [Rides], may_exchange: Bool)
     is_open(period, transfer, legs, may_exchange, decision)
   }
 
-  usual = plan_for(period, legs, decide_by_operator(period, legs, undecided(transfer)))
+  usual = plan_for(period, legs, choose_surrenders(period, legs, undecided(transfer)))
   if not may_exchange { return usual }
 
   revised =
@@ -401,16 +356,6 @@ fn undecided(transfer: Transfer) -> List<Decision> {
   })
 }
 
-fn decide_by_operator(period: Period, legs: [Rides], held: [Decision]) -> List<Decision> {
-  claim every decision in result {
-    any first in held { follows_from(period, first, decision) }
-  }
-
-  held
-    .chunks_by(decision => decision.pass.section.operator.name[..])
-    .flat_map(group => decide_for_operator(period, legs, group))
-}
-
 fn in_deciding_order(passes: [Pass]) -> List<Pass> {
   claim is_permutation(result, passes)
   claim result.sorted((a, b) => turn_of(a) < turn_of(b))
@@ -422,136 +367,4 @@ fn in_deciding_order(passes: [Pass]) -> List<Pass> {
 // repeat.
 fn turn_of(pass: Pass) -> (Text, Int, Date, List<Text>) {
   (pass.section.operator.name, -pass.price, pass.starts, pass.section.stops)
-}
-
-// A pass that's decided first can go early and leave its rides to a later one, so this tries the
-// order both ways. For two passes, that's every order.
-fn decide_for_operator(period: Period, legs: [Rides], held: [Decision]) -> List<Decision> {
-  claim every decision in result {
-    any first in held { follows_from(period, first, decision) }
-  }
-
-  // Other operators' legs cost the same whatever becomes of these passes.
-  affected = legs.filter(leg => leg.section.operator.name == held[0].pass.section.operator.name)
-  forward = decide_in_turn(period, affected, held)
-  if not affected.any(leg => is_contested(leg, held)) { return forward }
-
-  backward = decide_in_turn(period, affected, held.reversed())
-  if rank(period, affected, backward) < rank(period, affected, forward) {
-    backward
-  } else {
-    forward
-  }
-}
-
-// The order can only matter if two passes that may go are good for one leg.
-fn is_contested(leg: Rides, held: [Decision]) -> Bool {
-  held.count(
-    decision => decision.action is not :keep and decision.pass.section.includes(leg.section)
-  ) > 1
-}
-
-// Lower is better. At the same adjustment, it's better to have less to buy in place of the passes.
-fn rank(period: Period, legs: [Rides], decisions: [Decision]) -> (Int, Int) {
-  plan = cover(legs, decisions, period.settles)
-  (plan.adjustment(), plan.new_costs())
-}
-
-// Takes the passes that aren't kept one at a time, so each choice allows for the ones before it.
-fn decide_in_turn(period: Period, legs: [Rides], held: [Decision]) -> List<Decision> {
-  claim result.size == held.size
-  claim every at, decision in result { follows_from(period, held[at], decision) }
-
-  var decisions = copy held
-  for at, decision in held {
-    if decision.action is not :keep {
-      decisions[at].action = cheapest_way_out(period, legs, decisions, at)
-    }
-  }
-
-  decisions
-}
-
-// The pass is still kept or still goes, in a way that its operator will honor.
-spec fn follows_from(period: Period, first: Decision, last: Decision) -> Bool {
-  last.pass == first.pass
-    and (last.action is :keep) == (first.action is :keep)
-    and last.action is not :exchange(_, _, _)
-    and is_honored(period, last.pass, last.action)
-}
-
-// Chooses when to surrender the pass at `at`, by pricing these legs for each day. An early
-// surrender wins only if the larger refund more than pays for what replaces the pass.
-fn cheapest_way_out(period: Period, legs: [Rides], decisions: [Decision], at: Size) -> Action {
-  require at < decisions.size
-  claim result is :let_expire | :surrender(_, _) and is_honored(period, decisions[at].pass, result)
-
-  pass = decisions[at].pass
-  var best = Action.let_expire
-  var lowest = adjustment_with(period, legs, decisions, at, best), later_refund = 0
-  tries_every_ride = covers_repriced_leg(pass, legs)
-  for day in reverse days_to_surrender(pass, legs, period.settles) {
-    invariant later_refund >= 0
-      and best is :let_expire | :surrender(_, _)
-      and is_honored(period, pass, best)
-
-    // With no more refund, the pass can be held for longer at no cost.
-    refund = refund_on(pass, day)
-    if not (refund > later_refund or tries_every_ride and refund > 0) { continue }
-    later_refund = refund
-
-    action = Action.surrender(day, refund)
-    adjustment = adjustment_with(period, legs, decisions, at, action)
-    if adjustment < lowest {
-      best = action
-      lowest = adjustment
-    }
-  }
-
-  best
-}
-
-// If so, it may pay to give up a ride for no more refund, since a pass that's bought for it has the
-// old leg's price, and is good for the new leg too.
-fn covers_repriced_leg(pass: Pass, legs: [Rides]) -> Bool {
-  legs.any(leg => {
-    not leg.is_new_leg and pass.section.includes(leg.section) and legs.any(new => {
-      new.is_new_leg
-        and new.section.offers != leg.section.offers
-        and new.section.is_same_stretch(leg.section)
-    })
-  })
-}
-
-// Refunds only shrink, so the best day is the first open one from `first`, or from a day on which
-// the pass is used. Lists those in order, each once.
-internal fn days_to_surrender(pass: Pass, legs: [Rides], first: Date) -> List<Date> {
-  claim every day in result { day >= first and pass.section.operator.is_open_on(day) }
-
-  var wanted: List<Date> = [first]
-  for leg in legs {
-    wanted.append(leg.days.filter(day => day > first and pass.covers(leg.section, day)))
-  }
-
-  wanted.sort()
-  prove every day in wanted { day >= first }
-
-  var days = List<Date>()
-  for day in wanted {
-    if days.last() is some(last) and day <= last { continue }
-    open_day = pass.section.operator.next_open_day(day) else break
-    days.push(open_day)
-  }
-
-  days
-}
-
-fn adjustment_with(
-  period: Period,
-  legs: [Rides],
-  decisions: [Decision],
-  at: Size,
-  action: Action,
-) -> Int {
-  cover(legs, with_action(decisions, at, action), period.settles).adjustment()
 }

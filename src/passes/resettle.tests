@@ -1,9 +1,12 @@
 import random { Rng }
 import ./calendar { Calendar }
+import ./plan { Action, with_action }
+import ./refund { refund_on }
 import ./samples {
   actions, bus, bus_dx, line, on, pass_for, rail, rail_abcd, rail_bc, rail_de, settled_on, shut_on,
   tram, transfer_on, with_counter,
 }
+import ./surrenders { cheapest_way_out }
 import ./tariff { ExchangeTerms, Offer, Section }
 
 test "a pass that still serves is kept, and the other is cashed in after its last ride" {

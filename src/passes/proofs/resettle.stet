@@ -39,7 +39,7 @@ proof fn same_decisions(
   prove undecided(one) == undecided(other)
 
   if decide(period, one, legs, may_exchange) returns _ and may_exchange {
-    usual = plan_for(period, legs, decide_by_operator(period, legs, undecided(one)))
+    usual = plan_for(period, legs, choose_surrenders(period, legs, undecided(one)))
     revised = plan_for(period, legs, reconsider(period, one.new_route.legs, legs, usual.decisions))
     listing_is_ignored(legs, usual, one.passes, other.passes)
     listing_is_ignored(legs, revised, one.passes, other.passes)
@@ -75,7 +75,7 @@ proof fn needed_for_commute(period: Period, transfer: Transfer, legs: [Rides], p
   claim every decision in plan.decisions {
     every sooner: Date {
       if decision.action is not :keep and would_refund_more(period, decision, sooner) {
-        is_needed_after(period, transfer, plan, decision, sooner)
+        needs_held_pass_after(period, transfer, plan, decision, sooner)
       }
     }
   }
