@@ -1,4 +1,5 @@
-// Decides what one employee keeps, surrenders and buys.
+// The library's call for one employee, and all that's proved of its plan. The steps that make the
+// plan are in steps.stet.
 
 pub module
 
@@ -8,18 +9,15 @@ import time { Date }
 import ./action_rules { is_honored, needs_held_pass_after, would_refund_more }
 import ./calendar { is_ascending }
 import ./commute { Period, Rides, Transfer, is_to_cover, rides_to_cover }
-import ./cover { cover, fares_ignore_order, is_put_to_use, with_fares }
-import ./exchange { are_compatible, promised_by, qualifies }
-import ./idle { cash_in_idle, is_not_idle, is_same_or_sooner, stays_needed, without_leftovers }
-import ./pass { Pass, has_no_doubles }
-import ./plan { Decision, Plan }
-import ./purchases { is_bought_for }
-import ./reconsider { reconsider }
+import ./exchange { qualifies }
+import ./idle { is_not_idle }
+import ./pass { has_no_doubles }
+import ./plan { Plan }
 import ./slips {
-  MoveOutsidePeriod, PassAfterPeriod, PassBeforePeriod, RepeatedPass, UnlikelyPrice,
-  has_no_repeated_pass, is_acceptable, refuse_slips,
+  MoveOutsidePeriod, PassAfterPeriod, PassBeforePeriod, RepeatedPass, UnlikelyPrice, is_acceptable,
+  refuse_slips,
 }
-import ./surrenders { choose_surrenders }
+import ./steps { make_plan, pay_ignores_order }
 import ./tariff { runs_like }
 
 // With `may_exchange`, a pass may be exchanged, and one that still serves may go if that's cheaper.
@@ -200,9 +198,7 @@ pub fn resettle(period: Period, transfer: Transfer, may_exchange: Bool = false) 
 
   refuse_slips(period, transfer)
   legs = rides_to_cover(period, transfer)
-  decided = decide(period, transfer, legs, may_exchange)
-  plan = as_listed(legs, decided, transfer.passes)
-  proof stays_needed(period, legs, decided, plan)
+  plan = make_plan(period, transfer, legs, may_exchange)
   proof needed_for_commute(period, transfer, legs, plan)
   plan
 }
@@ -244,127 +240,6 @@ pub proof fn order_is_ignored(period: Period, one: Transfer, other: Transfer, ma
       and resettle(period, other, may_exchange) returns b {
     a.new_costs() == b.new_costs() and a.refunds() == b.refunds()
   } by {
-    legs = rides_to_cover(period, one)
-    one_deciding_order(one.passes, other.passes)
-    same_decisions(period, one, other, legs, may_exchange)
-    listing_is_ignored(legs, decide(period, one, legs, may_exchange), one.passes, other.passes)
+    pay_ignores_order(period, one, other, rides_to_cover(period, one), may_exchange)
   }
-}
-
-fn still_serves(pass: Pass, transfer: Transfer) -> Bool {
-  not pass.has_expired_by(transfer.moves)
-    and transfer.new_route.legs.any(leg => pass.section.includes(leg))
-}
-
-// Returns a plan whose decisions are in an order of their own, whatever order the passes are listed
-// in.
-fn decide(period: Period, transfer: Transfer, legs: [Rides], may_exchange: Bool) -> Plan {
-  claim is_sound(period, legs, result)
-  claim every decision in result.decisions {
-    is_open(period, transfer, legs, may_exchange, decision)
-  }
-
-  usual = plan_for(period, legs, choose_surrenders(period, legs, undecided(transfer)))
-  if not may_exchange { return usual }
-
-  revised =
-    plan_for(period, legs, reconsider(period, transfer.new_route.legs, legs, usual.decisions))
-  saves = as_listed(legs, revised, transfer.passes).adjustment()
-    < as_listed(legs, usual, transfer.passes).adjustment()
-  if saves { revised } else { usual }
-}
-
-// Says whether the rules allow a decision, leaving the other passes aside.
-spec fn is_open(
-  period: Period,
-  transfer: Transfer,
-  legs: [Rides],
-  may_exchange: Bool,
-  decision: Decision,
-) -> Bool {
-  Decision { pass, action } = decision
-  serves = still_serves(pass, transfer)
-  may_go = not serves or may_exchange and not pass.is_valid_on(period.renews)
-  is_honored(period, pass, action) and match action {
-    :keep => serves
-    :let_expire => not serves
-    :surrender(_, _) => may_go
-    :exchange(day, _, new_pass) => may_exchange
-      and may_go
-      and qualifies(new_pass, pass, day, transfer.new_route.legs)
-      and is_bought_for(legs, period.settles, new_pass)
-  }
-}
-
-// Chooses what to buy, and then gives up whatever that leaves with no use.
-fn plan_for(period: Period, legs: [Rides], decided: [Decision]) -> Plan {
-  proved require are_compatible(decided) and every decision in decided {
-    if decision.action is :exchange(_, _, pass) { is_bought_for(legs, period.settles, pass) }
-  }
-
-  claim is_sound(period, legs, result)
-  claim result.decisions.size == decided.size
-    and every at, decision in result.decisions { is_same_or_sooner(period, decided[at], decision) }
-
-  promised = promised_by(decided)
-  covered = cover(legs, decided, period.settles, promised)
-  cashed = cash_in_idle(period, legs, covered)
-  prove are_compatible(cashed.decisions)
-  prove every pass in cashed.purchases { is_put_to_use(legs, period.settles, cashed, pass) }
-
-  spec before = cashed
-  plan = without_leftovers(legs, cashed, promised)
-  proof stays_needed(period, legs, before, plan)
-  prove every pass in plan.purchases { is_put_to_use(legs, period.settles, plan, pass) }
-  prove every decision in plan.decisions {
-    if decision.action is :exchange(_, _, pass) { plan.purchases.has(pass) }
-  }
-
-  plan
-}
-
-// Every pass, held or new, has its use, and every exchange has a new pass of its own.
-spec fn is_sound(period: Period, legs: [Rides], plan: Plan) -> Bool {
-  are_compatible(plan.decisions)
-    and has_no_doubles(plan.purchases)
-    and (every pass in plan.purchases { is_put_to_use(legs, period.settles, plan, pass) })
-    and every decision in plan.decisions {
-      is_not_idle(period, legs, plan, decision)
-        and if decision.action is :exchange(_, _, pass) { plan.purchases.has(pass) }
-    }
-}
-
-// The fares are worked out again, so that the claims about them needn't rest on any earlier step.
-fn as_listed(legs: [Rides], plan: Plan, passes: [Pass]) -> Plan {
-  with_fares(legs, in_listed_order(plan.decisions, passes), plan.purchases)
-}
-
-fn in_listed_order(decided: [Decision], passes: [Pass]) -> List<Decision> {
-  claim result == passes.map(pass => decision_in(decided, pass))
-  claim every at, decision in result { decision.pass == passes[at] and decided.has(decision) }
-
-  passes.map(pass => {
-    decided.first_where(decision => decision.pass == pass) else panic("every pass was decided")
-  })
-}
-
-// No pass is surrendered yet.
-fn undecided(transfer: Transfer) -> List<Decision> {
-  in_deciding_order(transfer.passes).map(pass => Decision {
-    pass,
-    action: if still_serves(pass, transfer) { :keep } else { :let_expire },
-  })
-}
-
-fn in_deciding_order(passes: [Pass]) -> List<Pass> {
-  claim is_permutation(result, passes)
-  claim result.sorted((a, b) => turn_of(a) < turn_of(b))
-
-  passes.sorted_by(pass => turn_of(pass))
-}
-
-// Each operator's passes come together, with the dearest first. Two can't tie unless one is a
-// repeat.
-fn turn_of(pass: Pass) -> (Text, Int, Date, List<Text>) {
-  (pass.section.operator.name, -pass.price, pass.starts, pass.section.stops)
 }

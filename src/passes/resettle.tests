@@ -1,11 +1,14 @@
 import random { Rng }
 import ./calendar { Calendar }
-import ./plan { Action, with_action }
+import ./cover { cover }
+import ./pass { Pass }
+import ./plan { Action, Decision, with_action }
 import ./refund { refund_on }
 import ./samples {
   actions, bus, bus_dx, line, on, pass_for, rail, rail_abcd, rail_bc, rail_de, settled_on, shut_on,
   tram, transfer_on, with_counter,
 }
+import ./steps { still_serves }
 import ./surrenders { cheapest_way_out }
 import ./tariff { ExchangeTerms, Offer, Section }
 
