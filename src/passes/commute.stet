@@ -6,7 +6,7 @@ import json { Json }
 import time { Date }
 import ./calendar { Calendar, is_ascending }
 import ./pass { Pass }
-import ./tariff { Section }
+import ./tariff { Operator, Section }
 
 // The dates that all employees share. An advance is for months, so a far-off renewal is a mistake,
 // such as a placeholder of 9999-12-31, and would have payroll pay for years of travel. So is a
@@ -35,6 +35,12 @@ pub data Transfer {
 pub data Rides { section: Section, days: List<Date>, is_new_leg: Bool = false }
 
 pub fn Rides.single_fares(self) -> Int { @section.round_trip_fare() * @days.size }
+
+// Picks out all the legs that this operator's passes could matter to. The others cost the same
+// whatever becomes of those passes.
+internal fn legs_run_by(operator: Operator, legs: [Rides]) -> List<Rides> {
+  legs.filter(leg => leg.section.operator.name == operator.name)
+}
 
 // Says whether a day is this settlement's to cover. The advance has already paid for the days on
 // the old route that are past, but nothing has paid for those on the new one.

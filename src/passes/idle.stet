@@ -9,7 +9,7 @@ import ./pass { Pass, has_no_doubles }
 import ./plan { Action, Decision, Plan }
 import ./refund { refund_on }
 import ./refund_rules { refund_due, refunds_only_shrink }
-import ./surrenders { days_to_surrender }
+import ./surrender_days { days_to_surrender }
 
 // Nothing else changes, so no ride loses its cover. One round is enough, since a pass that goes
 // sooner can only leave the others more needed.

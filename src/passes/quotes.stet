@@ -9,8 +9,8 @@ import ./floor { Floor }
 import ./pass { Pass }
 import ./plan { Action, Decision, Plan }
 import ./purchases { is_bought_for }
-import ./refund { exchange_refund_on, refund_on }
-import ./surrenders { days_to_surrender }
+import ./refund { exchange_refund_on }
+import ./surrender_days { Search, SurrenderDay, walk_back }
 import ./tariff { Section, Yen }
 
 // All that matters to the choice, once the other held passes are decided.
@@ -62,19 +62,17 @@ internal fn Outlook.quotes(self, holding: Action, limit: Int) -> List<Quote> {
   claim every quote in result { quote.action == holding or @allows(quote.action) }
 
   var quotes: List<Quote> = [Quote { action: holding, at_least: @plan_with(holding).adjustment() }]
-  var exchanges = List<Quote>(), end = @period.renews, later_refund = 0
-  tries_every_ride = @is_only_pass and @covers_overlapping_leg()
-  for day in reverse days_to_surrender(@pass, @legs, @period.settles) {
-    invariant later_refund >= 0
+  var exchanges = List<Quote>(), end = @period.renews
+  search: Search = if @is_only_pass { :only_pass } else { :one_of_several }
+  for SurrenderDay { day, refund, is_worth_trying } in walk_back(
+    @pass, @legs, @period.settles, search,
+  ) {
     invariant every quote in quotes { quote.action == holding or @allows(quote.action) }
     invariant every quote in exchanges { @allows(quote.action) }
 
     // Every open day up to the next of these leaves the same rides to pay for.
     chances = @chances(day, end)
     end = min(day, @period.renews)
-    refund = refund_on(@pass, day)
-    is_worth_trying = refund > later_refund or tries_every_ride and refund > 0
-    later_refund = refund
     if not is_worth_trying and chances.is_empty() { continue }
 
     plan = @plan_with(:surrender(day, refund))
@@ -86,15 +84,6 @@ internal fn Outlook.quotes(self, holding: Action, limit: Int) -> List<Quote> {
   }
 
   quotes + exchanges
-}
-
-// If so, it may pay to give up rides for no more refund, since a pass that's bought for them would
-// be good for the other leg too.
-fn Outlook.covers_overlapping_leg(self) -> Bool {
-  @legs.any(leg => {
-    @pass.section.includes(leg.section)
-      and @legs.any(other => other.section != leg.section and leg.section.includes(other.section))
-  })
 }
 
 // Lists the open days from `first` up to the day before `end` that have a refund, and a ride in

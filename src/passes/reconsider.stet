@@ -1,7 +1,7 @@
 // Improves on the usual decisions, when passes may be exchanged and those that still serve may go.
 
 import ./action_rules { is_honored }
-import ./commute { Period, Rides }
+import ./commute { Period, Rides, legs_run_by }
 import ./cover { rides_left }
 import ./exchange { are_compatible, has_no_clash, promised_by }
 import ./plan { Action, Decision, with_action }
@@ -95,7 +95,6 @@ table effort(action: Action) -> Int {
   :exchange(_, _, _)   => 2
 }
 
-// Other operators' legs cost the same whatever becomes of the pass.
 fn outlook_for(
   period: Period,
   new_legs: [Section],
@@ -111,12 +110,11 @@ fn outlook_for(
   }
 
   pass = decisions[at].pass
-  affected = legs.filter(leg => leg.section.operator.name == pass.section.operator.name)
   others = decisions.filter(other => share_operator(other, decisions[at]) and other.pass != pass)
   Outlook {
     pass,
     period,
-    legs: rides_left(affected, others),
+    legs: rides_left(legs_run_by(pass.section.operator, legs), others),
     new_legs,
     promised: promised_by(others),
     is_only_pass: others.is_empty(),

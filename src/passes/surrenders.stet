@@ -1,12 +1,10 @@
 // Searches for the day on which to surrender each pass that isn't kept.
 
-import time { Date }
 import ./action_rules { is_honored }
-import ./commute { Period, Rides }
+import ./commute { Period, Rides, legs_run_by }
 import ./cover { cover }
-import ./pass { Pass }
 import ./plan { Action, Decision, with_action }
-import ./refund { refund_on }
+import ./surrender_days { SurrenderDay, walk_back }
 
 // `held` has each operator's passes together. Returns the decisions in no particular order.
 internal fn choose_surrenders(period: Period, legs: [Rides], held: [Decision]) -> List<Decision> {
@@ -26,8 +24,7 @@ fn better_of_both_orders(period: Period, legs: [Rides], held: [Decision]) -> Lis
     any first in held { follows_from(period, first, decision) }
   }
 
-  // Other operators' legs cost the same whatever becomes of these passes.
-  affected = legs.filter(leg => leg.section.operator.name == held[0].pass.section.operator.name)
+  affected = legs_run_by(held[0].pass.section.operator, legs)
   forward = choose_in_turn(period, affected, held)
   if not affected.any(leg => is_contested(leg, held)) { return forward }
 
@@ -88,17 +85,13 @@ internal fn cheapest_way_out(
 
   pass = decisions[at].pass
   var best = Action.let_expire
-  var lowest = adjustment_with(period, legs, decisions, at, best), later_refund = 0
-  tries_every_ride = covers_repriced_leg(pass, legs)
-  for day in reverse days_to_surrender(pass, legs, period.settles) {
-    invariant later_refund >= 0
-      and best is :let_expire | :surrender(_, _)
-      and is_honored(period, pass, best)
+  var lowest = adjustment_with(period, legs, decisions, at, best)
+  for SurrenderDay { day, refund, is_worth_trying } in walk_back(
+    pass, legs, period.settles, :usual,
+  ) {
+    invariant best is :let_expire | :surrender(_, _) and is_honored(period, pass, best)
 
-    // With no more refund, the pass can be held for longer at no cost.
-    refund = refund_on(pass, day)
-    if not (refund > later_refund or tries_every_ride and refund > 0) { continue }
-    later_refund = refund
+    if not is_worth_trying { continue }
 
     action = Action.surrender(day, refund)
     adjustment = adjustment_with(period, legs, decisions, at, action)
@@ -109,41 +102,6 @@ internal fn cheapest_way_out(
   }
 
   best
-}
-
-// If so, it may pay to give up a ride for no more refund, since a pass that's bought for it has the
-// old leg's price, and is good for the new leg too.
-fn covers_repriced_leg(pass: Pass, legs: [Rides]) -> Bool {
-  legs.any(leg => {
-    not leg.is_new_leg and pass.section.includes(leg.section) and legs.any(new => {
-      new.is_new_leg
-        and new.section.offers != leg.section.offers
-        and new.section.is_same_stretch(leg.section)
-    })
-  })
-}
-
-// Refunds only shrink, so the best day is the first open one from `first`, or from a day on which
-// the pass is used. Lists those in order, each once.
-internal fn days_to_surrender(pass: Pass, legs: [Rides], first: Date) -> List<Date> {
-  claim every day in result { day >= first and pass.section.operator.is_open_on(day) }
-
-  var wanted: List<Date> = [first]
-  for leg in legs {
-    wanted.append(leg.days.filter(day => day > first and pass.covers(leg.section, day)))
-  }
-
-  wanted.sort()
-  prove every day in wanted { day >= first }
-
-  var days = List<Date>()
-  for day in wanted {
-    if days.last() is some(last) and day <= last { continue }
-    open_day = pass.section.operator.next_open_day(day) else break
-    days.push(open_day)
-  }
-
-  days
 }
 
 fn adjustment_with(
