@@ -6,7 +6,7 @@ import time { Date }
 import ./calendar { is_ascending }
 import ./commute { Rides }
 import ./pass { Pass, has_no_doubles }
-import ./plan { Decision, Plan }
+import ./plan { Decision, PassesInHand, Plan }
 import ./purchases { all_purchases, can_be_bought }
 import ./stretch { may_start_on }
 
@@ -25,9 +25,8 @@ internal fn cover(
     }
   }
 
-  plan = Plan { decisions, purchases: promised, fares: [] }
-  purchases = all_purchases(legs.map(leg => without_pass(plan, leg)), first_sale, promised)
-  with_fares(legs, take plan.decisions, purchases)
+  unpaid = rides_left(legs, PassesInHand { decisions, purchases: promised })
+  with_fares(legs, decisions, all_purchases(unpaid, first_sale, promised))
 }
 
 // The fares are worked out last, from the passes, so a poor purchase can't leave a gap.
@@ -50,9 +49,8 @@ internal fn with_fares(
     }
   }
 
-  var plan = Plan { decisions, purchases, fares: [] }
-  plan.fares = legs.map(leg => without_pass(plan, leg))
-  plan
+  fares = rides_left(legs, PassesInHand { decisions, purchases })
+  Plan { decisions, purchases, fares }
 }
 
 // The pass can be bought, and starts with a ride that no other covers, held or new.
@@ -67,45 +65,40 @@ internal spec fn is_put_to_use(legs: [Rides], first_sale: Date, plan: Plan, pass
   }
 }
 
-internal fn rides_left(
-  legs: [Rides],
-  take decisions: List<Decision>,
-  purchases: [Pass] = [],
-) -> List<Rides> {
+internal fn rides_left(legs: [Rides], passes: PassesInHand) -> List<Rides> {
   claim every left in result {
     any leg in legs {
       leg.section == left.section and every day in left.days { leg.days.has(day) }
     }
   }
 
-  plan = Plan { decisions, purchases, fares: [] }
-  legs.map(leg => without_pass(plan, leg))
+  legs.map(leg => without_pass(passes, leg))
 }
 
-fn without_pass(plan: Plan, leg: Rides) -> Rides {
+fn without_pass(passes: PassesInHand, leg: Rides) -> Rides {
   claim if is_ascending(leg.days) { is_ascending(result.days) }
   claim result.section == leg.section and result.is_new_leg == leg.is_new_leg
-  claim result.days == leg.days.filter(day => not plan.has_pass_for(leg.section, day))
+  claim result.days == leg.days.filter(day => not passes.covers(leg.section, day))
 
   // Comparing stops is slow, so it's done once for each pass, and not for each day.
-  held = plan.decisions.map(decision => decision.pass.section.includes(leg.section))
-  bought = plan.purchases.map(pass => pass.section.includes(leg.section))
+  held = passes.decisions.map(decision => decision.pass.section.includes(leg.section))
+  bought = passes.purchases.map(pass => pass.section.includes(leg.section))
   proof filter_same(
     leg.days,
-    day => not is_paid_for(plan, held, bought, day),
-    day => not plan.has_pass_for(leg.section, day),
+    day => not is_paid_for(passes, held, bought, day),
+    day => not passes.covers(leg.section, day),
   )
   Rides {
     section: leg.section,
-    days: leg.days.filter(day => not is_paid_for(plan, held, bought, day)),
+    days: leg.days.filter(day => not is_paid_for(passes, held, bought, day)),
     is_new_leg: leg.is_new_leg,
   }
 }
 
-// `held` and `bought` say which of the plan's passes are good for the leg.
-fn is_paid_for(plan: Plan, held: [Bool], bought: [Bool], day: Date) -> Bool {
-  proved require held.size == plan.decisions.size and bought.size == plan.purchases.size
+// `held` and `bought` say which of the passes are good for the leg.
+fn is_paid_for(passes: PassesInHand, held: [Bool], bought: [Bool], day: Date) -> Bool {
+  proved require held.size == passes.decisions.size and bought.size == passes.purchases.size
 
-  (any at, decision in plan.decisions { held[at] and decision.is_in_hand(day) })
-    or any at, pass in plan.purchases { bought[at] and pass.is_valid_on(day) }
+  (any at, decision in passes.decisions { held[at] and decision.is_in_hand(day) })
+    or any at, pass in passes.purchases { bought[at] and pass.is_valid_on(day) }
 }

@@ -6,7 +6,7 @@ import ./action_rules { is_honored, would_refund_more }
 import ./commute { Period, Rides }
 import ./cover { with_fares }
 import ./pass { Pass, has_no_doubles }
-import ./plan { Action, Decision, Plan }
+import ./plan { Action, Decision, PassesInHand, Plan }
 import ./refund { refund_on }
 import ./refund_rules { refund_due, refunds_only_shrink }
 import ./surrender_days { days_to_surrender }
@@ -103,17 +103,14 @@ fn last_ride_on(legs: [Rides], plan: Plan, decision: Decision) -> Date? {
     }
   }
 
-  others = Plan {
-    decisions: plan.decisions.filter(other => other.pass != decision.pass),
-    purchases: plan.purchases,
-    fares: [],
-  }
+  other_decisions = plan.decisions.filter(other => other.pass != decision.pass)
+  others = PassesInHand { decisions: other_decisions, purchases: plan.purchases }
 
   var latest: Date? = none
   for leg in legs {
     if not decision.pass.section.includes(leg.section) { continue }
     day = leg.days.last_where(day => {
-      decision.is_in_hand(day) and not others.has_pass_for(leg.section, day)
+      decision.is_in_hand(day) and not others.covers(leg.section, day)
     }) else continue
 
     prove plan.depends_on(decision, leg.section, day)

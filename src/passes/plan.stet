@@ -15,10 +15,19 @@ pub type Action =
 
 pub data Decision { pass: Pass, action: Action }
 
+// A plan is always complete: it pays for every ride that it was made for.
 pub data Plan {
   decisions: List<Decision>,  // one for each pass that's held, in the same order
   purchases: List<Pass>,      // including the new pass of each exchange
   fares: List<Rides>,         // for each leg, old and then new, the rides that no pass covers
+}
+
+// Some held and new passes, without any fares. This is enough to ask what's covered.
+internal data PassesInHand { decisions: [Decision], purchases: [Pass] }
+
+internal fn PassesInHand.covers(self, section: Section, day: Date) -> Bool {
+  @decisions.any(decision => decision.covers(section, day))
+    or @purchases.any(pass => pass.covers(section, day))
 }
 
 pub fn Decision.covers(self, section: Section, day: Date) -> Bool {
@@ -94,8 +103,7 @@ pub fn Plan.has_pass_for(self, section: Section, day: Date) -> Bool {
         }
     })
 
-  @decisions.any(decision => decision.covers(section, day))
-    or @purchases.any(pass => pass.covers(section, day))
+  PassesInHand { decisions: @decisions, purchases: @purchases }.covers(section, day)
 }
 
 // Says whether a held pass is the only one that covers a ride.

@@ -7,7 +7,7 @@ import ./cover { cover, rides_left }
 import ./exchange { promised_by, qualifies }
 import ./floor { Floor }
 import ./pass { Pass }
-import ./plan { Action, Decision, Plan }
+import ./plan { Action, Decision, PassesInHand, Plan }
 import ./purchases { is_bought_for }
 import ./refund { exchange_refund_on }
 import ./surrender_days { Search, SurrenderDay, walk_back }
@@ -120,7 +120,7 @@ fn Outlook.exchanges(self, chances: [Chance], plan: Plan, limit: Int) -> List<Qu
   claim every quote in result { @allows(quote.action) }
 
   least_costs = if @is_only_pass { 0 } else { plan.new_costs() }
-  unpaid = rides_left(@legs, plan.decisions, @promised)
+  unpaid = rides_left(@legs, PassesInHand { decisions: plan.decisions, purchases: @promised })
   var quotes = List<Quote>()
   for leg in unpaid {
     if not @could_buy_for(leg.section) { continue }

@@ -4,7 +4,7 @@ import ./action_rules { is_honored }
 import ./commute { Period, Rides, legs_run_by }
 import ./cover { rides_left }
 import ./exchange { are_compatible, has_no_clash, promised_by }
-import ./plan { Action, Decision, with_action }
+import ./plan { Action, Decision, PassesInHand, with_action }
 import ./quotes { Outlook, Quote, is_way_out }
 import ./tariff { Section }
 
@@ -110,11 +110,12 @@ fn outlook_for(
   }
 
   pass = decisions[at].pass
+  affected = legs_run_by(pass.section.operator, legs)
   others = decisions.filter(other => share_operator(other, decisions[at]) and other.pass != pass)
   Outlook {
     pass,
     period,
-    legs: rides_left(legs_run_by(pass.section.operator, legs), others),
+    legs: rides_left(affected, PassesInHand { decisions: others, purchases: [] }),
     new_legs,
     promised: promised_by(others),
     is_only_pass: others.is_empty(),

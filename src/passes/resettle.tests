@@ -2,7 +2,7 @@ import random { Rng }
 import ./calendar { Calendar }
 import ./cover { cover }
 import ./pass { Pass }
-import ./plan { Action, Decision, with_action }
+import ./plan { Action, Decision, PassesInHand, with_action }
 import ./refund { refund_on }
 import ./samples {
   actions, bus, bus_dx, line, on, pass_for, rail, rail_abcd, rail_bc, rail_de, settled_on, shut_on,
@@ -328,10 +328,11 @@ fn holds_useless_pass(period: Period, transfer: Transfer, plan: Plan) -> Bool {
         continue
       }
 
-      sooner = Plan { ..plan, decisions: with_action(plan.decisions, at, :surrender(day, refund)) }
+      decisions = with_action(plan.decisions, at, :surrender(day, refund))
+      sooner = PassesInHand { decisions, purchases: plan.purchases }
       is_covered = every position, leg in legs {
         leg.days.all(
-          ride => sooner.has_pass_for(leg.section, ride) or plan.fares[position].days.has(ride)
+          ride => sooner.covers(leg.section, ride) or plan.fares[position].days.has(ride)
         )
       }
 

@@ -15,20 +15,20 @@ internal proof fn fares_ignore_order(
 
   same_rides_left(
     legs,
-    Plan { decisions: a, purchases, fares: [] },
-    Plan { decisions: b, purchases, fares: [] },
+    PassesInHand { decisions: a, purchases },
+    PassesInHand { decisions: b, purchases },
   )
 }
 
-proof fn same_rides_left(legs: [Rides], a: Plan, b: Plan) {
+proof fn same_rides_left(legs: [Rides], a: PassesInHand, b: PassesInHand) {
   require is_permutation(a.decisions, b.decisions), a.purchases == b.purchases
   claim legs.map(leg => without_pass(a, leg)) == legs.map(leg => without_pass(b, leg))
 
   prove every leg in legs { without_pass(a, leg) == without_pass(b, leg) } by {
     filter_same(
       leg.days,
-      day => not a.has_pass_for(leg.section, day),
-      day => not b.has_pass_for(leg.section, day),
+      day => not a.covers(leg.section, day),
+      day => not b.covers(leg.section, day),
     )
   }
 }
