@@ -7,8 +7,8 @@ import ./calendar { is_ascending }
 import ./commute { Rides }
 import ./pass { Pass, has_no_doubles }
 import ./plan { Decision, PassesInHand, Plan }
-import ./purchases { all_purchases, can_be_bought }
-import ./stretch { may_start_on }
+import ./purchase_rules { can_be_bought, starts_with_uncovered_ride }
+import ./purchases { all_purchases }
 
 // The passes that are `promised` for exchanges are bought whatever they cost.
 internal fn cover(
@@ -21,7 +21,9 @@ internal fn cover(
   claim every pass in promised { result.purchases.has(pass) }
   claim if has_no_doubles(promised) {
     has_no_doubles(result.purchases) and every pass in result.purchases {
-      promised.has(pass) or is_put_to_use(legs, first_sale, result, pass)
+      promised.has(pass)
+        or can_be_bought(pass, first_sale)
+          and starts_with_uncovered_ride(legs, result.decisions, result.purchases, pass)
     }
   }
 
@@ -51,18 +53,6 @@ internal fn with_fares(
 
   fares = rides_left(legs, PassesInHand { decisions, purchases })
   Plan { decisions, purchases, fares }
-}
-
-// The pass can be bought, and starts with a ride that no other covers, held or new.
-internal spec fn is_put_to_use(legs: [Rides], first_sale: Date, plan: Plan, pass: Pass) -> Bool {
-  can_be_bought(pass, first_sale) and any leg in legs {
-    leg.days.has(pass.starts)
-      and may_start_on(legs, pass.section, leg)
-      and (every other in plan.purchases {
-        other == pass or not other.covers(leg.section, pass.starts)
-      })
-      and every decision in plan.decisions { not decision.covers(leg.section, pass.starts) }
-  }
 }
 
 internal fn rides_left(legs: [Rides], passes: PassesInHand) -> List<Rides> {

@@ -3,7 +3,8 @@
 import time { Date }
 import ./commute { Rides }
 import ./pass { Pass, has_no_doubles, is_in_term }
-import ./stretch { Ride, is_in_order, may_start, may_start_on, rides_over }
+import ./purchase_rules { can_be_bought, may_start_with, starts_with_uncovered_ride }
+import ./stretch { Ride, is_in_order, rides_over }
 import ./tariff { Months, Offer, Section, includes_is_transitive }
 
 // A pass to buy for a ride, and the position of the first ride that it doesn't last for.
@@ -34,7 +35,8 @@ fn passes_to_buy(legs: [Rides], first_sale: Date, promised: [Pass] = []) -> List
   claim every pass in promised { result.has(pass) }
   claim if has_no_doubles(promised) {
     has_no_doubles(result) and every pass in result {
-      promised.has(pass) or can_be_bought(pass, first_sale) and is_needed(legs, result, pass)
+      promised.has(pass)
+        or can_be_bought(pass, first_sale) and starts_with_uncovered_ride(legs, [], result, pass)
     }
   }
 
@@ -47,8 +49,11 @@ fn passes_to_buy(legs: [Rides], first_sale: Date, promised: [Pass] = []) -> List
 
     invariant if has_no_doubles(promised) { are_apart(purchases) }
     invariant every purchase in purchases {
-      purchase.pass.section.includes(purchase.leg)
-        and (promised.has(purchase.pass) or is_for_a_ride(legs, first_sale, purchase))
+      pass = purchase.pass
+      pass.section.includes(purchase.leg)
+        and (promised.has(pass)
+          or can_be_bought(pass, first_sale)
+            and may_start_with(legs, pass.section, purchase.leg, pass.starts))
     }
 
     if longest_first[..at].any(earlier => earlier.section.is_same_stretch(leg.section)) { continue }
@@ -75,7 +80,7 @@ fn open_rides(
 ) -> List<Ride> {
   claim is_in_order(result)
   claim every ride in result {
-    may_start(legs, ride.section, ride.leg, ride.day)
+    may_start_with(legs, ride.section, ride.leg, ride.day)
       and ride.section.operator.opens_between(first_sale, ride.day)
       and every purchase in earlier { not purchase.pass.covers(ride.leg, ride.day) }
   }
@@ -118,31 +123,6 @@ proof fn no_doubles_if_apart(purchases: [Purchase]) {
   } by {
     includes_is_transitive(other.pass.section, purchase.pass.section, purchase.leg)
   }
-}
-
-internal spec fn can_be_bought(pass: Pass, first_sale: Date) -> Bool {
-  pass.is_on_sale() and pass.section.operator.opens_between(first_sale, pass.starts)
-}
-
-spec fn is_for_a_ride(legs: [Rides], first_sale: Date, purchase: Purchase) -> Bool {
-  can_be_bought(purchase.pass, first_sale)
-    and may_start(legs, purchase.pass.section, purchase.leg, purchase.pass.starts)
-}
-
-// The pass starts with one of these rides, which none of the others covers.
-internal spec fn is_needed(legs: [Rides], passes: [Pass], pass: Pass) -> Bool {
-  any leg in legs {
-    leg.days.has(pass.starts)
-      and may_start_on(legs, pass.section, leg)
-      and every other in passes { other == pass or not other.covers(leg.section, pass.starts) }
-  }
-}
-
-// The pass is on sale at a counter that opens in time, and starts on the day of one of these rides
-// over its own section.
-internal spec fn is_bought_for(legs: [Rides], first_sale: Date, pass: Pass) -> Bool {
-  can_be_bought(pass, first_sale)
-    and any leg in legs { leg.section == pass.section and leg.days.has(pass.starts) }
 }
 
 // The rides are all over one stretch or inside it, so a pass for the stretch is good for them all.

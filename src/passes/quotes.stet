@@ -8,7 +8,7 @@ import ./exchange { promised_by, qualifies }
 import ./floor { Floor }
 import ./pass { Pass }
 import ./plan { Action, Decision, PassesInHand, Plan }
-import ./purchases { is_bought_for }
+import ./purchase_rules { can_be_bought, starts_with_own_ride }
 import ./refund { exchange_refund_on }
 import ./surrender_days { Search, SurrenderDay, walk_back }
 import ./tariff { Section, Yen }
@@ -43,7 +43,9 @@ internal spec fn is_way_out(
   action is :surrender(_, _) | :exchange(_, _, _)
     and is_honored(period, pass, action)
     and if action is :exchange(day, _, new_pass) {
-      qualifies(new_pass, pass, day, new_legs) and is_bought_for(legs, period.settles, new_pass)
+      qualifies(new_pass, pass, day, new_legs)
+        and can_be_bought(new_pass, period.settles)
+        and starts_with_own_ride(legs, new_pass)
     }
 }
 

@@ -5,12 +5,12 @@ part proofs/steps
 import time { Date }
 import ./action_rules { is_honored }
 import ./commute { Period, Rides, Transfer }
-import ./cover { cover, fares_ignore_order, is_put_to_use, with_fares }
+import ./cover { cover, fares_ignore_order, with_fares }
 import ./exchange { are_compatible, promised_by, qualifies }
 import ./idle { cash_in_idle, is_not_idle, is_same_or_sooner, stays_needed, without_leftovers }
 import ./pass { Pass, has_no_doubles }
 import ./plan { Decision, Plan }
-import ./purchases { is_bought_for }
+import ./purchase_rules { can_be_bought, starts_with_own_ride, starts_with_uncovered_ride }
 import ./reconsider { reconsider }
 import ./slips { has_no_repeated_pass }
 import ./surrenders { choose_surrenders }
@@ -80,7 +80,9 @@ fn turn_of(pass: Pass) -> (Text, Int, Date, List<Text>) {
 // Chooses what to buy, and then gives up whatever that leaves with no use.
 fn complete_plan(period: Period, legs: [Rides], decided: [Decision]) -> Plan {
   proved require are_compatible(decided) and every decision in decided {
-    if decision.action is :exchange(_, _, pass) { is_bought_for(legs, period.settles, pass) }
+    if decision.action is :exchange(_, _, pass) {
+      can_be_bought(pass, period.settles) and starts_with_own_ride(legs, pass)
+    }
   }
 
   claim uses_every_pass(period, legs, result)
@@ -91,12 +93,17 @@ fn complete_plan(period: Period, legs: [Rides], decided: [Decision]) -> Plan {
   covered = cover(legs, decided, period.settles, promised)
   cashed = cash_in_idle(period, legs, covered)
   prove are_compatible(cashed.decisions)
-  prove every pass in cashed.purchases { is_put_to_use(legs, period.settles, cashed, pass) }
+  prove every pass in cashed.purchases {
+    starts_with_uncovered_ride(legs, cashed.decisions, cashed.purchases, pass)
+  }
 
   spec before = cashed
   plan = without_leftovers(legs, cashed, promised)
   proof stays_needed(period, legs, before, plan)
-  prove every pass in plan.purchases { is_put_to_use(legs, period.settles, plan, pass) }
+  prove every pass in plan.purchases {
+    starts_with_uncovered_ride(legs, plan.decisions, plan.purchases, pass)
+  }
+
   prove every decision in plan.decisions {
     if decision.action is :exchange(_, _, pass) { plan.purchases.has(pass) }
   }
@@ -136,7 +143,8 @@ spec fn is_allowed(
     :exchange(day, _, new_pass) => may_exchange
       and may_go
       and qualifies(new_pass, pass, day, transfer.new_route.legs)
-      and is_bought_for(legs, period.settles, new_pass)
+      and can_be_bought(new_pass, period.settles)
+      and starts_with_own_ride(legs, new_pass)
   }
 }
 
@@ -144,7 +152,10 @@ spec fn is_allowed(
 spec fn uses_every_pass(period: Period, legs: [Rides], plan: Plan) -> Bool {
   are_compatible(plan.decisions)
     and has_no_doubles(plan.purchases)
-    and (every pass in plan.purchases { is_put_to_use(legs, period.settles, plan, pass) })
+    and (every pass in plan.purchases {
+      can_be_bought(pass, period.settles)
+        and starts_with_uncovered_ride(legs, plan.decisions, plan.purchases, pass)
+    })
     and every decision in plan.decisions {
       is_not_idle(period, legs, plan, decision)
         and if decision.action is :exchange(_, _, pass) { plan.purchases.has(pass) }

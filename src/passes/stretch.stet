@@ -3,6 +3,7 @@
 import time { Date }
 import ./commute { Rides }
 import ./pass { is_in_term }
+import ./purchase_rules { may_start_with }
 import ./tariff { Offer, Section }
 
 internal type Role =
@@ -35,7 +36,7 @@ internal fn Ride.pass_lasts_for(self, offer: Offer, later: Ride) -> Bool {
 
 // Those that are `early` come first, so that their passes cover the whole of their first day.
 internal fn rides_over(stretch: Section, legs: [Rides], first_sale: Date) -> List<Ride> {
-  claim every ride in result { may_start(legs, ride.section, ride.leg, ride.day) }
+  claim every ride in result { may_start_with(legs, ride.section, ride.leg, ride.day) }
   claim every ride in result {
     ride.can_start_pass == ride.section.operator.opens_between(first_sale, ride.day)
   }
@@ -62,7 +63,11 @@ internal fn rides_over(stretch: Section, legs: [Rides], first_sale: Date) -> Lis
 // on one and lose more on another.
 fn longer_ride(stretch: Section, legs: [Rides]) -> LongerRide? {
   claim if result is some(LongerRide { inner, outer }) {
-    legs.has(inner) and may_start_on(legs, outer.section, inner)
+    legs.has(inner)
+      and legs.has(outer)
+      and outer.is_new_leg
+      and not inner.is_new_leg
+      and outer.section.includes(inner.section)
   }
 
   outer = try legs.first_where(leg => leg.is_new_leg and leg.section.is_same_stretch(stretch))
@@ -84,20 +89,6 @@ fn rides_of(leg: Rides, section: Section, role: Role, first_sale: Date) -> List<
     role,
     can_start_pass: opens is some(first_open) and first_open <= day,
   })
-}
-
-// A pass for the section may start with a ride over that section, or if it's one of the new
-// route's, over an old leg that it includes.
-internal spec fn may_start_on(legs: [Rides], section: Section, leg: Rides) -> Bool {
-  section.includes(leg.section)
-    and (section == leg.section
-      or not leg.is_new_leg and any new in legs { new.is_new_leg and new.section == section })
-}
-
-internal spec fn may_start(legs: [Rides], section: Section, ridden: Section, day: Date) -> Bool {
-  any leg in legs {
-    leg.section == ridden and leg.days.has(day) and may_start_on(legs, section, leg)
-  }
 }
 
 internal spec fn is_in_order(rides: [Ride]) -> Bool {
