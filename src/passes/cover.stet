@@ -8,7 +8,7 @@ import ./commute { Rides }
 import ./pass { Pass, has_no_doubles }
 import ./plan { Decision, PassesInHand, Plan }
 import ./purchase_rules { can_be_bought, starts_with_uncovered_ride }
-import ./purchases { all_purchases }
+import ./purchases { passes_to_buy }
 
 // The passes that are `promised` for exchanges are bought whatever they cost.
 internal fn cover(
@@ -28,7 +28,7 @@ internal fn cover(
   }
 
   unpaid = rides_left(legs, PassesInHand { decisions, purchases: promised })
-  with_fares(legs, decisions, all_purchases(unpaid, first_sale, promised))
+  with_fares(legs, decisions, passes_to_buy(unpaid, first_sale, promised))
 }
 
 // The fares are worked out last, from the passes, so a poor purchase can't leave a gap.

@@ -13,25 +13,10 @@ data Choice { offer: Offer, next_ride: Size }
 // A new pass, and the leg of the ride that it starts with.
 data Purchase { pass: Pass, leg: Section }
 
-// Returns the `promised` passes and those to buy for the rides that they leave, in one order.
-internal fn all_purchases(legs: [Rides], first_sale: Date, promised: [Pass]) -> List<Pass> {
-  claim is_permutation(result, passes_to_buy(legs, first_sale, promised))
-  claim if has_no_doubles(promised) { has_no_doubles(result) }
-
-  passes = passes_to_buy(legs, first_sale, promised)
-  if promised.is_empty() { return passes }
-
-  longest_first = in_buying_order(legs)
-  passes.sorted_by(pass => {
-    stretch = longest_first.find_where(leg => leg.section.is_same_stretch(pass.section))
-    (stretch else panic("each pass is for a leg"), pass.starts)
-  })
-}
-
 // Returns the passes to buy, if the other rides are paid by single fares. Those that are `promised`
-// for exchanges come first. Then each stretch of line in turn gets its cheapest passes, which the
-// legs over it share. None covers the ride that another starts with.
-fn passes_to_buy(legs: [Rides], first_sale: Date, promised: [Pass] = []) -> List<Pass> {
+// for exchanges are taken as bought. Then each stretch of line in turn gets its cheapest passes,
+// which the legs over it share. None covers the ride that another starts with.
+internal fn passes_to_buy(legs: [Rides], first_sale: Date, promised: [Pass] = []) -> List<Pass> {
   claim every pass in promised { result.has(pass) }
   claim if has_no_doubles(promised) {
     has_no_doubles(result) and every pass in result {
@@ -62,7 +47,35 @@ fn passes_to_buy(legs: [Rides], first_sale: Date, promised: [Pass] = []) -> List
   }
 
   proof no_doubles_if_apart(purchases)
-  purchases.map(purchase => purchase.pass)
+  passes = purchases.map(purchase => purchase.pass)
+  prove if has_no_doubles(promised) {
+    every pass in passes {
+      promised.has(pass) or starts_with_uncovered_ride(legs, [], passes, pass)
+    }
+  }
+
+  if promised.is_empty() { return passes }
+
+  sorted = sorted_by_stretch(passes, longest_first)
+  prove every pass in sorted {
+    passes.has(pass)
+      and if starts_with_uncovered_ride(legs, [], passes, pass) {
+        starts_with_uncovered_ride(legs, [], sorted, pass)
+      }
+  }
+
+  sorted
+}
+
+// Puts the promised passes in their places among the others, which are in this order already.
+fn sorted_by_stretch(passes: [Pass], longest_first: [Rides]) -> List<Pass> {
+  claim is_permutation(result, passes)
+  claim if has_no_doubles(passes) { has_no_doubles(result) }
+
+  passes.sorted_by(pass => {
+    stretch = longest_first.find_where(leg => leg.section.is_same_stretch(pass.section))
+    (stretch else panic("each pass is for a leg"), pass.starts)
+  })
 }
 
 // A pass is good for the legs inside its own, so those wait until it's bought. The names settle
@@ -171,7 +184,7 @@ fn cheapest_passes(rides: [Ride], earlier: [Purchase]) -> List<Purchase> {
 fn choose_for_each_ride(rides: [Ride], earlier: [Purchase]) -> List<Choice?> {
   proved require is_in_order(rides)
   claim result.size == rides.size
-  claim every at, choice in result { is_sound(rides, earlier, at, choice) }
+  claim every at, choice in result { is_valid_choice(rides, earlier, at, choice) }
 
   var cost_from = List.filled(rides.size + 1, (0, 0))
   var choices: List<Choice?> = List.filled(rides.size, none)
@@ -194,7 +207,7 @@ fn choose_for_each_ride(rides: [Ride], earlier: [Purchase]) -> List<Choice?> {
 }
 
 // The pass is on sale, leaves room, and has run out by the ride that the choice goes on from.
-spec fn is_sound(rides: [Ride], earlier: [Purchase], at: Int, choice: Choice?) -> Bool {
+spec fn is_valid_choice(rides: [Ride], earlier: [Purchase], at: Int, choice: Choice?) -> Bool {
   Choice { offer, next_ride } = choice else return true
   0 <= at < next_ride <= rides.size
     and rides[at].section.offers.has(offer)
