@@ -1,8 +1,8 @@
 // What the claims ask of a new pass. Nothing here is built.
 //
-// Every new pass `can_be_bought`, and starts with a ride. `may_start_with` says the least about
-// that ride. The two after it each say that and one thing more, and an exchange's pass has to meet
-// both.
+// Every new pass `can_be_bought`, and starts with a ride. Of the three rules for that ride,
+// `may_start_with` says the least. `starts_with_own_ride` and `starts_with_uncovered_ride` each say
+// that and one thing more. Every new pass meets the last, and an exchange's meets all three.
 
 import time { Date }
 import ./commute { Rides }

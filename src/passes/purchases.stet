@@ -1,4 +1,5 @@
-// Chooses the passes to buy.
+// Chooses the passes to buy. stretch.stet explains the rides that it chooses among, and their
+// roles.
 
 import time { Date }
 import ./commute { Rides }

@@ -271,7 +271,7 @@ test "an exchange becomes a sooner surrender if that refunds more, and its pass 
   expect_best_action(period, transfer)
 }
 
-// Without the marks, no pass can start early.
+// If no leg is marked as new, no pass can start early.
 test "passes start early only if that saves money, however the legs overlap" (seed: u32) {
   (period, transfer) = draw_case(seed, 1)
   legs = rides_to_cover(period, transfer)

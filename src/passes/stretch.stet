@@ -1,4 +1,16 @@
 // The rides that a pass over one stretch of line could start with.
+//
+// purchases.stet and floor.stet go through these in order, and pay for each with its fare, or with
+// a pass for its `section` that starts with it. But when a ride gets longer, a ride before the move
+// could start a pass for either the old leg or the new one. So it's listed twice:
+//
+// - First it's `early`, under the new leg's section. Its fare is 0, so that passing over the chance
+//   to start the new leg's pass costs nothing. A pass that does start here covers both listings.
+// - Then it's listed under its own section, at its real fare. It's `inside` if the old leg is
+//   shorter than the stretch, and otherwise `own`.
+//
+// A pass for an `inside` ride is priced, so that the early one has to beat it. But it isn't bought
+// until its own stretch has its turn.
 
 import time { Date }
 import ./commute { Rides }
@@ -9,7 +21,7 @@ import ./tariff { Offer, Section }
 internal type Role =
   | own     // the leg is over the stretch
   | inside  // the leg is an old one inside the stretch, so its own pass is no good after the move
-  | early   // an old leg's ride, listed again for a new leg's pass to start with
+  | early   // the extra listing of an old leg's ride, for the new leg's pass to start with
 
 // One round trip over `leg`. A pass for `section` can start with it only if there's an open day to
 // buy one on by then. The two are the same unless the role is `early`.
@@ -24,7 +36,6 @@ internal data Ride {
 // An old leg, and a new one that includes it. That may be over the same stops, at other prices.
 data LongerRide { inner: read Rides, outer: read Rides }
 
-// A ride that's listed again is only paid for once.
 internal fn Ride.fare(self) -> Int {
   if @role is :early { 0 } else { @leg.round_trip_fare() }
 }
@@ -34,7 +45,7 @@ internal fn Ride.pass_lasts_for(self, offer: Offer, later: Ride) -> Bool {
   is_in_term(@day, offer.months, later.day) and not (@role is :inside and later.role is :own)
 }
 
-// Those that are `early` come first, so that their passes cover the whole of their first day.
+// Those that are `early` come first, and a stable sort by day keeps them first on their days.
 internal fn rides_over(stretch: Section, legs: [Rides], first_sale: Date) -> List<Ride> {
   claim every ride in result { may_start_with(legs, ride.section, ride.leg, ride.day) }
   claim every ride in result {
