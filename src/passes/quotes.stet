@@ -66,9 +66,8 @@ internal fn Outlook.quotes(self, holding: Action, limit: Int) -> List<Quote> {
   var quotes: List<Quote> = [Quote { action: holding, at_least: @plan_with(holding).adjustment() }]
   var exchanges = List<Quote>(), end = @period.renews
   search: Search = if @is_only_pass { :only_pass } else { :one_of_several }
-  for SurrenderDay { day, refund, is_worth_trying } in walk_back(
-    @pass, @legs, @period.settles, search,
-  ) {
+  days = walk_back(@pass, @legs, @period.settles, search)
+  for SurrenderDay { day, refund, is_worth_trying } in days {
     invariant every quote in quotes { quote.action == holding or @allows(quote.action) }
     invariant every quote in exchanges { @allows(quote.action) }
 

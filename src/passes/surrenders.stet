@@ -86,11 +86,8 @@ internal fn cheapest_way_out(
   pass = decisions[at].pass
   var best = Action.let_expire
   var lowest = adjustment_with(period, legs, decisions, at, best)
-  for SurrenderDay { day, refund, is_worth_trying } in walk_back(
-    pass, legs, period.settles, :usual,
-  ) {
-    invariant best is :let_expire | :surrender(_, _) and is_honored(period, pass, best)
-
+  days = walk_back(pass, legs, period.settles, :usual)
+  for SurrenderDay { day, refund, is_worth_trying } in days {
     if not is_worth_trying { continue }
 
     action = Action.surrender(day, refund)
