@@ -64,6 +64,21 @@ test "each employee is told what to keep, surrender, buy and pay" with scenarios
   })
 }
 
+test "README.md shows what its commands print" with scenarios {
+  (command, path, input, lines_left_out) = each(
+    ("payroll", "sample/spring.json", sample, 0),
+    ("plan", "sample/spring.json", sample, 15),
+    ("plan --exchange", "sample/exchange.json", exchange_sample, 0),
+  )
+
+  expect readme.contains("    tmp/main {command} {path}\n")
+  with_tool(() => {
+    lines = run_command("{command} -", input: input).stdout.lines().map(line => "    {line}\n")
+    expect lines.size > lines_left_out
+    expect readme.contains("\n\n{lines[lines_left_out..].join("")}\n")
+  })
+}
+
 test "a pass with no refund left is shown as left to expire" with scenarios {
   with_tool(() => {
     output = run_command("plan -", input: sample.replace("2027-06-03", "2027-10-01")).stdout
@@ -338,15 +353,6 @@ test "one new pass counts for one exchange, in either order" with scenarios {
     with_exchange(intake(employees), 7),
     payroll(["G012,22200,35230,-13030", "G013,22200,35230,-13030"]),
   )
-}
-
-test "README.md shows what the option prints for its sample" with scenarios {
-  with_tool(() => {
-    lines = run_command("plan --exchange -", input: exchange_sample).stdout
-      .lines()
-      .map(line => "    {line}\n")
-    expect lines.size == 4 and readme.contains(lines.join(""))
-  })
 }
 
 // --- Counters ---
